@@ -11,6 +11,11 @@ pub type Content = status(Text) | child(PageNumber)
 
 pub data Entry { region: Region, content: Content }
 
+// Splits copy an entry into many pages, but it begins in only one. In the others it's a copy.
+pub fn Entry.begins_in(self, area: Region) -> Bool {
+  area.has(@region.burrows.start, @region.times.start)
+}
+
 pub data Update { time: Time, burrow: Burrow, status: Text }
 
 // Leaves are at level 0. Entries don't overlap, and are in order of their first burrow and then of

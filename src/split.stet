@@ -1,0 +1,125 @@
+// Where to cut a full page, and the two pages that the cut leaves.
+import ./page { Content, Entry, Page }
+import ./region { Interval, Region, Time }
+
+// The percentage of a page's entries that may be superseded before it splits by time.
+pub type Share = Int where 0 <= it <= 100
+
+// The time or the burrow at which the second half starts.
+pub type Cut = time(Int) | key(Int)
+
+// Returns the latest time at which a page can be cut. A sealed page can't follow the later splits
+// of a child, so an index page is cut no later than the start of its oldest current child.
+fn latest_cut(full: Page, now: Time) -> Int {
+  claim result <= now and if full.is_leaf() { result == now }
+  claim every entry in full.entries {
+    if not full.is_leaf() and entry.region.is_current() { result <= entry.region.times.start }
+  }
+
+  var cut: Int = now
+  if full.is_leaf() { return cut }
+
+  for entry in full.entries {
+    if entry.region.is_current() { cut = min(cut, entry.region.times.start) }
+  }
+
+  cut
+}
+
+// Chooses how to split a full current page. `now` is the time of the update that needs the room.
+pub fn choose_cut(full: Page, share: Share, now: Time) -> Cut {
+  // A leaf splits by time when its superseded entries exceed the share, and otherwise by key,
+  // unless it has just one burrow.
+  spec superseded = full.entries.count(entry => entry.region.times.end <= now)
+  spec burrow_count = full.entries.count(entry => entry.region.is_current())
+  claim if full.is_leaf() {
+    (result is :time(_)) == (100 * superseded > share * full.entries.size or burrow_count < 2)
+  }
+
+  // Nothing is sealed that could still change: neither the present, nor a current child.
+  claim if result is :time(cut) { cut <= now }
+  claim if result is :time(cut) and not full.is_leaf() {
+    every entry in full.entries {
+      if entry.region.is_current() { cut <= entry.region.times.start }
+    }
+  }
+
+  time = latest_cut(full, now)
+  movable = full.entries.count(entry => entry.region.times.end <= time)
+  current = full.entries.filter(entry => entry.region.is_current())
+  if 100 * movable > share * full.entries.size or current.size < 2 {
+    :time(time)
+  } else {
+    :key(current[current.size / 2].region.burrows.start)
+  }
+}
+
+fn cut_interval(whole: Interval, at: Int) -> (Interval, Interval) {
+  (Interval { start: whole.start, end: at }, Interval { start: at, end: whole.end })
+}
+
+fn cut_region(whole: Region, cut: Cut) -> (Region, Region) {
+  match cut {
+    :time(time) => {
+      (earlier, later) = cut_interval(whole.times, time)
+      (Region { ..whole, times: earlier }, Region { ..whole, times: later })
+    }
+    :key(burrow) => {
+      (lower, higher) = cut_interval(whole.burrows, burrow)
+      (Region { ..whole, burrows: lower }, Region { ..whole, burrows: higher })
+    }
+  }
+}
+
+fn part_of(whole: Page, area: Region) -> Page {
+  claim result.region == area and result.level == whole.level
+  claim every burrow: Int, time: Int, content: Content {
+    if whole.region.covers(area) {
+      result.answers(burrow, time, content)
+        == (area.has(burrow, time) and whole.answers(burrow, time, content))
+    }
+  }
+
+  claim every entry: Entry {
+    if entry.begins_in(area) { occurrences(result, entry) == occurrences(whole, entry) }
+  }
+
+  Page {
+    region: area,
+    level: whole.level,
+    entries: whole.entries.filter(entry => entry.region.overlaps(area)),
+  }
+}
+
+spec fn occurrences(holder: Page, entry: Entry) -> Int {
+  holder.entries.count(each => each == entry)
+}
+
+// How many times a page lists an entry in a history, which leaves out the copies.
+spec fn listings(holder: Page, entry: Entry) -> Int {
+  if entry.begins_in(holder.region) { occurrences(holder, entry) } else { 0 }
+}
+
+// Splits a page at a cut that's inside it. An entry that straddles the cut goes to both halves.
+pub fn divide(whole: Page, cut: Cut) -> (Page, Page) {
+  // The halves give just the answers that the page gave, and only one of them answers each query.
+  claim every burrow: Int, time: Int, content: Content {
+    whole.answers(burrow, time, content)
+      == (result.0.answers(burrow, time, content) or result.1.answers(burrow, time, content))
+  }
+
+  claim not result.0.region.overlaps(result.1.region)
+
+  // A history neither gains nor loses an entry.
+  claim every entry: Entry {
+    listings(result.0, entry) + listings(result.1, entry) == listings(whole, entry)
+  }
+
+  // A time split leaves behind nothing that had ended by the cut.
+  claim if cut is :time(time) {
+    every entry in result.1.entries { entry.region.times.end > time }
+  }
+
+  (first, second) = cut_region(whole.region, cut)
+  (part_of(whole, first), part_of(whole, second))
+}
