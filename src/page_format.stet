@@ -1,0 +1,135 @@
+// How a page is laid out on disk, and so how much it can hold. Numbers are little-endian.
+//
+//   page     checksum (4), level (1), region (32), number of entries (2), entries, zeros
+//   region   start and end of the burrows, then of the times (8 each)
+//   status   burrow (8), start and end of its times (8 each), size of the text (2), text
+//   child    region (32), page number (8)
+import crc
+import cursor { Cursor }
+import ./page { Entry, Page, PageNumber }
+import ./region { Burrow, Interval, Region, only }
+
+pub type PageSize = Int
+  where 256 <= it <= 65_536 and it.is_power_of_two(), "must be a power of two from 256 to 65536"
+
+const checksum_bytes = 4
+const heading_bytes = checksum_bytes + 1 + 32 + 2
+const status_overhead = 8 + 16 + 2
+pub const child_bytes = 32 + 8
+
+pub fn status_bytes(status: Str) -> Int { status_overhead + status.size }
+
+fn entry_bytes(entry: Entry) -> Int {
+  match entry.content {
+    :status(status) => status_bytes(status)
+    :child(_) => child_bytes
+  }
+}
+
+pub fn free_bytes(holder: Page, page_size: PageSize) -> Int {
+  page_size - heading_bytes - holder.entries.sum(entry => entry_bytes(entry))
+}
+
+// A split can always reduce a leaf to one entry, so there has to be room for a second beside it.
+pub fn max_status_size(page_size: PageSize) -> Int {
+  claim heading_bytes + 2 * (status_overhead + result) <= page_size
+
+  (page_size - heading_bytes) / 2 - status_overhead
+}
+
+// This covers the page's number too, to catch a page that's whole but in the wrong place.
+fn checksum(number: PageNumber, body: [u8]) -> u32 {
+  crc.crc32(crc.crc32(0, u64(number).le_bytes()), body)
+}
+
+fn put_int(edit out: List<u8>, value: Int) { out.put_le64(u64.wrap(value)) }
+
+fn put_interval(edit out: List<u8>, interval: Interval) {
+  put_int(edit out, interval.start)
+  put_int(edit out, interval.end)
+}
+
+fn put_region(edit out: List<u8>, area: Region) {
+  put_interval(edit out, area.burrows)
+  put_interval(edit out, area.times)
+}
+
+fn put_entry(edit out: List<u8>, entry: Entry) {
+  match entry.content {
+    :status(status) => {
+      put_int(edit out, entry.region.burrows.start)
+      put_interval(edit out, entry.region.times)
+      out.put_le16(u16(status.size))
+      out.extend(status)
+    }
+    :child(number) => {
+      put_region(edit out, entry.region)
+      put_int(edit out, number)
+    }
+  }
+}
+
+pub fn encode(holder: Page, number: PageNumber, page_size: PageSize) -> List<u8> {
+  require free_bytes(holder, page_size) >= 0
+
+  var out = List.filled(checksum_bytes, u8(0))
+  out.push(holder.level)
+  put_region(edit out, holder.region)
+  out.put_le16(u16(holder.entries.size))
+  for entry in holder.entries { put_entry(edit out, entry) }
+  out.grow_to(page_size, 0)
+  out.store_le32(0, checksum(number, out[checksum_bytes..]))
+  out
+}
+
+type Malformed {}
+
+fn read_int(edit input: Cursor) -> Int { Int.wrap(input.le64()) }
+
+fn read_interval(edit input: Cursor) -> Interval {
+  start = read_int(edit input)
+  end = read_int(edit input)
+  if start >= end { fail Malformed {} }
+  Interval { start, end }
+}
+
+fn read_region(edit input: Cursor) -> Region {
+  burrows = read_interval(edit input)
+  Region { burrows, times: read_interval(edit input) }
+}
+
+fn read_status(edit input: Cursor) -> Entry {
+  burrow = Burrow.of(read_int(edit input)) else fail Malformed {}
+  times = read_interval(edit input)
+  size = input.le16()
+  status = input.bytes(size).utf8() else fail Malformed {}
+  Entry { region: Region { burrows: only(burrow), times }, content: :status(status) }
+}
+
+fn read_child(edit input: Cursor) -> Entry {
+  area = read_region(edit input)
+  number = PageNumber.of(read_int(edit input)) else fail Malformed {}
+  Entry { region: area, content: :child(number) }
+}
+
+fn read_page(body: [u8]) -> Page {
+  var input = cursor.new(body), entries = List<Entry>()
+  level = input.u8()
+  area = read_region(edit input)
+  count = input.le16()
+  for _ in 0..count {
+    entries.push(if level == 0 { read_status(edit input) } else { read_child(edit input) })
+  }
+
+  Page { region: area, level, entries }
+}
+
+// Returns none if the bytes are damaged, or were written as another page.
+pub fn decode(image: [u8], number: PageNumber) -> Page? {
+  claim never panics
+
+  stored_checksum = try image.le32(0)
+  body = image[checksum_bytes..]
+  if stored_checksum != checksum(number, body) { return none }
+  read_page(body) catch _ { none }
+}
