@@ -1,0 +1,55 @@
+// Changes the file of current pages in place, all or nothing.
+//
+// A change takes effect at the moment when its journal appears, whole. Only then are the pages
+// overwritten, so whatever a crash leaves of those writes, the journal can make them again.
+import bytes { Bytes }
+import io
+import ./files { Damaged }
+
+pub data Change {
+  old_size: Size,               // of the file, before the change
+  writes: Map<Size, List<u8>>,  // what belongs at each offset, including all that's past old_size
+}
+
+Change is Bytes { is_saved = true }
+
+// The change has taken effect, but it's still in the journal.
+pub data NotApplied { cause: io.Error }
+
+// Returns the change of a commit that was cut off. The file is only right with these writes on top.
+pub fn pending(folder: Path) -> Change? {
+  saved = io.read(files.journal(folder)) catch io.Error { reason: :missing, .. } { return none }
+  change = decode(saved) else fail Damaged { problem: "the journal can't be read" }
+
+  // Its writer may have been killed before syncing the name. No answer may rest on a journal that a
+  // power cut could still take away.
+  io.sync(folder)
+  change
+}
+
+fn decode(saved: [u8]) -> Change? { bytes.try_decode<Change>(try files.verified(saved)) }
+
+// Makes a change, or finishes one that's pending. That is saved again too, since the failure that
+// cut it off may have been the journal's own.
+pub fn commit(folder: Path, change: Change) {
+  // No page is touched until the journal is safe, and the journal stays until the pages are.
+  claim before io.File.resize(_, _) { io.save returned _ }
+  claim before io.File.write_at(_, _, _) { io.save returned _ and io.File.sync never called }
+  claim before io.remove(_, _) { io.File.sync returned _ }
+  claim if succeeds { io.save returned _ }
+
+  io.save(files.journal(folder), files.with_checksum(bytes.encode(change)))
+  apply(folder, change) catch cause { fail NotApplied { cause } }
+}
+
+fn apply(folder: Path, change: Change) {
+  file = io.open_to_write(files.current(folder), create: false)
+
+  // After a failed sync, new blocks can't be saved until they have been cut off and added again.
+  file.resize(change.old_size)
+  for offset, image in change.writes { file.write_at(offset, image) }
+  file.sync()
+
+  // If a power cut brings the journal back, applying it again does no harm.
+  io.remove(files.journal(folder), durable: false)
+}
