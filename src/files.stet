@@ -12,7 +12,7 @@ pub fn journal(folder: Path) -> Path { "{folder}/journal" }
 
 pub data Damaged { problem: Text }
 
-const checksum_bytes = 4
+pub const checksum_bytes = 4
 
 pub fn with_checksum(body: [u8]) -> List<u8> { concat([crc.crc32(0, body).le_bytes(), body]) }
 

@@ -6,13 +6,13 @@
 //   child    region (32), page number (8)
 import crc
 import cursor { Cursor }
+import ./files { checksum_bytes }
 import ./page { Entry, Page, PageNumber }
 import ./region { Burrow, Interval, Region, only }
 
 pub type PageSize = Int
   where 256 <= it <= 65_536 and it.is_power_of_two(), "must be a power of two from 256 to 65536"
 
-const checksum_bytes = 4
 const heading_bytes = checksum_bytes + 1 + 32 + 2
 const status_overhead = 8 + 16 + 2
 pub const child_bytes = 32 + 8

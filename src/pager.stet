@@ -1,0 +1,188 @@
+// An open store's pages. Changes to current pages stay in memory until `commit`. Newly sealed pages
+// go straight to the end of their file, where nothing refers to them until then.
+import io
+import lru { Lru }
+import ./files { Damaged }
+import ./header { Header, header_bytes, root }
+import ./journal
+import ./page { Page, PageNumber }
+import ./page_format { PageSize }
+import ./region { Time }
+import ./split { Share }
+
+// History outgrows memory, so only this many sealed pages are kept there.
+const sealed_cache_pages = 256
+
+pub table Refusal | message: Str {
+  no_store        | "there's no store here"
+  occupied        | "there's already a store here"
+}
+
+pub program_only type Pager {
+  folder: Path,
+  lock: io.Lock,
+  current_file: io.File,
+  sealed_file: io.File,
+  committed: Header,
+  pub readonly header: Header,     // with the changes so far
+  journaled: Map<Size, List<u8>>,  // a reader sees these writes on top of the current file
+  current_pages: Map<PageNumber, Frozen<Page>> = Map(),
+  changed: Set<PageNumber> = Set(),
+  sealed_pages: Lru<PageNumber, Frozen<Page>>,
+}
+
+// Makes an empty store. It comes into being with the file of current pages, which is saved last.
+pub fn create(folder: Path, page_size: PageSize, share: Share) {
+  io.make_folders(folder)
+  _lock = io.lock("{folder}/")
+
+  // Even the remains of a store are left alone, as the first update would cut its history off.
+  has_history = io.stat(files.sealed(folder)) is some(found) and found.size > 0
+  if has_history or io.exists(files.current(folder)) or io.exists(files.journal(folder)) {
+    fail Refusal.occupied
+  }
+
+  var contents = Header.new(page_size, share).encode()
+  contents.grow_to(page_size, 0)
+  contents.extend(page_format.encode(page.empty_root(), root, page_size))
+  io.save(files.sealed(folder), [])
+  io.save_new(files.current(folder), contents)
+}
+
+fn lock_store(folder: Path, shared: Bool) -> io.Lock {
+  lock = io.lock("{folder}/", shared: shared) catch io.Error { reason: :missing, .. } {
+    fail Refusal.no_store
+  }
+
+  if not io.exists(files.current(folder)) { fail Refusal.no_store }
+  lock
+}
+
+fn open(
+  folder: Path,
+  take lock: io.Lock,
+  take sealed_file: io.File,
+  take journaled: Map<Size, List<u8>>,
+) -> Pager {
+  current_file = io.open(files.current(folder))
+  image = journaled.get(0) else current_file.read_exact(0, header_bytes) else []
+  committed = header.decode(image) else fail Damaged { problem: "the header can't be read" }
+  Pager {
+    folder,
+    lock,
+    current_file,
+    sealed_file,
+    committed,
+    header: committed,
+    journaled,
+    sealed_pages: Lru.new(sealed_cache_pages, sealed_cache_pages),
+  }
+}
+
+// Waits for any writer. A commit that was cut off is read from the journal, and not repaired.
+pub fn open_to_read(folder: Path) -> Pager {
+  lock = lock_store(folder, shared: true)
+  journaled = if journal.pending(folder) is some(change) { change.writes } else { Map() }
+  open(folder, lock, io.open(files.sealed(folder)), journaled)
+}
+
+// Waits for everyone else, and then clears up after any command that was cut off.
+pub fn open_to_write(folder: Path) -> Pager {
+  lock = lock_store(folder, shared: false)
+  if journal.pending(folder) is some(change) {
+    journal.commit(folder, change) catch journal.NotApplied(failure) { fail failure.cause }
+  }
+
+  pager = open(folder, lock, io.open_to_write(files.sealed(folder), create: false), Map())
+  pager.drop_uncommitted_pages()
+  pager
+}
+
+fn Pager.drop_uncommitted_pages(self) {
+  claim before io.File.resize(_, size) { size == @committed.offset(@committed.sealed_end) }
+
+  committed_size = @committed.offset(@committed.sealed_end)
+  size = @sealed_file.size()
+  if size < committed_size {
+    fail Damaged { problem: "the file of sealed pages is cut short" }
+  }
+
+  if size > committed_size { @sealed_file.resize(committed_size) }
+}
+
+fn Pager.read_current(self, number: PageNumber) -> Page? {
+  if number >= @header.current_end { return none }
+  offset = @header.offset(number)
+  image = @journaled.get(offset) else try @current_file.read_exact(offset, @header.page_size)
+  page_format.decode(image, number)
+}
+
+fn Pager.read_sealed(self, number: PageNumber) -> Page? {
+  if number >= @header.sealed_end { return none }
+  image = try @sealed_file.read_exact(@header.offset(number), @header.page_size)
+  page_format.decode(image, number)
+}
+
+pub fn Pager.current(edit self, number: PageNumber) -> Frozen<Page> {
+  if @current_pages.get(number) is some(cached) { return cached }
+  found = @read_current(number) else fail Damaged { problem: "current page {number} can't be read" }
+  @current_pages.get_or_insert(number, Frozen.of(found))
+}
+
+pub fn Pager.sealed(edit self, number: PageNumber) -> Frozen<Page> {
+  if @sealed_pages.get(number) is some(cached) { return cached }
+  found = @read_sealed(number) else fail Damaged { problem: "sealed page {number} can't be read" }
+  frozen = Frozen.of(found)
+  _ = @sealed_pages.put(number, frozen, 1)
+  frozen
+}
+
+// Changes a current page that has been read.
+pub fn Pager.change(edit self, number: PageNumber, change: fn(edit Page)) {
+  edit cached = @current_pages.get(number) else panic("a page is read before it's changed")
+  cached.edit_value(change)
+  _ = @changed.add(number)
+}
+
+pub fn Pager.add_current(edit self, take added: Page) -> PageNumber {
+  number = @header.current_end
+  @current_pages[number] = Frozen.of(added)
+  _ = @changed.add(number)
+  @header.current_end += 1
+  number
+}
+
+pub fn Pager.seal(edit self, past: Page) -> PageNumber {
+  // It's written after every page that's already sealed.
+  claim before io.File.write_at(_, offset, _) {
+    offset == (old @header).offset(old @header.sealed_end)
+  }
+
+  claim if succeeds { @header.sealed_end == old @header.sealed_end + 1 }
+
+  number = @header.sealed_end
+  @sealed_file.write_at(@header.offset(number), page_format.encode(past, number, @header.page_size))
+  @header.sealed_end += 1
+  number
+}
+
+pub fn Pager.set_latest(edit self, time: Time) { @header.latest = time }
+
+// Saves every change since the store was opened, splits and all, or else none of them.
+pub fn Pager.commit(take self) {
+  // The journal never refers to a sealed page that a power cut could lose.
+  spec has_sealed = (old @header).sealed_end > (old @committed).sealed_end
+  claim before journal.commit(_, _) { not has_sealed or io.File.sync returned _ }
+
+  if @changed.is_empty() { return }
+  if @header.sealed_end > @committed.sealed_end { @sealed_file.sync() }
+
+  var writes = Map.of_pairs([(Size(0), @header.encode())])
+  for number in @changed.keys().sorted() {
+    cached = @current_pages.get(number) else panic("a changed page stays in memory")
+    writes[@header.offset(number)] = page_format.encode(cached.value, number, @header.page_size)
+  }
+
+  old_size = @committed.offset(@committed.current_end)
+  journal.commit(@folder, journal.Change { old_size, writes })
+}

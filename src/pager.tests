@@ -1,0 +1,65 @@
+import system { FakeDisk }
+import ./page { Update }
+
+with Fs, Disk, FileInfo, FileControl = FakeDisk.new()
+
+fn leaf_of(status: Str) -> Page {
+  var leaf = page.empty_root()
+  leaf.record(Update { time: 1, burrow: 1, status })
+  leaf
+}
+
+// Changes the root, and adds a current page and a sealed one.
+fn changed_store() -> Pager {
+  create("store", 256, 50)
+  var pager = open_to_write("store")
+  _ = pager.current(root)
+  pager.change(root, leaf => leaf = leaf_of("changed"))
+  expect pager.add_current(leaf_of("added")) == 2 and pager.seal(leaf_of("sealed")) == 0
+  pager
+}
+
+fn expect_changes() {
+  var pager = open_to_read("store")
+  expect pager.current(root).value == leaf_of("changed")
+  expect pager.current(2).value == leaf_of("added")
+  expect pager.sealed(0).value == leaf_of("sealed")
+}
+
+test "committed pages are there when the store is opened again" {
+  changed_store().commit()
+  expect_changes()
+}
+
+test "without a commit nothing changes, and the next writer drops the sealed pages" {
+  _ = changed_store()
+  var pager = open_to_write("store")
+  expect pager.header == Header.new(256, 50) and pager.current(root).value == page.empty_root()
+  expect io.read("store/sealed").is_empty()
+}
+
+test "a reader sees a commit that's still in the journal, and a writer finishes it" {
+  pager = changed_store()
+  Fs.denied = ["store/current"]
+  expect pager.commit() fails journal.NotApplied { .. }
+  Fs.denied = []
+  expect_changes()
+  expect io.exists("store/journal")
+
+  _ = open_to_write("store")
+  expect not io.exists("store/journal")
+  expect_changes()
+}
+
+test "a store isn't made over another, or over its history" {
+  changed_store().commit()
+  expect create("store", 256, 50) fails Refusal.occupied
+  io.remove("store/current")
+  expect create("store", 256, 50) fails Refusal.occupied
+}
+
+test "a writer doesn't build on sealed pages that are missing" {
+  changed_store().commit()
+  io.save("store/sealed", [])
+  expect open_to_write("store") fails Damaged { .. }
+}
