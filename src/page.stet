@@ -18,6 +18,22 @@ pub fn Entry.begins_in(self, area: Region) -> Bool {
 
 pub data Update { time: Time, burrow: Burrow, status: Text }
 
+pub fn Entry.child_number(self) -> PageNumber {
+  :child(number) = @content else panic("an index page holds only children")
+  number
+}
+
+// Returns the update that made this entry of a leaf.
+pub fn Entry.update(self) -> Update {
+  :status(status) = @content else panic("a leaf holds only statuses")
+  Update { time: @region.times.start, burrow: @region.burrows.start, status }
+}
+
+// What messages call the page that has this region and number.
+pub fn name(area: Region, number: PageNumber) -> Text {
+  "{if area.is_current() { "current" } else { "sealed" }} page {number}"
+}
+
 // Leaves are at level 0. Entries don't overlap, and are in order of their first burrow and then of
 // their start. One may reach outside the page, but it only counts within the page's region: a
 // sealed page never learns that an entry which outlived it has ended.

@@ -5,7 +5,7 @@ import lru { Lru }
 import ./files { Damaged }
 import ./header { Header, header_bytes, root }
 import ./journal
-import ./page { Page, PageNumber }
+import ./page { Entry, Page, PageNumber }
 import ./page_format { PageSize }
 import ./region { Time }
 import ./split { Share }
@@ -135,6 +135,19 @@ pub fn Pager.sealed(edit self, number: PageNumber) -> Frozen<Page> {
   frozen = Frozen.of(found)
   _ = @sealed_pages.put(number, frozen, 1)
   frozen
+}
+
+// Reads the page that an entry of an index page refers to.
+pub fn Pager.child(edit self, parent: Page, entry: Entry) -> Frozen<Page> {
+  number = entry.child_number()
+  found = if entry.region.is_current() { @current(number) } else { @sealed(number) }
+  if found.region != entry.region or found.level != Int(parent.level) - 1 {
+    fail Damaged {
+      problem: "{page.name(entry.region, number)} isn't the one that its parent expects",
+    }
+  }
+
+  found
 }
 
 // Changes a current page that has been read.
