@@ -1,0 +1,98 @@
+// Adds updates to the tree, and splits the pages that fill.
+//
+// A page splits only when its parent has room for one more child, so each split is a small step
+// from one sound tree to another, and no page is ever overfull.
+import ./files { Damaged }
+import ./header { root }
+import ./page { Entry, Page, PageNumber, Update }
+import ./page_format
+import ./pager { Pager }
+import ./query { present }
+import ./region { Burrow, Time }
+import ./split
+
+// Leads from a current index page to the child that's at `position` among its entries.
+data Link { parent: PageNumber, position: Size, child: PageNumber }
+
+// Returns the links from the root down to a burrow's current leaf.
+fn path_to_leaf(edit store: Pager, burrow: Burrow) -> List<Link> {
+  var path = List<Link>(), parent = root, holder = store.current(root)
+  while not holder.is_leaf() {
+    position = holder.find(burrow, present)
+      else fail Damaged { problem: "current page {parent} has no child for burrow {burrow}" }
+    child = holder.entries[position].child_number()
+    path.push(Link { parent, position, child })
+    holder = store.child(holder.value, holder.entries[position])
+    parent = child
+  }
+
+  path
+}
+
+fn has_room(edit store: Pager, number: PageNumber, bytes: Int) -> Bool {
+  page_size = store.header.page_size
+  page_format.free_bytes(store.current(number).value, page_size) >= bytes
+}
+
+fn entry_for(child: Page, number: PageNumber) -> Entry {
+  Entry { region: child.region, content: :child(number) }
+}
+
+// The second half stays in the child's place. The first is sealed if the split is by time.
+fn split_child(edit store: Pager, link: Link, now: Time) {
+  full = store.current(link.child)
+  (first, second) = split.divide(full.value, split.choose_cut(full.value, store.header.share, now))
+  first_number = if first.region.is_current() {
+    store.add_current(first)
+  } else {
+    store.seal(first)
+  }
+
+  // This keeps the parent in order, as earlier children for these burrows are at least as wide.
+  store.change(link.parent, parent => {
+    parent.entries[link.position] = entry_for(second, link.child)
+    parent.entries.insert(link.position, entry_for(first, first_number))
+  })
+
+  store.change(link.child, child => child = second)
+}
+
+// Moves the root's entries to a new page, which is then its only child and can be split.
+fn add_level(edit store: Pager) {
+  old_root = store.current(root)
+  number = store.add_current(old_root.value)
+  store.change(root, top => {
+    top.entries = [entry_for(old_root.value, number)]
+    top.level += 1
+  })
+}
+
+// Takes one step toward making room in the leaf at the end of a path.
+fn make_room(edit store: Pager, path: [Link], now: Time) {
+  for link in reverse path {
+    if has_room(edit store, link.parent, page_format.child_bytes) {
+      return split_child(edit store, link, now)
+    }
+  }
+
+  add_level(edit store)
+}
+
+// The update has to be later than its burrow's others.
+pub fn insert(edit store: Pager, update: Update) {
+  require update.status.size <= page_format.max_status_size(store.header.page_size)
+  require if store.header.latest is some(latest) { latest <= update.time }
+
+  // This ends, since each split leaves fewer entries in the page that the path leads through.
+  loop {
+    path = path_to_leaf(edit store, update.burrow)
+    leaf = path.last()?.child else root
+    if has_room(edit store, leaf, page_format.status_bytes(update.status)) {
+      store.change(leaf, holder => holder.record(update))
+      store.set_latest(update.time)
+      return
+    }
+
+    make_room(edit store, path, update.time)
+  }
+}

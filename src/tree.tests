@@ -1,0 +1,55 @@
+import io
+import system { FakeDisk }
+import ./model { Workload }
+import ./region { Interval, all_burrows }
+import ./split { Share }
+
+with Fs, Disk, FileInfo, FileControl = FakeDisk.new()
+
+fn save(updates: [Update]) {
+  var store = pager.open_to_write("store")
+  for update in updates { insert(edit store, update) }
+  store.commit()
+}
+
+fn expect_answers_of(log: [Update]) {
+  var store = pager.open_to_read("store")
+  middle = Interval { start: 10, end: 21 }
+  for time in log[0].time - 1..=log[log.size - 1].time + 1 {
+    colony = model.colony_at(log, time)
+    expect query.colony_at(edit store, all_burrows, time) == colony
+    expect query.colony_at(edit store, middle, time)
+      == colony.filter(each => 10 <= each.burrow <= 20)
+  }
+
+  for burrow in 0..=60 {
+    expect query.history(edit store, burrow) == model.history(log, burrow)
+  }
+}
+
+test "every moment and history matches a plain list" (workload: Workload, share: Share, seed: u32) {
+  pager.create("store", 256, share)
+  log = model.random_log(workload, seed, 240)
+  for done in 0..log.size by 80 {
+    sealed_before = io.read("store/sealed")
+    save(log[done..done + 80])
+    expect_answers_of(log[..done + 80])
+    expect io.read("store/sealed").starts_with(sealed_before)
+  }
+
+  // So index pages have split too.
+  var store = pager.open_to_read("store")
+  expect store.current(root).level >= 2
+}
+
+test "a full leaf splits by time only if its superseded entries exceed the share" {
+  share = each(49, 50)
+  pager.create("store", 256, share)
+
+  // Four of these fill a page, and the last finds two of them superseded.
+  status = "x".repeat(28)
+  save(List.filled_by(5, time => Update { time, burrow: time % 2, status }))
+  var store = pager.open_to_read("store")
+  expect store.header.sealed_end == if share == 49 { 1 } else { 0 }
+  expect store.current(root).entries.size == 2
+}
