@@ -2,13 +2,14 @@
 //
 // A page splits only when its parent has room for one more child, so each split is a small step
 // from one sound tree to another, and no page is ever overfull.
+import ./admission { Limits }
 import ./files { Damaged }
 import ./header { root }
 import ./page { Entry, Page, PageNumber, Update }
 import ./page_format
 import ./pager { Pager }
 import ./query { present }
-import ./region { Burrow, Time }
+import ./region { Burrow, Time, only }
 import ./split
 
 // Leads from a current index page to the child that's at `position` among its entries.
@@ -79,7 +80,7 @@ fn make_room(edit store: Pager, path: [Link], now: Time) {
 }
 
 // The update has to be later than its burrow's others.
-pub fn insert(edit store: Pager, update: Update) {
+fn insert(edit store: Pager, update: Update) {
   require update.status.size <= page_format.max_status_size(store.header.page_size)
   require if store.header.latest is some(latest) { latest <= update.time }
 
@@ -95,4 +96,25 @@ pub fn insert(edit store: Pager, update: Update) {
 
     make_room(edit store, path, update.time)
   }
+}
+
+// Adds an update, or fails with the reason for refusing it. Returns false if it was already there.
+// `now` is the time on the clock.
+pub fn record(edit store: Pager, update: Update, now: Time) -> Bool {
+  claim before insert(update: inserted) { last admission.judge(update: inserted) returned :accept }
+
+  in_force = query.colony_at(edit store, only(update.burrow), update.time).pop()
+  limits = Limits {
+    latest: store.header.latest,
+    now,
+    max_status_size: page_format.max_status_size(store.header.page_size),
+  }
+
+  match admission.judge(update, in_force, limits) {
+    :accept => insert(edit store, update)
+    :repeat => return false
+    :refuse(reason) => fail reason
+  }
+
+  true
 }

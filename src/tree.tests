@@ -1,5 +1,6 @@
 import io
 import system { FakeDisk }
+import ./admission { Refusal }
 import ./model { Workload }
 import ./region { Interval, all_burrows }
 import ./split { Share }
@@ -8,7 +9,7 @@ with Fs, Disk, FileInfo, FileControl = FakeDisk.new()
 
 fn save(updates: [Update]) {
   var store = pager.open_to_write("store")
-  for update in updates { insert(edit store, update) }
+  for update in updates { expect record(edit store, update, present) }
   store.commit()
 }
 
@@ -52,4 +53,28 @@ test "a full leaf splits by time only if its superseded entries exceed the share
   var store = pager.open_to_read("store")
   expect store.header.sealed_end == if share == 49 { 1 } else { 0 }
   expect store.current(root).entries.size == 2
+}
+
+test "an update is new, a repeat, or refused with the reason" {
+  pager.create("store", 256, 50)
+  egg = Update { time: 10, burrow: 1, status: "egg" }
+  vacant = Update { time: 20, burrow: 2, status: "vacant" }
+  save([egg, vacant])
+
+  var store = pager.open_to_write("store")
+  expect not record(edit store, each(egg, vacant), 30)
+  expect record(edit store, Update { ..egg, status: "chick" }, 30) fails Refusal.conflict("egg")
+  expect record(edit store, Update { ..vacant, status: "egg" }, 30) fails Refusal.conflict("vacant")
+  expect record(edit store, Update { ..egg, time: 19 }, 30) fails Refusal.backdated(20)
+  expect record(edit store, Update { ..egg, time: 31 }, 30) fails Refusal.in_future
+  expect record(
+    edit store,
+    Update { time: 30, burrow: 1, status: "x".repeat(83) },
+    30,
+  ) fails Refusal.too_long(82)
+  expect query.history(edit store, 1) == [egg]
+
+  // Another burrow may share the latest time, and an update may be made this very moment.
+  expect record(edit store, Update { ..egg, time: 20 }, 30)
+  expect record(edit store, Update { time: 30, burrow: 1, status: "x".repeat(82) }, 30)
 }

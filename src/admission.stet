@@ -1,0 +1,48 @@
+// Which updates a store accepts.
+import ./page { Update }
+import ./region { Time }
+
+pub type Refusal =
+  | conflict(recorded: Text)
+  | backdated(latest: Time)
+  | in_future
+  | too_long(max_size: Int)
+
+// A repeat is already in the store. It's no error, so a command that was cut off can be run again.
+pub type Verdict = accept | repeat | refuse(Refusal)
+
+pub data Limits { latest: Time?, now: Time, max_status_size: Int }
+
+// `in_force` is the burrow's last update at or before this one's time.
+pub fn judge(update: Update, in_force: Update?, limits: Limits) -> Verdict {
+  spec is_taken = in_force is some(other) and other.time == update.time
+  spec is_backdated = limits.latest is some(newest) and update.time < newest
+
+  // The past is never rewritten, and a mistyped year can't lock out the updates until then.
+  claim if result == :accept {
+    not is_taken and not is_backdated and update.time <= limits.now
+  }
+
+  // Nothing else is refused unless it's too long, and only an exact repeat is passed over.
+  claim if not is_taken and not is_backdated and update.time <= limits.now {
+    (result == :accept) == (update.status.size <= limits.max_status_size)
+  }
+
+  claim (result == :repeat) == (is_taken and in_force?.status == update.status)
+
+  if in_force is some(recorded) and recorded.time == update.time {
+    return if recorded.status == update.status {
+      :repeat
+    } else {
+      :refuse(:conflict(recorded.status))
+    }
+  }
+
+  if limits.latest is some(latest) and update.time < latest { return :refuse(:backdated(latest)) }
+  if update.time > limits.now { return :refuse(:in_future) }
+  if update.status.size > limits.max_status_size {
+    return :refuse(:too_long(limits.max_status_size))
+  }
+
+  :accept
+}
