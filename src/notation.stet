@@ -1,0 +1,44 @@
+// Times, burrows and updates as wardens type and read them.
+import time { Date, Timestamp }
+import unicode
+import ./page { Update }
+import ./region { Burrow, Interval, Time }
+
+// A date stands for its first moment in UTC.
+pub fn parse_time(text: Str) -> Time? {
+  moment = time.parse(text) else (try Date.parse(text)).start_of_day()
+  moment.micros()
+}
+
+pub fn format_time(micros: Time) -> Text {
+  moment =
+    Moment.checked_from_micros(micros) else panic("every time was parsed or read from a clock")
+  "{Timestamp.of(moment)}"
+}
+
+fn parse_burrow(text: Str) -> Burrow? { Burrow.of(try text.parse_digits(10)) }
+
+// Reads one burrow, or the first and last of a range, as in 10-19.
+pub fn parse_burrows(text: Str) -> Interval? {
+  (first_text, last_text) = text.cut('-')
+  first = try parse_burrow(first_text)
+  last = try parse_burrow(last_text else first_text)
+  if first <= last { Interval { start: first, end: last + 1 } } else { none }
+}
+
+pub table Mistake    | message: Str {
+  blank_status       | "the status is blank"
+  unprintable_status | "the status has a control character"
+}
+
+// A status is printed on its update's line, so it mustn't be able to pass for a second one.
+pub fn parse_status(text: Str) -> Str {
+  status = unicode.trim(text)
+  if status.is_empty() { fail Mistake.blank_status }
+  if status.chars.any(char => char.is_unsafe_to_print()) { fail Mistake.unprintable_status }
+  status
+}
+
+pub fn format_update(update: Update) -> Text {
+  "{format_time(update.time)} {update.burrow} {update.status}"
+}

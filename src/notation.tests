@@ -1,0 +1,31 @@
+test parse_time {
+  "1970-01-02"                  => 86_400_000_000
+  "1970-01-01T01:00:00.5+01:00" => 500_000
+  "1969-12-31T23:59:59Z"        => -1_000_000
+  "2026-02-30"                  => none
+  "2026-05-01T09:30:00"         => none
+  ""                            => none
+}
+
+test "a time is printed in UTC, as it could be typed" {
+  text = each("0000-01-01T00:00:00Z", "1931-06-01T09:30:00.000001Z", "9999-12-31T23:59:59.5Z")
+  expect parse_time(text).map(micros => format_time(micros)) == text
+}
+
+test parse_burrows {
+  "7"                     => Interval { start: 7, end: 8 }
+  "10-19"                 => Interval { start: 10, end: 20 }
+  "0-9223372036854775806" => region.all_burrows
+  "9223372036854775807"   => none
+  "19-10"                 => none
+  "-1"                    => none
+  "7-"                    => none
+}
+
+test "a status is one printable line, without the spaces around it" {
+  expect parse_status("  2 æg, adult on nest ") == "2 æg, adult on nest"
+  expect parse_status(each("", " \t")) fails Mistake.blank_status
+  expect parse_status(
+    each("egg\n2020-01-01 8 egg", "egg\u{1b}[2J")
+  ) fails Mistake.unprintable_status
+}
