@@ -1,4 +1,5 @@
 // Which updates a store accepts.
+import ./notation
 import ./page { Update }
 import ./region { Time }
 
@@ -7,6 +8,16 @@ pub type Refusal =
   | backdated(latest: Time)
   | in_future
   | too_long(max_size: Int)
+
+pub fn Refusal.message(self) -> Text {
+  match self {
+    :conflict(recorded) => "the burrow already has another status for that moment: {recorded}"
+    :backdated(latest) => "the store already has a later update, at {notation.format_time(latest)}"
+    :in_future => "that time is in the future"
+    :too_long(max_size) =>
+      "the status is longer than the {max_size} bytes that this store's pages allow"
+  }
+}
 
 // A repeat is already in the store. It's no error, so a command that was cut off can be run again.
 pub type Verdict = accept | repeat | refuse(Refusal)
