@@ -9,6 +9,7 @@ import ./split { Share }
 pub type Command =
   | init(store: cli.File, Settings)  // make an empty store in a folder
   | set(store: cli.File, burrow: Burrow, status: Text, SetOptions)  // record a burrow's status
+  | load(store: cli.File, file: cli.FileOrDash?)  // record lines of TIME BURROW STATUS, all or none
   | show(store: cli.File, ShowOptions)  // print the colony as it is, or as it was
   | history(store: cli.File, burrow: Burrow)  // print each of a burrow's updates
 

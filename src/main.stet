@@ -28,6 +28,33 @@ fn set(folder: Path, burrow: Burrow, status_text: Str, at: Time?) {
   store.commit()
 }
 
+data RefusedLine { number: Int, message: Text }
+
+const byte_order_mark = "\u{feff}"
+
+fn load(folder: Path, file: Path?) {
+  // The input is read before locking, since it may come from a query of this same store.
+  input = io.reader_or_stdin(file).read_all()
+  var store = pager.open_to_write(folder), number = 0, recorded = 0, repeated = 0
+  now = Clock.now().micros()
+  for line in (input.strip_prefix(byte_order_mark) else input).split('\n') {
+    number += 1
+    parsed = notation.parse_line(line) catch mistake {
+      fail RefusedLine { number, message: mistake.message }
+    }
+
+    update = parsed else continue
+    is_new = tree.record(edit store, update, now) catch admission.Refusal(refusal) {
+      fail RefusedLine { number, message: refusal.message() }
+    }
+
+    if is_new { recorded += 1 } else { repeated += 1 }
+  }
+
+  store.commit()
+  Console.print("{recorded} recorded, {repeated} already there")
+}
+
 // Queries return their answers, so that the store is unlocked before a slow reader gets them.
 fn show(folder: Path, options: ShowOptions) -> List<Update> {
   var store = pager.open_to_read(folder)
@@ -48,6 +75,7 @@ fn run(command: Command) {
   match command {
     :init(store, settings) => pager.create(store.path(), settings.page_size, settings.share)
     :set(store, burrow, status, options) => set(store.path(), burrow, status, options.at?.time)
+    :load(store, file) => load(store.path(), file?.path())
     :show(store, options) => print_updates(show(store.path(), options))
     :history(store, burrow) => print_updates(history(store.path(), burrow))
   }
@@ -62,6 +90,7 @@ fn main() -> u8 {
   run(command) catch failure {
     return match failure {
       Mistake(mistake) => report(refused, mistake.message)
+      RefusedLine(line) => report(refused, "line {line.number}: {line.message}")
       admission.Refusal(refusal) => report(refused, refusal.message())
       pager.Refusal(refusal) => report(refused, refusal.message)
       Damaged(damage) => report(damaged, "the store is damaged: {damage.problem}")

@@ -1,5 +1,6 @@
 // These tests run the real main on a simulated machine, whose clock starts in March 2027.
-import server/scenarios { CommandResult, run_command, wait }
+import server/scenarios { CommandResult, run_command, wait, write_file }
+import ./model { Workload }
 
 // Runs a command that has to succeed, and returns what it printed.
 fn output_of(command: Str, input: Str = "") -> Text {
@@ -85,6 +86,51 @@ test "a wrong command line exits with 2" with scenarios {
       "show colony --burrows 9-1",
     ] {
       expect run_command(command).exit_code == 2
+    }
+  })
+}
+
+test "a file is loaded, and loading it again adds nothing" with scenarios {
+  with_store(() => {
+    write_file("survey", "\u{feff}# May\r\n2025-05-01 2 egg\r\n\r\n2025-05-02 1 vacant")
+    expect output_of("load colony survey") == "2 recorded, 0 already there\n"
+    expect output_of("load colony survey") == "0 recorded, 2 already there\n"
+    expect output_of("load colony -", "2025-05-03 1 egg\n") == "1 recorded, 0 already there\n"
+    expect output_of("show colony") == "2025-05-03T00:00:00Z 1 egg\n2025-05-01T00:00:00Z 2 egg\n"
+  })
+}
+
+test "one bad line refuses the whole load" with scenarios {
+  with_store(() => {
+    expect_refusal(
+      "load colony",
+      "line 3: the status is blank",
+      "2025-05-02 1 egg\n\n2025-05-02 2\n",
+    )
+    expect_refusal(
+      "load colony",
+      "line 2: the store already has a later update, at 2025-05-02T00:00:00Z",
+      "2025-05-02 1 egg\n2025-05-01 2 egg\n",
+    )
+    expect output_of("show colony") == ""
+    expect run_command("load colony missing").exit_code == 4
+  })
+}
+
+fn lines_of(updates: [Update]) -> Text {
+  updates.map(update => "{notation.format_update(update)}\n").join("")
+}
+
+test "the commands answer as a plain list does" (workload: Workload, seed: u32) with scenarios {
+  log = model.random_log(workload, seed, 100)
+  with_store(() => {
+    expect output_of("load colony", lines_of(log[..60])) == "60 recorded, 0 already there\n"
+    expect output_of("load colony", lines_of(log)) == "40 recorded, 60 already there\n"
+    for update in [log[0], log[50], log[99]] {
+      expect output_of("show colony --at {notation.format_time(update.time)}")
+        == lines_of(model.colony_at(log, update.time))
+      expect output_of("history colony {update.burrow}")
+        == lines_of(model.history(log, update.burrow))
     }
   })
 }

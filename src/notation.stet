@@ -27,6 +27,9 @@ pub fn parse_burrows(text: Str) -> Interval? {
 }
 
 pub table Mistake    | message: Str {
+  not_utf8           | "the line isn't UTF-8"
+  bad_time           | "expected a time such as 2026-05-01 or 2026-05-01T09:30:00Z"
+  bad_burrow         | "expected a burrow's number after the time"
   blank_status       | "the status is blank"
   unprintable_status | "the status has a control character"
 }
@@ -37,6 +40,28 @@ pub fn parse_status(text: Str) -> Str {
   if status.is_empty() { fail Mistake.blank_status }
   if status.chars.any(char => char.is_unsafe_to_print()) { fail Mistake.unprintable_status }
   status
+}
+
+const blanks = ascii_set(" \t")
+
+// Returns the first word, and the rest of the text.
+fn cut_word(text: Str) -> (Str, Str) {
+  end = text.bytes.find_in(blanks) else text.size
+  (text[..end], text[end..].trim_start())
+}
+
+// Reads what `format_update` writes. Returns none for a blank line or a comment.
+pub fn parse_line(line: [u8]) -> Update? {
+  text = line.trim().utf8() else fail Mistake.not_utf8
+  if text.is_empty() or text.starts_with("#") { return none }
+
+  (time_text, rest) = cut_word(text)
+  (burrow_text, status_text) = cut_word(rest)
+  Update {
+    time: parse_time(time_text) else fail Mistake.bad_time,
+    burrow: parse_burrow(burrow_text) else fail Mistake.bad_burrow,
+    status: parse_status(status_text),
+  }
 }
 
 pub fn format_update(update: Update) -> Text {

@@ -29,3 +29,13 @@ test "a status is one printable line, without the spaces around it" {
     each("egg\n2020-01-01 8 egg", "egg\u{1b}[2J")
   ) fails Mistake.unprintable_status
 }
+
+test "a line is a time, a burrow and a status" {
+  expect parse_line(each("1970-01-01 7 one  egg", " 1970-01-01T00:00:00Z\t007\tone  egg\r"))
+    == Update { time: 0, burrow: 7, status: "one  egg" }
+  expect parse_line(each("", " \r", "# north slope")) is none
+  expect parse_line("May 7 egg") fails Mistake.bad_time
+  expect parse_line(each("1970-01-01", "1970-01-01 B7 egg")) fails Mistake.bad_burrow
+  expect parse_line("1970-01-01 7") fails Mistake.blank_status
+  expect parse_line([0xff]) fails Mistake.not_utf8
+}
