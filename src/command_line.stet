@@ -12,6 +12,8 @@ pub type Command =
   | load(store: cli.File, file: cli.FileOrDash?)  // record lines of TIME BURROW STATUS, all or none
   | show(store: cli.File, ShowOptions)  // print the colony as it is, or as it was
   | history(store: cli.File, burrow: Burrow)  // print each of a burrow's updates
+  | pages(store: cli.File)  // print the burrows and the time that each page covers
+  | check(store: cli.File)  // verify every page, and print totals
 
 pub data Settings {
   share: Share = 50,           // split a page by time if over this much of it is superseded

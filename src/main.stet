@@ -3,6 +3,7 @@ import cli
 import io
 import system
 import ./admission
+import ./audit
 import ./command_line { Command, ShowOptions }
 import ./files { Damaged }
 import ./journal { NotApplied }
@@ -11,6 +12,7 @@ import ./page { Update }
 import ./pager
 import ./query
 import ./region { Burrow, Time }
+import ./reports
 import ./tree
 
 // The exit codes. A wrong command line is 2.
@@ -67,6 +69,19 @@ fn history(folder: Path, burrow: Burrow) -> List<Update> {
   query.history(edit store, burrow)
 }
 
+fn pages(folder: Path) -> Text {
+  var store = pager.open_to_read(folder)
+  reports.tree_outline(audit.survey(edit store))
+}
+
+fn check(folder: Path) -> Text {
+  var store = pager.open_to_read(folder)
+  summaries = audit.survey(edit store)
+  reports.totals(store.header, summaries)
+}
+
+fn print(text: Str) { io.with_stdout(add => add(text)) }
+
 fn print_updates(updates: [Update]) {
   io.with_stdout(add => for update in updates { add("{notation.format_update(update)}\n") })
 }
@@ -78,6 +93,8 @@ fn run(command: Command) {
     :load(store, file) => load(store.path(), file?.path())
     :show(store, options) => print_updates(show(store.path(), options))
     :history(store, burrow) => print_updates(history(store.path(), burrow))
+    :pages(store) => print(pages(store.path()))
+    :check(store) => print(check(store.path()))
   }
 }
 

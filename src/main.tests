@@ -134,3 +134,34 @@ test "the commands answer as a plain list does" (workload: Workload, seed: u32) 
     }
   })
 }
+
+test "pages and check show a key split and then a time split" with scenarios {
+  // Four of these updates fill a page.
+  status = "x".repeat(28)
+  var input = ""
+  for day, burrow in [1, 2, 3, 4, 1, 1, 1] { input.add("2025-05-0{day + 1} {burrow} {status}\n") }
+
+  with_store(() => {
+    expect output_of("init eager --page-size 256 --share 40") == ""
+    expect output_of("load eager", input) == "7 recorded, 0 already there\n"
+    expect output_of("pages eager") == """
+      current page 1: burrows 0 and up, the start to now, 3 children
+        sealed page 0: burrows 0-2, the start to 2025-05-07T00:00:00Z, 4 entries, 0 copied
+        current page 3: burrows 0-2, 2025-05-07T00:00:00Z to now, 2 entries, 1 copied
+        current page 2: burrows 3 and up, the start to now, 2 entries, 0 copied
+
+      """
+    expect output_of("check eager") == """
+      page size: 256
+      share: 40%
+      updates: 7
+      copied entries: 1
+      levels: 2
+      current pages: 3
+      sealed pages: 1
+      key splits: 1
+      time splits: 1
+
+      """
+  })
+}

@@ -1,6 +1,7 @@
 import io
 import system { FakeDisk }
 import ./admission { Refusal }
+import ./audit
 import ./model { Workload }
 import ./region { Interval, all_burrows }
 import ./split { Share }
@@ -15,6 +16,9 @@ fn save(updates: [Update]) {
 
 fn expect_answers_of(log: [Update]) {
   var store = pager.open_to_read("store")
+  leaves = audit.survey(edit store).filter(summary => summary.level == 0)
+  expect leaves.sum(leaf => leaf.entries - leaf.copies) == log.size
+
   middle = Interval { start: 10, end: 21 }
   for time in log[0].time - 1..=log[log.size - 1].time + 1 {
     colony = model.colony_at(log, time)

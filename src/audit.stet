@@ -1,0 +1,79 @@
+// Reads every page of a store, and checks that together they make a sound tree.
+import ./files { Damaged }
+import ./header { root }
+import ./page { Entry, Page, PageNumber }
+import ./pager { Pager }
+import ./region { Interval, Region }
+
+pub data PageSummary {
+  number: PageNumber,
+  region: Region,
+  level: u8,
+  entries: Size,
+  copies: Size,  // of those entries, the ones that begin in another page
+}
+
+fn width(interval: Interval) -> i128 { i128(interval.end) - i128(interval.start) }
+
+fn area(of: Region) -> i128 { width(of.burrows) * width(of.times) }
+
+fn corner(entry: Entry) -> (Int, Int) { (entry.region.burrows.start, entry.region.times.start) }
+
+// Says what's wrong with a page's entries, if anything is.
+fn flaw(holder: Page) -> Str? {
+  var covered: i128 = 0
+  for at, entry in holder.entries {
+    if not entry.region.overlaps(holder.region) { return "has an entry that's outside it" }
+    if at > 0 and corner(holder.entries[at - 1]) >= corner(entry) { return "is out of order" }
+    if holder.entries[..at].any(earlier => earlier.region.overlaps(entry.region)) {
+      return "has entries that overlap"
+    }
+
+    covered += area(entry.region.intersection(holder.region))
+  }
+
+  if holder.is_leaf() { return none }
+  if covered != area(holder.region) { return "has a gap between its children" }
+  if not holder.region.is_current() and holder.entries.any(entry => entry.region.is_current()) {
+    return "has a current child"
+  }
+
+  none
+}
+
+type Walk { summaries: List<PageSummary> = [], seen: Set<(Bool, PageNumber)> = Set() }
+
+fn Walk.visit(edit self, edit store: Pager, holder: Page, number: PageNumber) {
+  // A split of an index page gives the sealed children that straddle its cut a second parent.
+  if not @seen.add((holder.region.is_current(), number)) { return }
+  if flaw(holder) is some(found) {
+    fail Damaged { problem: "{page.name(holder.region, number)} {found}" }
+  }
+
+  @summaries.push(PageSummary {
+    number,
+    region: holder.region,
+    level: holder.level,
+    entries: holder.entries.size,
+    copies: holder.entries.count(entry => not entry.begins_in(holder.region)),
+  })
+
+  if holder.is_leaf() { return }
+
+  for entry in holder.entries {
+    child = store.child(holder, entry)
+    @visit(edit store, child.value, entry.child_number())
+  }
+}
+
+// Lists each page once, after its first parent. Fails if the store is damaged.
+pub fn survey(edit store: Pager) -> List<PageSummary> {
+  var walk = Walk {}
+  top = store.current(root)
+  walk.visit(edit store, top.value, root)
+  if walk.summaries.size != store.header.current_end - root + store.header.sealed_end {
+    fail Damaged { problem: "some pages aren't in the tree" }
+  }
+
+  walk.summaries
+}

@@ -1,0 +1,59 @@
+// What the commands `pages` and `check` print.
+import ./audit { PageSummary }
+import ./header { Header }
+import ./notation { format_time }
+import ./page
+import ./region { Interval, all_times, unbounded }
+
+fn describe_burrows(burrows: Interval) -> Text {
+  if burrows.end == unbounded {
+    "{burrows.start} and up"
+  } else {
+    "{burrows.start}-{burrows.end - 1}"
+  }
+}
+
+fn describe_times(times: Interval) -> Text {
+  start = if times.start == all_times.start { "the start" } else { format_time(times.start) }
+  end = if times.end == unbounded { "now" } else { format_time(times.end) }
+  "{start} to {end}"
+}
+
+fn describe_contents(summary: PageSummary) -> Text {
+  if summary.level > 0 { return summary.entries.with_noun("child", "children") }
+  "{summary.entries.with_noun("entry", "entries")}, {summary.copies} copied"
+}
+
+// Has a line for each page, indented below its parent. The root comes first.
+pub fn tree_outline(pages: [PageSummary]) -> Text {
+  var outline = ""
+  for summary in pages {
+    outline.add("  ".repeat(pages[0].level - summary.level))
+    outline.add("{page.name(summary.region, summary.number)}: ")
+    outline.add("burrows {describe_burrows(summary.region.burrows)}, ")
+    outline.add("{describe_times(summary.region.times)}, {describe_contents(summary)}\n")
+  }
+
+  outline
+}
+
+pub fn totals(settings: Header, pages: [PageSummary]) -> Text {
+  leaves = pages.filter(summary => summary.level == 0)
+  copies = leaves.sum(leaf => Int(leaf.copies))
+  levels = Int(pages[0].level) + 1
+  current_pages = pages.count(summary => summary.region.is_current())
+
+  // Each time split seals one page. Each key split adds a current page, and so does each level.
+  """
+    page size: {settings.page_size}
+    share: {settings.share}%
+    updates: {leaves.sum(leaf => Int(leaf.entries)) - copies}
+    copied entries: {copies}
+    levels: {levels}
+    current pages: {current_pages}
+    sealed pages: {pages.size - current_pages}
+    key splits: {current_pages - levels}
+    time splits: {pages.size - current_pages}
+
+    """
+}
