@@ -1,5 +1,8 @@
 // These tests run the real main on a simulated machine, whose clock starts in March 2027.
-import server/scenarios { CommandResult, run_command, wait, write_file }
+import server/scenarios {
+  CommandResult, check_all_or_nothing, check_concurrent, power_loss, read_file_bytes, run_command,
+  wait, write_file,
+}
 import ./model { Workload }
 
 // Runs a command that has to succeed, and returns what it printed.
@@ -163,5 +166,137 @@ test "pages and check show a key split and then a time split" with scenarios {
       time splits: 1
 
       """
+  })
+}
+
+// In the smallest pages, its first 12 updates already leave sealed pages behind.
+fn busy_log() -> List<Update> { model.random_log(:one_busy_burrow, 1, 36) }
+
+fn with_busy_store(scene: fn()) {
+  with_store(() => {
+    _ = output_of("load colony", lines_of(busy_log()[..12]))
+    write_file("more", lines_of(busy_log()[12..]))
+    scene()
+  })
+}
+
+const state_queries: List<Text> = [
+  "show colony",
+  "show colony --at 1969-12-31T23:59:59.999985Z",
+  "history colony 20",
+  "pages colony",
+]
+
+// The counts that `check` prints, by name.
+fn totals() -> Map<Text, Int> {
+  var counts = Map<Text, Int>()
+  for line in output_of("check colony").lines() {
+    (name, value) = line.cut_text(": ")
+    if value?.to_int() is some(count) { counts[name] = count }
+  }
+
+  counts
+}
+
+test "the load in the tests below splits pages both ways, and adds a level" with scenarios {
+  with_busy_store(() => {
+    before = totals()
+    _ = output_of("load colony more")
+    after = totals()
+    for name in ["levels", "key splits", "time splits"] {
+      expect before.get(name) is some(earlier)
+        and after.get(name) is some(later)
+        and 0 < earlier < later
+    }
+  })
+}
+
+test "whatever fails, a load that splits pages happens whole or not at all" with scenarios {
+  with_busy_store(() => check_all_or_nothing("load colony more", reads: state_queries))
+}
+
+test "whatever fails, a single update happens whole or not at all" with scenarios {
+  with_busy_store(() => {
+    check_all_or_nothing("set colony 20 egg --at 2025-05-01", reads: state_queries)
+  })
+}
+
+test "whatever fails, init makes a whole store or none" with scenarios {
+  scenarios.run(main, autostart: false, () => {
+    check_all_or_nothing("init colony", reads: ["check colony"])
+  })
+}
+
+test "whatever fails, the past stays as it was, and later updates last" with scenarios {
+  log = busy_log()
+  last = Update { time: 1_000_000, burrow: 20, status: "fledged" }
+  with_busy_store(() => {
+    is_acknowledged = simulate(() => run_command("load colony more").exit_code == 0)
+
+    // A different command follows, which mustn't build on anything that the failure left unsaved.
+    _ = output_of("load colony", lines_of([last]))
+    power_loss()
+
+    history = output_of("history colony 20")
+    is_loaded = history == lines_of(model.history(log + [last], 20))
+    expect is_loaded or not is_acknowledged
+    saved = copy if is_loaded { log[..] } else { log[..12] }
+    expect history == lines_of(model.history(saved + [last], 20))
+    for update in [log[3], log[11], log[24]] {
+      expect output_of("show colony --at {notation.format_time(update.time)}")
+        == lines_of(model.colony_at(saved, update.time))
+    }
+
+    _ = output_of("check colony")
+  })
+}
+
+table Concurrent | arguments: Str {
+  load           | "load colony more"
+  set            | "set colony 20 egg --at 2025-05-01"
+  set_other      | "set colony 21 vacant --at 2025-05-01"
+  history        | "history colony 20"
+  check          | "check colony"
+}
+
+test "two commands at once act as if one ran after the other" (
+  first: Concurrent,
+  second: Concurrent,
+) with scenarios {
+  with_busy_store(() => check_concurrent(first.arguments, second.arguments, reads: state_queries))
+}
+
+test "of two inits at once, one makes the store" with scenarios {
+  scenarios.run(main, autostart: false, () => {
+    check_concurrent("init colony --share 10", "init colony --share 90", reads: ["check colony"])
+  })
+}
+
+table StoreFile | path: Str {
+  current       | "colony/current"
+  sealed        | "colony/sealed"
+}
+
+test "damage is reported, and never changes an answer" (
+  file: StoreFile,
+  position: u16,
+  is_cut: Bool,
+) with scenarios {
+  with_busy_store(() => {
+    answers = state_queries.map(command => output_of(command))
+    var contents = read_file_bytes(file.path) else panic("the store has this file")
+    at = Int(position) % contents.size
+    if is_cut { contents.truncate(at) } else { contents[at] ^= 0x10 }
+    write_file(file.path, contents)
+
+    expect run_command("check colony").exit_code == 3
+    for index, command in state_queries {
+      result = run_command(command)
+      if result.exit_code == 0 {
+        expect result.stdout == answers[index]
+      } else {
+        expect result.exit_code == 3 and result.stdout == ""
+      }
+    }
   })
 }
