@@ -24,9 +24,9 @@ pub type Verdict = accept | repeat | refuse(Refusal)
 
 pub data Limits { latest: Time?, now: Time, max_status_size: Int }
 
-// `in_force` is the burrow's last update at or before this one's time.
-pub fn judge(update: Update, in_force: Update?, limits: Limits) -> Verdict {
-  spec is_taken = in_force is some(other) and other.time == update.time
+// `recorded` is the status that the burrow already has for this exact time.
+pub fn judge(update: Update, recorded: Str?, limits: Limits) -> Verdict {
+  spec is_taken = recorded is not none
   spec is_backdated = limits.latest is some(newest) and update.time < newest
 
   // The past is never rewritten, and a mistyped year can't lock out the updates until then.
@@ -39,14 +39,10 @@ pub fn judge(update: Update, in_force: Update?, limits: Limits) -> Verdict {
     (result == :accept) == (update.status.size <= limits.max_status_size)
   }
 
-  claim (result == :repeat) == (is_taken and in_force?.status == update.status)
+  claim (result == :repeat) == (recorded == update.status)
 
-  if in_force is some(recorded) and recorded.time == update.time {
-    return if recorded.status == update.status {
-      :repeat
-    } else {
-      :refuse(:conflict(recorded.status))
-    }
+  if recorded is some(status) {
+    return if status == update.status { :repeat } else { :refuse(:conflict(status)) }
   }
 
   if limits.latest is some(latest) and update.time < latest { return :refuse(:backdated(latest)) }

@@ -98,19 +98,27 @@ fn insert(edit store: Pager, update: Update) {
   }
 }
 
+// Returns the status that the store already has for this update's burrow and exact time.
+fn recorded_status(edit store: Pager, update: Update) -> Text? {
+  // Most updates are later than all the others, and need no search.
+  if update.time > try store.header.latest { return none }
+
+  in_force = try query.colony_at(edit store, only(update.burrow), update.time).pop()
+  if in_force.time == update.time { in_force.status } else { none }
+}
+
 // Adds an update, or fails with the reason for refusing it. Returns false if it was already there.
 // `now` is the time on the clock.
 pub fn record(edit store: Pager, update: Update, now: Time) -> Bool {
   claim before insert(update: inserted) { last admission.judge(update: inserted) returned :accept }
 
-  in_force = query.colony_at(edit store, only(update.burrow), update.time).pop()
   limits = Limits {
     latest: store.header.latest,
     now,
     max_status_size: page_format.max_status_size(store.header.page_size),
   }
 
-  match admission.judge(update, in_force, limits) {
+  match admission.judge(update, recorded_status(edit store, update), limits) {
     :accept => insert(edit store, update)
     :repeat => return false
     :refuse(reason) => fail reason
