@@ -300,3 +300,21 @@ test "damage is reported, and never changes an answer" (
     }
   })
 }
+
+test "the extremes of burrow, time and status, in the largest pages" with scenarios {
+  scenarios.run(main, autostart: false, () => {
+    _ = output_of("init colony --page-size 65536")
+    longest = "x".repeat(32_722)
+    lines = ["0000", "0001", "1969", "2026"].map(year => {
+      "{year}-01-01T00:00:00Z 9223372036854775806 {longest}\n"
+    })
+
+    _ = output_of("load colony", lines.join(""))
+    expect output_of("history colony 9223372036854775806") == lines.join("")
+    expect output_of("show colony --at 9999-12-31") == lines[3]
+    expect output_of("show colony --at 0000-01-01") == lines[0]
+    expect run_command("set colony 0 {longest}x").exit_code == 1
+    expect run_command("set colony 9223372036854775807 egg").stderr
+      == "burrows: BURROW: must be a number from 0 to 9223372036854775806 (see --help)\n"
+  })
+}

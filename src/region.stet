@@ -3,7 +3,7 @@
 // Stands for the open end of an interval, so no burrow or time has this value.
 pub const unbounded = Int.max_value()
 
-pub type Burrow = Int where 0 <= it < unbounded
+pub type Burrow = Int where 0 <= it < unbounded, "must be a number from 0 to 9223372036854775806"
 
 // Microseconds since the start of 1970.
 pub type Time = Int where it < unbounded
