@@ -35,7 +35,10 @@ pub fn commit(folder: Path, change: Change) {
   // No page is touched until the journal is safe, and the journal stays until the pages are.
   claim before io.File.resize(_, _) { io.save returned _ }
   claim before io.File.write_at(_, _, _) { io.save returned _ and io.File.sync never called }
-  claim before io.remove(_, _) { io.File.sync returned _ }
+  claim before io.remove(_, _) {
+    any io.File.sync(synced) returned _ { synced.name == files.current(folder).display() }
+  }
+
   claim if succeeds { io.save returned _ }
 
   io.save(files.journal(folder), files.with_checksum(bytes.encode(change)))

@@ -185,7 +185,9 @@ pub fn Pager.set_latest(edit self, time: Time) { @header.latest = time }
 pub fn Pager.commit(take self) {
   // The journal never refers to a sealed page that a power cut could lose.
   spec has_sealed = (old @header).sealed_end > (old @committed).sealed_end
-  claim before journal.commit(_, _) { not has_sealed or io.File.sync returned _ }
+  claim before journal.commit(_, _) {
+    not has_sealed or any io.File.sync(synced) returned _ { synced.name == (old @sealed_file).name }
+  }
 
   if @changed.is_empty() { return }
   if @header.sealed_end > @committed.sealed_end { @sealed_file.sync() }
