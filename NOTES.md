@@ -9,10 +9,31 @@
   a key split would free no room. That is the only exception to the spec's rule.
 
 ## Rules that must always hold
-1. Asking about a past moment gives the same answer before and after any split, kill or later update.
+1. Asking about a past moment gives the same answer before and after any split or kill, and no update
+   changes the answer for a moment before the store's latest update.
 2. A burrow's history lists each of its updates exactly once, oldest first, however often it was copied.
 3. A full page splits by time when its superseded entries exceed the chosen share, and otherwise by key.
 4. An update that was acknowledged is never lost, and a command that is cut off saves all of its
    updates or none.
 5. A sealed page never changes.
-6. A damaged file is reported, and never gives a wrong answer.
+6. Garbled or missing bytes are reported, and never give a wrong answer.
+
+## Other rules
+- Several burrows may be updated at the same moment, but one burrow has one status for each moment. To
+  correct a status, record another at a later time.
+- An update that's already there, with the same time, burrow and status, is passed over. So a `load`,
+  or a `set` with `--at`, can safely be run again.
+- An update may not be later than the machine's clock, as a mistyped year would block all others.
+- Times are kept to the microsecond. A query for a future moment gives the present.
+- A burrow is a number from 0 to 2^63 - 2. It appears with its first update, and is never removed.
+- A status is trimmed, can't be blank or have control characters, and has to fit in a page twice. That
+  allows 2,002 bytes in the default pages, and 82 in the smallest.
+- `load` skips blank lines and those that start with `#`. It holds its whole input in memory.
+- The share counts entries, not bytes. It and the page size are fixed by `init`.
+- In an index page, a child counts as superseded if it ended by the start of the oldest current child,
+  since only those can move to a sealed page.
+- A writer waits for all other commands on its store, and a query waits only for a writer.
+- If a commit fails after its journal is saved, the command exits with 4 and says that its updates
+  are saved. The next writer finishes it.
+- A command that's refused or cut off may leave unused pages at the end of `sealed`, until the next
+  `set` or `load` drops them.
