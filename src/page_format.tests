@@ -29,6 +29,12 @@ test "the smallest page holds two of its longest statuses, to the last byte but 
   expect free_bytes(leaf, 256) == 1 and image[254..] == ['x', 0] and decode(image, 1) == leaf
 }
 
+test "a page is refused if any bit of its number is wrong" {
+  image = encode(leaf_of([(1, "egg")]), 0, 256)
+  expect decode(image, 0) is not none
+  for bit in 0..=56 { expect decode(image, 1 << bit) is none }
+}
+
 test "a page with any byte changed, cut short or in the wrong place is refused" {
   image = encode(leaf_of([(1, "egg"), (1, "chick")]), 1, 256)
   expect decode(image, 2) is none

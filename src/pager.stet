@@ -139,6 +139,10 @@ pub fn Pager.sealed(edit self, number: PageNumber) -> Frozen<Page> {
 
 // Reads the page that an entry of an index page refers to.
 pub fn Pager.child(edit self, parent: Page, entry: Entry) -> Frozen<Page> {
+  claim if succeeds {
+    result.region == entry.region and result.level == parent.level - 1
+  }
+
   number = entry.child_number()
   found = if entry.region.is_current() { @current(number) } else { @sealed(number) }
   if found.region != entry.region or found.level != Int(parent.level) - 1 {

@@ -45,3 +45,17 @@ test "a page that doesn't cover what its parent says is reported" {
   store.change(2, leaf => leaf.region.times.start = 6)
   expect history(edit store, 7) fails Damaged { .. }
 }
+
+test "a page that isn't one level below its parent is reported" {
+  var store = split_store()
+  store.change(root, top => top.level = 2)
+  expect colony_at(edit store, all_burrows, each(4, present)) fails Damaged { .. }
+}
+
+test "a page that's its own child is reported" {
+  var store = split_store()
+  store.change(root, top => top.entries = [Entry { region: top.region, content: :child(root) }])
+  expect history(edit store, 7) fails Damaged {
+    problem: "current page 1 isn't the one that its parent expects",
+  }
+}
