@@ -69,7 +69,7 @@ fn Walk.visit(edit self, edit store: Pager, holder: Page, number: PageNumber) {
 // Lists each page once, after its first parent. Fails if the store is damaged.
 pub fn survey(edit store: Pager) -> List<PageSummary> {
   var walk = Walk {}
-  top = store.current(root)
+  top = store.root_page()
   walk.visit(edit store, top.value, root)
   if walk.summaries.size != store.header.current_end - root + store.header.sealed_end {
     fail Damaged { problem: "some pages aren't in the tree" }

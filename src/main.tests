@@ -277,6 +277,19 @@ table StoreFile | path: Str {
   sealed        | "colony/sealed"
 }
 
+// Each query has to give its answer from before the damage, or else report it.
+fn expect_no_wrong_answer(answers: [Text]) {
+  expect run_command("check colony").exit_code == 3
+  for index, command in state_queries {
+    result = run_command(command)
+    if result.exit_code == 0 {
+      expect result.stdout == answers[index]
+    } else {
+      expect result.exit_code == 3 and result.stdout == ""
+    }
+  }
+}
+
 test "damage is reported, and never changes an answer" (
   file: StoreFile,
   position: u16,
@@ -288,15 +301,32 @@ test "damage is reported, and never changes an answer" (
     at = Int(position) % contents.size
     if is_cut { contents.truncate(at) } else { contents[at] ^= 0x10 }
     write_file(file.path, contents)
+    expect_no_wrong_answer(answers)
+  })
+}
 
-    expect run_command("check colony").exit_code == 3
-    for index, command in state_queries {
-      result = run_command(command)
-      if result.exit_code == 0 {
-        expect result.stdout == answers[index]
-      } else {
-        expect result.exit_code == 3 and result.stdout == ""
-      }
+// Both files count their pages from 0, so such a page has the right checksum.
+test "a page that lands at its own place in the other file is reported" with scenarios {
+  (from, to) = each((StoreFile.sealed, StoreFile.current), (StoreFile.current, StoreFile.sealed))
+  at = 256 * each(0..4)
+  with_busy_store(() => {
+    _ = output_of("load colony more")
+    answers = state_queries.map(command => output_of(command))
+    source = read_file_bytes(from.path) else panic("the store has this file")
+    target = read_file_bytes(to.path) else panic("the store has this file")
+    write_file(to.path, concat([target[..at], source[at..at + 256], target[at + 256..]]))
+    expect_no_wrong_answer(answers)
+  })
+}
+
+test "a writer doesn't build on a sealed page in the root's place" with scenarios {
+  with_busy_store(() => {
+    sealed = read_file_bytes("colony/sealed") else panic("the store has this file")
+    current = read_file_bytes("colony/current") else panic("the store has this file")
+    write_file("colony/current", concat([current[..256], sealed[256..512], current[512..]]))
+    expect run_command("set colony 20 egg") == CommandResult {
+      exit_code: 3,
+      stderr: "burrows: the store is damaged: current page 1 isn't the root\n",
     }
   })
 }

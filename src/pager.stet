@@ -137,6 +137,19 @@ pub fn Pager.sealed(edit self, number: PageNumber) -> Frozen<Page> {
   frozen
 }
 
+// Reads the root. It has no parent to say what it covers, and a sealed page that had the same
+// number would pass its checksum.
+pub fn Pager.root_page(edit self) -> Frozen<Page> {
+  claim if succeeds { result.region == region.everything }
+
+  found = @current(root)
+  if found.region != region.everything {
+    fail Damaged { problem: "current page {root} isn't the root" }
+  }
+
+  found
+}
+
 // Reads the page that an entry of an index page refers to.
 pub fn Pager.child(edit self, parent: Page, entry: Entry) -> Frozen<Page> {
   claim if succeeds {

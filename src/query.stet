@@ -1,6 +1,5 @@
 // The questions that a store answers. Each is a search of the tree for a window of burrows and
 // time.
-import ./header { root }
 import ./page { Entry, Page, Update }
 import ./pager { Pager }
 import ./region { Burrow, Interval, Region, Time, all_times, only, unbounded }
@@ -32,7 +31,7 @@ fn search(
 
 fn search_tree(edit store: Pager, window: Region, wanted: Wanted) -> List<Update> {
   var found = List<Update>()
-  top = store.current(root)
+  top = store.root_page()
   search(edit store, top.value, window, wanted, edit found)
   found
 }

@@ -1,5 +1,6 @@
 import system { FakeDisk }
 import ./files { Damaged }
+import ./header { root }
 import ./region { all_burrows }
 import ./split
 

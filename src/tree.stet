@@ -17,7 +17,7 @@ data Link { parent: PageNumber, position: Size, child: PageNumber }
 
 // Returns the links from the root down to a burrow's current leaf.
 fn path_to_leaf(edit store: Pager, burrow: Burrow) -> List<Link> {
-  var path = List<Link>(), parent = root, holder = store.current(root)
+  var path = List<Link>(), parent = root, holder = store.root_page()
   while not holder.is_leaf() {
     position = holder.find(burrow, present)
       else fail Damaged { problem: "current page {parent} has no child for burrow {burrow}" }
