@@ -18,11 +18,16 @@ pub data NotApplied { cause: io.Error }
 
 // Returns the change of a commit that was cut off. The file is only right with these writes on top.
 pub fn pending(folder: Path) -> Change? {
-  saved = io.read(files.journal(folder)) catch io.Error { reason: :missing, .. } { return none }
-  change = decode(saved) else fail Damaged { problem: "the journal can't be read" }
-
   // Its writer may have been killed before syncing the name. No answer may rest on a journal that a
   // power cut could still take away.
+  claim if succeeds and result is not none {
+    any io.sync(synced) returned _ { synced == folder }
+  }
+
+  claim before io.sync(_) { io.read returned _ }
+
+  saved = io.read(files.journal(folder)) catch io.Error { reason: :missing, .. } { return none }
+  change = decode(saved) else fail Damaged { problem: "the journal can't be read" }
   io.sync(folder)
   change
 }

@@ -43,3 +43,13 @@ test "a damaged journal is reported" {
   io.save("store/journal", saved)
   expect pending("store") fails Damaged { .. }
 }
+
+test "a journal that has been read outlasts a power cut, even if its writer never synced its name" {
+  change = prepare()
+  file = io.create_new("store/journal", replacing: none)
+  file.add(files.with_checksum(bytes.encode(change)))
+  file.sync()
+  expect pending("store") == change
+  Disk.restart(0)
+  expect pending("store") == change
+}

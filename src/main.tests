@@ -251,6 +251,15 @@ test "whatever fails, the past stays as it was, and later updates last" with sce
   })
 }
 
+test "whatever fails, a power cut doesn't take back an answer that was given since" with scenarios {
+  with_busy_store(() => {
+    _ = simulate(() => run_command("load colony more"))
+    answers = state_queries.map(command => output_of(command))
+    power_loss()
+    expect state_queries.map(command => output_of(command)) == answers
+  })
+}
+
 table Concurrent | arguments: Str {
   load           | "load colony more"
   set            | "set colony 20 egg --at 2025-05-01"
