@@ -16,6 +16,10 @@ fn latest_cut(full: Page, now: Time) -> Int {
     if not full.is_leaf() and entry.region.is_current() { result <= entry.region.times.start }
   }
 
+  claim result == now or any entry in full.entries {
+    entry.region.is_current() and result == entry.region.times.start
+  }
+
   var cut: Int = now
   if full.is_leaf() { return cut }
 
@@ -31,9 +35,20 @@ pub fn choose_cut(full: Page, share: Share, now: Time) -> Cut {
   // A leaf splits by time when its superseded entries exceed the share, and otherwise by key,
   // unless it has just one burrow.
   spec superseded = full.entries.count(entry => entry.region.times.end <= now)
-  spec burrow_count = full.entries.count(entry => entry.region.is_current())
+  spec current_count = full.entries.count(entry => entry.region.is_current())
   claim if full.is_leaf() {
-    (result is :time(_)) == (100 * superseded > share * full.entries.size or burrow_count < 2)
+    (result is :time(_)) == (100 * superseded > share * full.entries.size or current_count < 2)
+  }
+
+  // So does an index page, where a child is superseded if it ended before any current one began.
+  spec passed = full.entries.count(entry => {
+    entry.region.times.end <= now and every other in full.entries {
+      if other.region.is_current() { entry.region.times.end <= other.region.times.start }
+    }
+  })
+
+  claim if not full.is_leaf() {
+    (result is :time(_)) == (100 * passed > share * full.entries.size or current_count < 2)
   }
 
   // Nothing is sealed that could still change: neither the present, nor a current child.

@@ -41,6 +41,11 @@ fn entry_for(child: Page, number: PageNumber) -> Entry {
 
 // The second half stays in the child's place. The first is sealed if the split is by time.
 fn split_child(edit store: Pager, link: Link, now: Time) {
+  // Every page, at any level, is cut by the store's own share.
+  claim before split.divide(whole, cut) {
+    cut == split.choose_cut(whole, (old store).header.share, now)
+  }
+
   full = store.current(link.child)
   (first, second) = split.divide(full.value, split.choose_cut(full.value, store.header.share, now))
   first_number = if first.region.is_current() {

@@ -59,6 +59,24 @@ test "a full leaf splits by time only if its superseded entries exceed the share
   expect store.current(root).entries.size == 2
 }
 
+test "a full index page splits by time only if its superseded children exceed the share" {
+  superseded = each(1, 2, 3)
+  is_exceeded = each(true, false)
+  pager.create("store", 256, 20 * superseded - Int(is_exceeded))
+
+  // Two of these fill a leaf, and five children fill the root. One burrow's updates seal the
+  // superseded children, and then new burrows add current ones until there's a sixth.
+  burrows = List.filled(1 + 2 * superseded, 0) + List.filled_by(6 - superseded, at => at + 1)
+  save(List.filled_by(burrows.size, time => {
+    Update { time, burrow: burrows[time], status: "x".repeat(82) }
+  }))
+
+  var store = pager.open_to_read("store")
+  top = store.root_page()
+  expect top.level == 2
+  expect top.entries.map(half => half.region.is_current()) == [not is_exceeded, true]
+}
+
 test "an update is new, a repeat, or refused with the reason" {
   pager.create("store", 256, 50)
   egg = Update { time: 10, burrow: 1, status: "egg" }
