@@ -1,0 +1,66 @@
+#!/bin/sh
+# Has strace kill a real load before each system call that changes a file. large.sh can only aim a
+# kill at a commit as a whole, while these land between any two of its writes.
+set -e
+
+if ! strace -o /dev/null true 2> /dev/null; then
+  echo 'strace is missing, or may not trace here' > "$SKIP_FILE"
+  exit 0
+fi
+
+awk 'BEGIN {
+  for (second = 0; second < 60; second++)
+    printf "2025-05-01T00:00:%02dZ %d %050d\n", second, second % 2 ? 20 : second % 14, second
+}' > updates
+
+answers() {
+  "$PROGRAM" check "$1"
+  "$PROGRAM" show "$1"
+  "$PROGRAM" show "$1" --at 2025-05-01T00:00:15Z
+  "$PROGRAM" history "$1" 20
+}
+
+"$PROGRAM" init before --page-size 256
+head -n 30 updates | "$PROGRAM" load before > /dev/null
+cp -R before after
+"$PROGRAM" load after updates > /dev/null
+answers before > answers_before
+answers after > answers_after
+
+unsaved=0
+half_written=0
+for call in pwrite64 fsync ftruncate /^rename /^unlink; do
+  for count in $(seq 200); do
+    rm -rf colony
+    cp -R before colony
+    code=0
+    strace -o /dev/null -f -e "inject=$call:signal=KILL:when=$count" \
+      "$PROGRAM" load colony updates > /dev/null 2>&1 || code=$?
+    if [ "$code" -eq 0 ]; then break; fi
+    test "$code" -eq 137
+
+    # The load takes effect just when its journal appears.
+    if [ -e colony/journal ]; then
+      answers colony | cmp - answers_after
+      if ! cmp -s colony/current before/current && ! cmp -s colony/current after/current; then
+        half_written=$((half_written + 1))
+      fi
+    else
+      answers colony | cmp - answers_before
+      unsaved=$((unsaved + 1))
+    fi
+
+    "$PROGRAM" load colony updates > /dev/null
+    cmp colony/current after/current
+    cmp colony/sealed after/sealed
+    test "$(ls -A colony | wc -l)" -eq 2
+  done
+
+  # The load made this call, and the kills ran past the last one.
+  test "$count" -gt 1
+  test "$code" -eq 0
+done
+
+echo "$unsaved kills came before the journal, and $half_written while pages were being overwritten"
+test "$unsaved" -gt 0
+test "$half_written" -gt 0
