@@ -29,6 +29,13 @@ pub fn Entry.update(self) -> Update {
   Update { time: @region.times.start, burrow: @region.burrows.start, status }
 }
 
+pub spec fn Entry.is_from(self, update: Update) -> Bool {
+  @region.burrows.start == update.burrow
+    and @region.times.start == update.time
+    and @content is :status(status)
+    and status == update.status
+}
+
 // What messages call the page that has this region and number.
 pub fn name(area: Region, number: PageNumber) -> Text {
   "{if area.is_current() { "current" } else { "sealed" }} page {number}"
@@ -47,6 +54,55 @@ pub fn Page.is_leaf(self) -> Bool { @level == 0 }
 pub spec fn Page.answers(self, burrow: Int, time: Int, content: Content) -> Bool {
   @region.has(burrow, time)
     and any entry in @entries { entry.region.has(burrow, time) and entry.content == content }
+}
+
+// Whether this page says that an update was in force at a time. A history lists just the updates
+// that are in force at their own times.
+pub spec fn Page.holds(self, update: Update, time: Int) -> Bool {
+  @region.has(update.burrow, time)
+    and any entry in @entries { entry.is_from(update) and entry.region.times.has(time) }
+}
+
+// What's true of every page in a store that has no update later than `now`.
+pub spec fn Page.is_sound(self, now: Int) -> Bool {
+  @region.times.start <= now
+    and @is_in_order()
+    and (every entry in @entries { @may_have(entry, now) })
+    and (@is_leaf() or @is_covered())
+}
+
+pub spec fn Page.is_in_order(self) -> Bool {
+  every j in 0..@entries.size, i in 0..j {
+    @entries[i].region.precedes(@entries[j].region)
+      and (not @is_leaf() or @entries[i].region.burrows.start <= @entries[j].region.burrows.start)
+  }
+}
+
+pub spec fn Page.may_have(self, entry: Entry, now: Int) -> Bool {
+  area = entry.region
+  is_right_kind = if @is_leaf() {
+    entry.content is :status(_)
+      and 0 <= area.burrows.start
+      and area.burrows.end == area.burrows.start + 1
+  } else {
+    // A current child has one parent, which can follow its splits.
+    entry.content is :child(_)
+      and (not area.is_current() or (@region.is_current() and @region.burrows.covers(area.burrows)))
+  }
+
+  is_right_kind
+    and area.overlaps(@region)
+    and area.times.start <= now
+    and (area.is_current() or area.times.end <= now)
+}
+
+// Whether there's an entry for every point in the page's region.
+pub spec fn Page.is_covered(self) -> Bool {
+  every burrow: Int, time: Int {
+    if @region.has(burrow, time) {
+      any entry in @entries { entry.region.has(burrow, time) }
+    }
+  }
 }
 
 // Returns the position of the entry that holds for a burrow at a time.
@@ -70,6 +126,17 @@ spec fn Page.comes_before(self, update: Update) -> Bool {
   }
 }
 
+// Whether this is the update's current leaf, and its burrow has no other update for that moment.
+pub spec fn Page.is_ready_for(self, update: Update) -> Bool {
+  @is_leaf()
+    and @is_sound(update.time)
+    and @region.is_current()
+    and @region.burrows.has(update.burrow)
+    and every entry in @entries {
+      not entry.begins_in(region.point(update.burrow, update.time))
+    }
+}
+
 // Adds an update to a current leaf, and ends the entry that it supersedes. The update has to be
 // later than the burrow's others.
 pub fn Page.record(edit self, update: Update) {
@@ -88,6 +155,27 @@ pub fn Page.record(edit self, update: Update) {
   }
 
   claim if (old self).is_unambiguous() and (old self).comes_before(update) { @is_unambiguous() }
+  claim @region == old @region and @level == old @level
+  claim if (old self).is_ready_for(update) { @is_sound(update.time) }
+
+  // The update takes over its burrow from its time on, and all else stays in force just as it was.
+  claim every other: Update, time: Time {
+    if (old self).is_ready_for(update) {
+      @holds(other, time)
+        == if other.burrow == update.burrow and time >= update.time {
+          other == update
+        } else {
+          (old self).holds(other, time)
+        }
+    }
+  }
+
+  // The histories gain the update, and lose nothing, even where a copy is overwritten.
+  claim every other: Update {
+    if (old self).is_ready_for(update) {
+      @holds(other, other.time) == (other == update or (old self).holds(other, other.time))
+    }
+  }
 
   burrows = only(update.burrow)
   added = Entry {
@@ -99,7 +187,7 @@ pub fn Page.record(edit self, update: Update) {
     entry => entry.region.burrows == burrows and entry.region.is_current()
   ) {
     none => {
-      at = @entries.partition_point(entry => entry.region.burrows.start < update.burrow)
+      at = @entries.partition_point(entry => entry.region.burrows.start <= update.burrow)
       @entries.insert(at, added)
     }
     // A split at this very time copied the old entry here, so it never held in this page.

@@ -65,6 +65,12 @@ pub fn Region.intersection(self, other: Region) -> Region {
   Region { burrows: @burrows.intersection(other.burrows), times: @times.intersection(other.times) }
 }
 
+// Whether this region comes first in any history, and in any moment's colony, that crosses both.
+pub spec fn Region.precedes(self, other: Region) -> Bool {
+  (not @burrows.overlaps(other.burrows) or @times.end <= other.times.start)
+    and (not @times.overlaps(other.times) or @burrows.end <= other.burrows.start)
+}
+
 // Whether the region reaches the present. A page whose region doesn't is sealed.
 pub fn Region.is_current(self) -> Bool { @times.end == unbounded }
 
