@@ -71,6 +71,12 @@ pub spec fn Region.precedes(self, other: Region) -> Bool {
     and (not @times.overlaps(other.times) or @burrows.end <= other.burrows.start)
 }
 
+pub spec fn Region.is_divided_into(self, first: Region, second: Region) -> Bool {
+  first.precedes(second) and @covers(first) and @covers(second) and every burrow: Int, time: Int {
+    if @has(burrow, time) { first.has(burrow, time) or second.has(burrow, time) }
+  }
+}
+
 // Whether the region reaches the present. A page whose region doesn't is sealed.
 pub fn Region.is_current(self) -> Bool { @times.end == unbounded }
 

@@ -1,5 +1,7 @@
 // Where to cut a full page, and the two pages that the cut leaves.
-import ./page { Content, Entry, Page }
+part proofs/split
+
+import ./page { Content, Entry, Page, Update }
 import ./region { Interval, Region, Time }
 
 // The percentage of a page's entries that may be superseded before it splits by time.
@@ -7,6 +9,30 @@ pub type Share = Int where 0 <= it <= 100
 
 // The time or the burrow at which the second half starts.
 pub type Cut = time(Int) | key(Int)
+
+// Whether a cut is inside a page, leaves an entry behind in each half that stays current, and
+// neither seals nor divides a current child.
+pub spec fn is_good_cut(whole: Page, cut: Cut, now: Int) -> Bool {
+  match cut {
+    :time(time) => whole.region.times.start < time <= now
+      and (any entry in whole.entries { entry.region.times.end <= time })
+      and every entry in whole.entries {
+        whole.is_leaf() or not entry.region.is_current() or time <= entry.region.times.start
+      }
+    :key(burrow) => whole.region.burrows.start < burrow < whole.region.burrows.end
+      and (any entry in whole.entries { entry.region.burrows.end <= burrow })
+      and (any entry in whole.entries { burrow <= entry.region.burrows.start })
+      and every entry in whole.entries {
+        not entry.region.is_current()
+          or entry.region.burrows.end <= burrow
+          or burrow <= entry.region.burrows.start
+      }
+  }
+}
+
+pub spec fn can_split(whole: Page, now: Int) -> Bool {
+  whole.is_sound(now) and whole.region.is_current() and whole.entries.size >= 2
+}
 
 // Returns the latest time at which a page can be cut. A sealed page can't follow the later splits
 // of a child, so an index page is cut no later than the start of its oldest current child.
@@ -59,12 +85,16 @@ pub fn choose_cut(full: Page, share: Share, now: Time) -> Cut {
     }
   }
 
+  claim if can_split(full, now) { is_good_cut(full, result, now) }
+
   time = latest_cut(full, now)
   movable = full.entries.count(entry => entry.region.times.end <= time)
   current = full.entries.filter(entry => entry.region.is_current())
   if 100 * movable > share * full.entries.size or current.size < 2 {
+    proof time_cut_is_good(full, now, time)
     :time(time)
   } else {
+    proof key_cut_is_good(full, now, current.size / 2)
     :key(current[current.size / 2].region.burrows.start)
   }
 }
@@ -133,6 +163,25 @@ pub fn divide(whole: Page, cut: Cut) -> (Page, Page) {
   // A time split leaves behind nothing that had ended by the cut.
   claim if cut is :time(time) {
     every entry in result.1.entries { entry.region.times.end > time }
+  }
+
+  // The same goes for the updates that are in force, and so for when each status began.
+  claim every update: Update, time: Time {
+    whole.holds(update, time) == (result.0.holds(update, time) or result.1.holds(update, time))
+  }
+
+  // A good cut leaves two sound pages, and frees room in each one that stays current.
+  claim result.0.level == whole.level and result.1.level == whole.level
+  claim whole.region.is_divided_into(result.0.region, result.1.region)
+  claim every now: Time {
+    if can_split(whole, now) and is_good_cut(whole, cut, now) {
+      result.0.is_sound(now)
+        and result.1.is_sound(now)
+        and result.0.region.is_current() == (cut is :key(_))
+        and result.1.region.is_current()
+        and (cut is :time(_) or result.0.entries.size < whole.entries.size)
+        and result.1.entries.size < whole.entries.size
+    }
   }
 
   (first, second) = cut_region(whole.region, cut)

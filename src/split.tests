@@ -1,4 +1,3 @@
-import ./page { Update }
 import ./region { Burrow, unbounded }
 
 // Has an update for each of these burrows, at times 0, 1, 2 and so on.
