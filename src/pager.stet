@@ -8,6 +8,7 @@ import ./journal
 import ./page { Entry, Page, PageNumber }
 import ./page_format { PageSize }
 import ./region { Time }
+import ./snapshot { Address, Snapshot, Trace }
 import ./split { Share }
 
 // History outgrows memory, so only this many sealed pages are kept there.
@@ -29,6 +30,40 @@ pub program_only type Pager {
   current_pages: Map<PageNumber, Frozen<Page>> = Map(),
   changed: Set<PageNumber> = Set(),
   sealed_pages: Lru<PageNumber, Frozen<Page>>,
+  trace: ProofOnly<Trace> = proof_only(Trace { accesses: [] }),
+}
+  // Neither cache is ever stale.
+  claim every disk: Snapshot, number: PageNumber {
+    if @trace.agrees_with(disk) and @current_pages.get(number) is some(cached) {
+      @trace.pages(disk).has(snapshot.current(number), cached.value)
+    }
+  }
+  claim every entry in @sealed_pages.entries { entry.key < @header.sealed_end }
+  claim every disk: Snapshot {
+    every entry in @sealed_pages.entries {
+      if @trace.agrees_with(disk) {
+        @trace.pages(disk).has(snapshot.sealed(entry.key), entry.value.value)
+      }
+    }
+  }
+
+// The store's pages with the changes so far, if it had those of `disk` when it was opened.
+pub spec fn Pager.pages(self, disk: Snapshot) -> Snapshot { @trace.pages(disk) }
+
+pub spec fn Pager.agrees_with(self, disk: Snapshot) -> Bool { @trace.agrees_with(disk) }
+
+pub spec fn Pager.has_only_read_since(self, earlier: Pager) -> Bool {
+  @header == earlier.header and every disk: Snapshot {
+    identical(@pages(disk), earlier.pages(disk))
+      and (not @agrees_with(disk) or earlier.agrees_with(disk))
+  }
+}
+
+// Whether the store has this page, whichever disk its reads agree with.
+pub spec fn Pager.has(self, address: Address, holder: Page) -> Bool {
+  every disk: Snapshot {
+    if @agrees_with(disk) { @pages(disk).has(address, holder) }
+  }
 }
 
 // Makes an empty store. It comes into being with the file of current pages, which is saved last.
@@ -124,14 +159,27 @@ fn Pager.read_sealed(self, number: PageNumber) -> Page? {
 }
 
 pub fn Pager.current(edit self, number: PageNumber) -> Frozen<Page> {
+  claim @has_only_read_since(old self)
+  claim if succeeds { @has(snapshot.current(number), result.value) }
+
   if @current_pages.get(number) is some(cached) { return cached }
   found = @read_current(number) else fail Damaged { problem: "current page {number} can't be read" }
+  @trace = proof_only(@trace.then(:loaded(snapshot.current(number), found)))
   @current_pages.get_or_insert(number, Frozen.of(found))
 }
 
 pub fn Pager.sealed(edit self, number: PageNumber) -> Frozen<Page> {
-  if @sealed_pages.get(number) is some(cached) { return cached }
+  claim @has_only_read_since(old self)
+  claim if succeeds { @has(snapshot.sealed(number), result.value) }
+
+  if @sealed_pages.find_index(number) is some(at) {
+    cached = @sealed_pages.entries[at]
+    if cached.key != number { panic("the cache finds a page by its number") }
+    return cached.value
+  }
+
   found = @read_sealed(number) else fail Damaged { problem: "sealed page {number} can't be read" }
+  @trace = proof_only(@trace.then(:loaded(snapshot.sealed(number), found)))
   frozen = Frozen.of(found)
   _ = @sealed_pages.put(number, frozen, 1)
   frozen
@@ -141,6 +189,8 @@ pub fn Pager.sealed(edit self, number: PageNumber) -> Frozen<Page> {
 // number would pass its checksum.
 pub fn Pager.root_page(edit self) -> Frozen<Page> {
   claim if succeeds { result.region == region.everything }
+  claim @has_only_read_since(old self)
+  claim if succeeds { @has(snapshot.current(root), result.value) }
 
   found = @current(root)
   if found.region != region.everything {
@@ -155,6 +205,9 @@ pub fn Pager.child(edit self, parent: Page, entry: Entry) -> Frozen<Page> {
   claim if succeeds {
     result.region == entry.region and result.level == parent.level - 1
   }
+
+  claim @has_only_read_since(old self)
+  claim if succeeds { @has(snapshot.address_of(entry), result.value) }
 
   number = entry.child_number()
   found = if entry.region.is_current() { @current(number) } else { @sealed(number) }
@@ -171,11 +224,13 @@ pub fn Pager.child(edit self, parent: Page, entry: Entry) -> Frozen<Page> {
 pub fn Pager.change(edit self, number: PageNumber, change: fn(edit Page)) {
   edit cached = @current_pages.get(number) else panic("a page is read before it's changed")
   cached.edit_value(change)
+  @trace = proof_only(@trace.then(:stored(snapshot.current(number), cached.value)))
   _ = @changed.add(number)
 }
 
 pub fn Pager.add_current(edit self, take added: Page) -> PageNumber {
   number = @header.current_end
+  @trace = proof_only(@trace.then(:stored(snapshot.current(number), added)))
   @current_pages[number] = Frozen.of(added)
   _ = @changed.add(number)
   @header.current_end += 1
@@ -192,6 +247,7 @@ pub fn Pager.seal(edit self, past: Page) -> PageNumber {
 
   number = @header.sealed_end
   @sealed_file.write_at(@header.offset(number), page_format.encode(past, number, @header.page_size))
+  @trace = proof_only(@trace.then(:stored(snapshot.sealed(number), past)))
   @header.sealed_end += 1
   number
 }

@@ -63,3 +63,12 @@ test "a writer doesn't build on sealed pages that are missing" {
   io.save("store/sealed", [])
   expect open_to_write("store") fails Damaged { .. }
 }
+
+test "more sealed pages than the cache holds each read back" {
+  create("store", 256, 50)
+  var pager = open_to_write("store")
+  count = sealed_cache_pages + 20
+  for number in 0..count { expect pager.seal(leaf_of("{number}")) == number }
+  for number in 0..count { expect pager.sealed(number).value == leaf_of("{number}") }
+  for number in reverse 0..count { expect pager.sealed(number).value == leaf_of("{number}") }
+}
