@@ -52,6 +52,11 @@ pub spec fn Pager.pages(self, disk: Snapshot) -> Snapshot { @trace.pages(disk) }
 
 pub spec fn Pager.agrees_with(self, disk: Snapshot) -> Bool { @trace.agrees_with(disk) }
 
+// Whether the reads so far have agreed with `disk`, and the pages now make a sound tree.
+pub spec fn Pager.is_sound(self, disk: Snapshot) -> Bool {
+  @agrees_with(disk) and @pages(disk).is_sound(@header)
+}
+
 pub spec fn Pager.has_only_read_since(self, earlier: Pager) -> Bool {
   @header == earlier.header and every disk: Snapshot {
     identical(@pages(disk), earlier.pages(disk))
