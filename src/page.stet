@@ -86,8 +86,7 @@ pub spec fn Page.may_have(self, entry: Entry, now: Int) -> Bool {
       and area.burrows.end == area.burrows.start + 1
   } else {
     // A current child has one parent, which can follow its splits.
-    entry.content is :child(_)
-      and (not area.is_current() or (@region.is_current() and @region.burrows.covers(area.burrows)))
+    entry.content is :child(_) and (not area.is_current() or @region.covers(area))
   }
 
   is_right_kind

@@ -57,11 +57,45 @@ pub spec fn Pager.is_sound(self, disk: Snapshot) -> Bool {
   @agrees_with(disk) and @pages(disk).is_sound(@header)
 }
 
+// Whether this store came from the earlier one, with at most more pages in its header.
+pub spec fn Pager.follows(self, earlier: Pager) -> Bool {
+  @header.page_size == earlier.header.page_size
+    and @header.share == earlier.header.share
+    and @header.latest == earlier.header.latest
+    and every disk: Snapshot {
+      if @agrees_with(disk) { earlier.agrees_with(disk) }
+    }
+}
+
+// Whether the pages make a sound tree, which gives every answer that the earlier one gave.
+pub spec fn Pager.answers_as(self, earlier: Pager, disk: Snapshot) -> Bool {
+  @pages(disk).is_sound(@header)
+    and @pages(disk).holds_the_same_as(earlier.pages(disk))
+    and @pages(disk).keeps_sealed_pages_of(earlier.pages(disk))
+}
+
 pub spec fn Pager.has_only_read_since(self, earlier: Pager) -> Bool {
   @header == earlier.header and every disk: Snapshot {
     identical(@pages(disk), earlier.pages(disk))
       and (not @agrees_with(disk) or earlier.agrees_with(disk))
   }
+}
+
+pub spec fn Pager.has_only_stored_since(
+  self,
+  earlier: Pager,
+  address: Address,
+  holder: Page,
+) -> Bool {
+  every disk: Snapshot {
+    identical(@pages(disk), earlier.pages(disk).with_page(address, holder))
+      and @agrees_with(disk) == earlier.agrees_with(disk)
+  }
+}
+
+// The current page that's in memory under this number, if any.
+pub spec fn Pager.cached(self, number: PageNumber) -> Page? {
+  if @current_pages.get(number) is some(found) { found.value } else { none }
 }
 
 // Whether the store has this page, whichever disk its reads agree with.
@@ -227,6 +261,10 @@ pub fn Pager.child(edit self, parent: Page, entry: Entry) -> Frozen<Page> {
 
 // Changes a current page that has been read.
 pub fn Pager.change(edit self, number: PageNumber, change: fn(edit Page)) {
+  claim @header == old @header
+  claim @cached(number) is some(after)
+    and @has_only_stored_since(old self, snapshot.current(number), after)
+
   edit cached = @current_pages.get(number) else panic("a page is read before it's changed")
   cached.edit_value(change)
   @trace = proof_only(@trace.then(:stored(snapshot.current(number), cached.value)))
@@ -234,6 +272,10 @@ pub fn Pager.change(edit self, number: PageNumber, change: fn(edit Page)) {
 }
 
 pub fn Pager.add_current(edit self, take added: Page) -> PageNumber {
+  claim result == old @header.current_end
+    and @header == Header { ..old @header, current_end: result + 1 }
+  claim @has_only_stored_since(old self, snapshot.current(result), old added)
+
   number = @header.current_end
   @trace = proof_only(@trace.then(:stored(snapshot.current(number), added)))
   @current_pages[number] = Frozen.of(added)
@@ -249,6 +291,13 @@ pub fn Pager.seal(edit self, past: Page) -> PageNumber {
   }
 
   claim if succeeds { @header.sealed_end == old @header.sealed_end + 1 }
+  claim if succeeds {
+    result == old @header.sealed_end
+      and @header == Header { ..old @header, sealed_end: @header.sealed_end }
+      and @has_only_stored_since(old self, snapshot.sealed(result), past)
+  } else {
+    @has_only_read_since(old self)
+  }
 
   number = @header.sealed_end
   @sealed_file.write_at(@header.offset(number), page_format.encode(past, number, @header.page_size))

@@ -5,7 +5,7 @@
 import ./header { Header, root }
 import ./page { Entry, Page, PageNumber, Update }
 import ./page_format { PageSize }
-import ./region
+import ./region { Time }
 import ./split { Share }
 
 pub data Address { is_current: Bool, number: PageNumber }
@@ -38,6 +38,16 @@ pub spec fn Snapshot.contains(self, holder: Page) -> Bool {
 pub spec fn Snapshot.holds(self, update: Update, time: Int) -> Bool {
   any address: Address {
     @pages.get(address) is some(leaf) and leaf.is_leaf() and leaf.holds(update, time)
+  }
+}
+
+pub spec fn Snapshot.holds_the_same_as(self, earlier: Snapshot) -> Bool {
+  every update: Update, time: Time { @holds(update, time) == earlier.holds(update, time) }
+}
+
+pub spec fn Snapshot.keeps_sealed_pages_of(self, earlier: Snapshot) -> Bool {
+  every address: Address {
+    if not address.is_current and earlier.pages.get(address) is some(past) { @has(address, past) }
   }
 }
 

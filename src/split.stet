@@ -170,6 +170,9 @@ pub fn divide(whole: Page, cut: Cut) -> (Page, Page) {
     whole.holds(update, time) == (result.0.holds(update, time) or result.1.holds(update, time))
   }
 
+  claim every entry in result.0.entries { whole.entries.has(entry) }
+  claim every entry in result.1.entries { whole.entries.has(entry) }
+
   // A good cut leaves two sound pages, and frees room in each one that stays current.
   claim result.0.level == whole.level and result.1.level == whole.level
   claim whole.region.is_divided_into(result.0.region, result.1.region)

@@ -2,14 +2,17 @@
 //
 // A page splits only when its parent has room for one more child, so each split is a small step
 // from one sound tree to another, and no page is ever overfull.
+part proofs/tree
+
 import ./admission { Limits }
 import ./files { Damaged }
-import ./header { root }
+import ./header { Header, root }
 import ./page { Entry, Page, PageNumber, Update }
 import ./page_format
 import ./pager { Pager }
 import ./query { present }
 import ./region { Burrow, Time, only }
+import ./snapshot { Address, Snapshot }
 import ./split
 
 // Leads from a current index page to the child that's at `position` among its entries.
@@ -46,6 +49,13 @@ fn split_child(edit store: Pager, link: Link, now: Time) {
     cut == split.choose_cut(whole, (old store).header.share, now)
   }
 
+  claim store.follows(old store)
+  claim every disk: Snapshot {
+    if succeeds and store.agrees_with(disk) and can_split_child(old store, disk, link, now) {
+      store.answers_as(old store, disk)
+    }
+  }
+
   full = store.current(link.child)
   (first, second) = split.divide(full.value, split.choose_cut(full.value, store.header.share, now))
   first_number = if first.region.is_current() {
@@ -61,16 +71,77 @@ fn split_child(edit store: Pager, link: Link, now: Time) {
   })
 
   store.change(link.child, child => child = second)
+  prove every disk: Snapshot {
+    if store.agrees_with(disk) and can_split_child(old store, disk, link, now) {
+      store.answers_as(old store, disk)
+    }
+  } by {
+    spec before = (old store).pages(disk)
+    spec address = Address { is_current: first.region.is_current(), number: first_number }
+    spec parent = page_at(before, link.parent)
+    spec new_parent = page_at(store.pages(disk), link.parent)
+    prove before.has(snapshot.current(link.child), full.value)
+    prove split.can_split(full.value, now)
+    prove link.parent != link.child
+    prove are_halves(full.value, first, second, now)
+    prove is_next((old store).header, store.header, address)
+    prove is_relinked(
+      parent,
+      new_parent,
+      link.position,
+      entry_for(first, first_number),
+      entry_for(second, link.child),
+    )
+    prove identical(
+      store.pages(disk),
+      before
+        .with_page(address, first)
+        .with_page(snapshot.current(link.parent), new_parent)
+        .with_page(snapshot.current(link.child), second),
+    )
+    split_keeps_tree(
+      before,
+      (old store).header,
+      store.header,
+      link,
+      first,
+      second,
+      address,
+      new_parent,
+    )
+  }
 }
 
 // Moves the root's entries to a new page, which is then its only child and can be split.
 fn add_level(edit store: Pager) {
+  claim store.follows(old store)
+  claim every disk: Snapshot {
+    if succeeds and store.agrees_with(disk) and (old store).is_sound(disk) {
+      store.answers_as(old store, disk)
+    }
+  }
+
   old_root = store.current(root)
   number = store.add_current(old_root.value)
   store.change(root, top => {
     top.entries = [entry_for(old_root.value, number)]
     top.level += 1
   })
+
+  prove every disk: Snapshot {
+    if store.agrees_with(disk) and (old store).is_sound(disk) { store.answers_as(old store, disk) }
+  } by {
+    spec before = (old store).pages(disk)
+    spec top = page_at(store.pages(disk), root)
+    prove before.has(snapshot.current(root), old_root.value)
+    prove identical(
+      store.pages(disk),
+      before
+        .with_page(snapshot.current(number), old_root.value)
+        .with_page(snapshot.current(root), top),
+    )
+    new_level_keeps_tree(before, (old store).header, store.header, number, top)
+  }
 }
 
 // Takes one step toward making room in the leaf at the end of a path.

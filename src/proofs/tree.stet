@@ -1,0 +1,180 @@
+// Why each change to the pages leads from one sound tree to another.
+part of tree
+
+// The current page that has this number, which the callers know to exist.
+spec fn page_at(pages: Snapshot, number: PageNumber) -> Page {
+  pages.pages.get(snapshot.current(number))
+    else Page { region: region.everything, level: 0, entries: [] }
+}
+
+spec fn is_link(pages: Snapshot, link: Link) -> Bool {
+  pages.pages.get(snapshot.current(link.parent)) is some(parent)
+    and not parent.is_leaf()
+    and link.position < parent.entries.size
+    and snapshot.address_of(parent.entries[link.position]) == snapshot.current(link.child)
+}
+
+spec fn can_split_child(store: Pager, disk: Snapshot, link: Link, now: Time) -> Bool {
+  store.is_sound(disk)
+    and store.header.latest == now
+    and is_link(store.pages(disk), link)
+    and page_at(store.pages(disk), link.child).entries.size >= 2
+}
+
+// Whether `address` is the next free one, and the later header has counted it.
+spec fn is_next(before: Header, after: Header, address: Address) -> Bool {
+  after.latest == before.latest
+    and after.page_size == before.page_size
+    and address.number == (if address.is_current { before.current_end } else { before.sealed_end })
+    and after.current_end == before.current_end + Int(address.is_current)
+    and after.sealed_end == before.sealed_end + Int(not address.is_current)
+}
+
+spec fn are_halves(whole: Page, first: Page, second: Page, now: Int) -> Bool {
+  whole.region.is_divided_into(first.region, second.region)
+    and first.level == whole.level
+    and second.level == whole.level
+    and first.is_sound(now)
+    and second.is_sound(now)
+    and second.region.is_current()
+    and (first.region.is_current() or first.region.times.end <= now)
+    and (every entry in first.entries { whole.entries.has(entry) })
+    and (every entry in second.entries { whole.entries.has(entry) })
+    and every update: Update, time: Time {
+      whole.holds(update, time) == (first.holds(update, time) or second.holds(update, time))
+    }
+}
+
+// Whether two entries have taken the place of the one at `at`.
+spec fn is_relinked(before: Page, after: Page, at: Int, first: Entry, second: Entry) -> Bool {
+  after.region == before.region
+    and after.level == before.level
+    and 0 <= at < before.entries.size
+    and after.entries.size == before.entries.size + 1
+    and after.entries[at] == first
+    and after.entries[at + 1] == second
+    and (every i in 0..at { after.entries[i] == before.entries[i] })
+    and every i in at + 2..after.entries.size { after.entries[i] == before.entries[i - 1] }
+}
+
+proof fn relinking_keeps_parent(
+  before: Page,
+  after: Page,
+  at: Int,
+  first: Entry,
+  second: Entry,
+  now: Int,
+) {
+  require is_relinked(before, after, at, first, second)
+  require before.is_sound(now) and not before.is_leaf()
+  require before.entries[at].region.is_divided_into(first.region, second.region)
+  require before.may_have(first, now) and before.may_have(second, now)
+  claim after.is_sound(now)
+
+  prove every i in at + 1..before.entries.size { after.entries[i + 1] == before.entries[i] }
+  prove after.is_in_order()
+  prove after.is_covered()
+}
+
+// Only one entry in the whole store leads to a current page.
+proof fn has_one_parent(pages: Snapshot, settings: Header, link: Link) {
+  require pages.is_sound(settings) and is_link(pages, link)
+  claim every address: Address {
+    if pages.pages.get(address) is some(other) and not other.is_leaf() {
+      every i, entry in other.entries {
+        if snapshot.address_of(entry) == snapshot.current(link.child) {
+          address == snapshot.current(link.parent) and i == link.position
+        }
+      }
+    }
+  }
+}
+
+proof fn split_keeps_tree(
+  before: Snapshot,
+  settings: Header,
+  new_settings: Header,
+  link: Link,
+  first: Page,
+  second: Page,
+  address: Address,
+  new_parent: Page,
+) {
+  spec now = snapshot.latest_of(settings)
+  spec parent = page_at(before, link.parent)
+  spec whole = page_at(before, link.child)
+  spec first_entry = entry_for(first, address.number)
+  spec second_entry = entry_for(second, link.child)
+  spec after = before
+    .with_page(address, first)
+    .with_page(snapshot.current(link.parent), new_parent)
+    .with_page(snapshot.current(link.child), second)
+
+  require before.is_sound(settings) and is_link(before, link)
+  require is_next(settings, new_settings, address)
+    and address.is_current == first.region.is_current()
+  require are_halves(whole, first, second, now)
+  require is_relinked(parent, new_parent, link.position, first_entry, second_entry)
+
+  claim after.is_sound(new_settings)
+  claim after.holds_the_same_as(before) and after.keeps_sealed_pages_of(before)
+
+  prove before.has_child(parent.entries[link.position], parent.level)
+  prove before.pages.get(address) is none
+  prove parent.may_have(parent.entries[link.position], now)
+  relinking_keeps_parent(parent, new_parent, link.position, first_entry, second_entry, now)
+  has_one_parent(before, settings, link)
+  prove after.has_root()
+  prove after.has_sound_pages(new_settings)
+  prove after.is_disjoint()
+  prove every entry in new_parent.entries { after.has_child(entry, new_parent.level) }
+  prove every other: Address {
+    if other != address
+        and other != snapshot.current(link.parent)
+        and other != snapshot.current(link.child)
+        and before.pages.get(other) is some(holder)
+        and not holder.is_leaf() {
+      every entry in holder.entries { after.has_child(entry, holder.level) }
+    }
+  }
+
+  prove if not whole.is_leaf() {
+    every entry in whole.entries { after.has_child(entry, whole.level) }
+  }
+
+  prove after.is_linked()
+  prove before.has(snapshot.current(link.child), whole)
+  prove after.has(snapshot.current(link.child), second) and after.has(address, first)
+  prove every update: Update, time: Time {
+    if before.holds(update, time) { after.holds(update, time) }
+  }
+
+  prove every update: Update, time: Time {
+    if after.holds(update, time) { before.holds(update, time) }
+  }
+}
+
+proof fn new_level_keeps_tree(
+  before: Snapshot,
+  settings: Header,
+  new_settings: Header,
+  number: PageNumber,
+  top: Page,
+) {
+  spec old_root = page_at(before, root)
+  spec after =
+    before.with_page(snapshot.current(number), old_root).with_page(snapshot.current(root), top)
+
+  require before.is_sound(settings) and is_next(settings, new_settings, snapshot.current(number))
+  require top.region == old_root.region and top.level == old_root.level + 1
+  require top.entries == [entry_for(old_root, number)]
+
+  claim after.is_sound(new_settings)
+  claim after.holds_the_same_as(before) and after.keeps_sealed_pages_of(before)
+
+  prove before.pages.get(snapshot.current(number)) is none
+  prove after.has_root()
+  prove after.has_sound_pages(new_settings)
+  prove after.is_disjoint()
+  prove after.is_linked()
+}
