@@ -2,6 +2,7 @@
 //
 // Leaves and index pages have the same shape: entries that each hold over a region. A leaf's entry
 // is one burrow's status, from its update until the next. An index page's entry is a child page.
+import ./page_format
 import ./region { Burrow, Interval, Region, Time, only, unbounded }
 
 // Counts from 0 in the file of current pages, and separately in the file of sealed ones.
@@ -156,6 +157,14 @@ pub fn Page.record(edit self, update: Update) {
   claim if (old self).is_unambiguous() and (old self).comes_before(update) { @is_unambiguous() }
   claim @region == old @region and @level == old @level
   claim if (old self).is_ready_for(update) { @is_sound(update.time) }
+  claim every page_size: Int {
+    spec added_bytes = page_format.status_bytes(update.status)
+    if page_format.fits(old self, page_size)
+        and added_bytes <= page_format.max_entry_bytes(page_size)
+        and page_format.used_bytes(old self) + added_bytes <= page_size {
+      page_format.fits(self, page_size)
+    }
+  }
 
   // The update takes over its burrow from its time on, and all else stays in force just as it was.
   claim every other: Update, time: Time {

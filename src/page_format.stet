@@ -26,13 +26,42 @@ fn entry_bytes(entry: Entry) -> Int {
   }
 }
 
+pub spec fn size_of(entry: Entry) -> Int {
+  if entry.content is :status(status) { status_overhead + status.size } else { child_bytes }
+}
+
+pub spec fn used_bytes(holder: Page) -> Int {
+  heading_bytes + holder.entries.sum(entry => size_of(entry))
+}
+
+pub spec fn max_entry_bytes(page_size: Int) -> Int { (page_size - heading_bytes) / 2 }
+
+// Whether a page fits its block, and each of its entries would fit there twice.
+pub spec fn fits(holder: Page, page_size: Int) -> Bool {
+  used_bytes(holder) <= page_size
+    and every entry in holder.entries { size_of(entry) <= max_entry_bytes(page_size) }
+}
+
+pub proof fn children_are_one_size(index: Page) {
+  require every entry in index.entries { entry.content is :child(_) }
+  claim used_bytes(index) == heading_bytes + child_bytes * index.entries.size
+}
+
 pub fn free_bytes(holder: Page, page_size: PageSize) -> Int {
+  claim result == page_size - used_bytes(holder)
+
+  // So a page with no room for an entry has at least two, and can be split.
+  claim if fits(holder, page_size) and result < max_entry_bytes(page_size) {
+    holder.entries.size >= 2
+  }
+
   page_size - heading_bytes - holder.entries.sum(entry => entry_bytes(entry))
 }
 
 // A split can always reduce a leaf to one entry, so there has to be room for a second beside it.
 pub fn max_status_size(page_size: PageSize) -> Int {
   claim heading_bytes + 2 * (status_overhead + result) <= page_size
+  claim heading_bytes + 2 * (status_overhead + result + 1) > page_size
 
   (page_size - heading_bytes) / 2 - status_overhead
 }

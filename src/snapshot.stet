@@ -73,6 +73,7 @@ pub spec fn Snapshot.has_sound_pages(self, settings: Header) -> Bool {
   every address: Address {
     if @pages.get(address) is some(holder) {
       holder.is_sound(latest_of(settings))
+        and page_format.fits(holder, settings.page_size)
         and address.is_current == holder.region.is_current()
         and address.number
           < if address.is_current { settings.current_end } else { settings.sealed_end }

@@ -2,6 +2,7 @@
 part proofs/split
 
 import ./page { Content, Entry, Page, Update }
+import ./page_format { used_bytes }
 import ./region { Interval, Region, Time }
 
 // The percentage of a page's entries that may be superseded before it splits by time.
@@ -116,6 +117,15 @@ fn cut_region(whole: Region, cut: Cut) -> (Region, Region) {
   }
 }
 
+// Whether an area is within a page, has begun, and takes the whole of each current child or none.
+spec fn is_clean_part(whole: Page, area: Region, now: Int) -> Bool {
+  whole.region.covers(area) and area.times.start <= now and every entry in whole.entries {
+    if not whole.is_leaf() and entry.region.is_current() and entry.region.overlaps(area) {
+      area.covers(entry.region)
+    }
+  }
+}
+
 fn part_of(whole: Page, area: Region) -> Page {
   claim result.region == area and result.level == whole.level
   claim every burrow: Int, time: Int, content: Content {
@@ -127,6 +137,10 @@ fn part_of(whole: Page, area: Region) -> Page {
 
   claim every entry: Entry {
     if entry.begins_in(area) { occurrences(result, entry) == occurrences(whole, entry) }
+  }
+
+  claim every now: Time {
+    if whole.is_sound(now) and is_clean_part(whole, area, now) { result.is_sound(now) }
   }
 
   Page {
@@ -172,6 +186,7 @@ pub fn divide(whole: Page, cut: Cut) -> (Page, Page) {
 
   claim every entry in result.0.entries { whole.entries.has(entry) }
   claim every entry in result.1.entries { whole.entries.has(entry) }
+  claim used_bytes(result.0) <= used_bytes(whole) and used_bytes(result.1) <= used_bytes(whole)
 
   // A good cut leaves two sound pages, and frees room in each one that stays current.
   claim result.0.level == whole.level and result.1.level == whole.level
@@ -188,5 +203,11 @@ pub fn divide(whole: Page, cut: Cut) -> (Page, Page) {
   }
 
   (first, second) = cut_region(whole.region, cut)
+  prove every now: Time {
+    if can_split(whole, now) and is_good_cut(whole, cut, now) {
+      is_clean_part(whole, first, now) and is_clean_part(whole, second, now)
+    }
+  }
+
   (part_of(whole, first), part_of(whole, second))
 }

@@ -83,6 +83,8 @@ fn split_child(edit store: Pager, link: Link, now: Time) {
     prove before.has(snapshot.current(link.child), full.value)
     prove split.can_split(full.value, now)
     prove link.parent != link.child
+    prove before.has(snapshot.current(link.parent), parent)
+    prove parent.may_have(parent.entries[link.position], now)
     prove are_halves(full.value, first, second, now)
     prove is_next((old store).header, store.header, address)
     prove is_relinked(

@@ -14,11 +14,16 @@ spec fn is_link(pages: Snapshot, link: Link) -> Bool {
     and snapshot.address_of(parent.entries[link.position]) == snapshot.current(link.child)
 }
 
+spec fn can_adopt(parent: Page, settings: Header) -> Bool {
+  page_format.used_bytes(parent) + page_format.child_bytes <= settings.page_size
+}
+
 spec fn can_split_child(store: Pager, disk: Snapshot, link: Link, now: Time) -> Bool {
   store.is_sound(disk)
     and store.header.latest == now
     and is_link(store.pages(disk), link)
     and page_at(store.pages(disk), link.child).entries.size >= 2
+    and can_adopt(page_at(store.pages(disk), link.parent), store.header)
 }
 
 // Whether `address` is the next free one, and the later header has counted it.
@@ -38,6 +43,8 @@ spec fn are_halves(whole: Page, first: Page, second: Page, now: Int) -> Bool {
     and second.is_sound(now)
     and second.region.is_current()
     and (first.region.is_current() or first.region.times.end <= now)
+    and page_format.used_bytes(first) <= page_format.used_bytes(whole)
+    and page_format.used_bytes(second) <= page_format.used_bytes(whole)
     and (every entry in first.entries { whole.entries.has(entry) })
     and (every entry in second.entries { whole.entries.has(entry) })
     and every update: Update, time: Time {
@@ -116,6 +123,8 @@ proof fn split_keeps_tree(
   require are_halves(whole, first, second, now)
   require is_relinked(parent, new_parent, link.position, first_entry, second_entry)
 
+  require can_adopt(parent, settings)
+
   claim after.is_sound(new_settings)
   claim after.holds_the_same_as(before) and after.keeps_sealed_pages_of(before)
 
@@ -124,6 +133,10 @@ proof fn split_keeps_tree(
   prove parent.may_have(parent.entries[link.position], now)
   relinking_keeps_parent(parent, new_parent, link.position, first_entry, second_entry, now)
   has_one_parent(before, settings, link)
+  page_format.children_are_one_size(parent)
+  page_format.children_are_one_size(new_parent)
+  prove page_format.fits(new_parent, settings.page_size)
+  prove page_format.fits(first, settings.page_size) and page_format.fits(second, settings.page_size)
   prove after.has_root()
   prove after.has_sound_pages(new_settings)
   prove after.is_disjoint()
