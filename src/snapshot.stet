@@ -45,6 +45,18 @@ pub spec fn Snapshot.holds_the_same_as(self, earlier: Snapshot) -> Bool {
   every update: Update, time: Time { @holds(update, time) == earlier.holds(update, time) }
 }
 
+// Whether an update has taken over its burrow from its time on, and all else holds as it did.
+pub spec fn Snapshot.adds_to(self, earlier: Snapshot, update: Update) -> Bool {
+  every other: Update, time: Time {
+    @holds(other, time)
+      == if other.burrow == update.burrow and time >= update.time {
+        other == update
+      } else {
+        earlier.holds(other, time)
+      }
+  }
+}
+
 pub spec fn Snapshot.keeps_sealed_pages_of(self, earlier: Snapshot) -> Bool {
   every address: Address {
     if not address.is_current and earlier.pages.get(address) is some(past) { @has(address, past) }
@@ -73,6 +85,7 @@ pub spec fn Snapshot.has_sound_pages(self, settings: Header) -> Bool {
   every address: Address {
     if @pages.get(address) is some(holder) {
       holder.is_sound(latest_of(settings))
+        and (settings.latest is not none or holder.entries.is_empty())
         and page_format.fits(holder, settings.page_size)
         and address.is_current == holder.region.is_current()
         and address.number

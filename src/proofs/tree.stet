@@ -14,8 +14,66 @@ spec fn is_link(pages: Snapshot, link: Link) -> Bool {
     and snapshot.address_of(parent.entries[link.position]) == snapshot.current(link.child)
 }
 
-spec fn can_adopt(parent: Page, settings: Header) -> Bool {
-  page_format.used_bytes(parent) + page_format.child_bytes <= settings.page_size
+// The page that a path leads to.
+spec fn end_of(path: [Link]) -> PageNumber {
+  if path.is_empty() { root } else { path[path.size - 1].child }
+}
+
+// Whether each link leads on from the one before, to a page that has this burrow.
+spec fn is_path(pages: Snapshot, path: [Link], burrow: Int) -> Bool {
+  every i, link in path {
+    is_link(pages, link)
+      and link.parent == (if i == 0 { root } else { path[i - 1].child })
+      and page_at(pages, link.child).region.burrows.has(burrow)
+  }
+}
+
+spec fn is_leaf_of(pages: Snapshot, number: PageNumber, burrow: Int) -> Bool {
+  pages.pages.get(snapshot.current(number)) is some(leaf)
+    and leaf.is_leaf()
+    and leaf.region.burrows.has(burrow)
+}
+
+spec fn leads_to_leaf(pages: Snapshot, path: [Link], burrow: Int) -> Bool {
+  is_path(pages, path, burrow) and is_leaf_of(pages, end_of(path), burrow)
+}
+
+spec fn can_take(holder: Page, bytes: Int, settings: Header) -> Bool {
+  page_format.used_bytes(holder) + bytes <= settings.page_size
+}
+
+spec fn shares_moment(one: Update, other: Update) -> Bool {
+  one.burrow == other.burrow and one.time == other.time
+}
+
+// Whether the update's burrow has no update for that moment yet.
+spec fn is_free(pages: Snapshot, update: Update) -> Bool {
+  every other: Update {
+    if shares_moment(other, update) { not pages.holds(other, update.time) }
+  }
+}
+
+spec fn can_insert(store: Pager, disk: Snapshot, update: Update) -> Bool {
+  store.is_sound(disk) and is_free(store.pages(disk), update)
+}
+
+spec fn can_record_in(store: Pager, disk: Snapshot, leaf: PageNumber, update: Update) -> Bool {
+  bytes = page_format.status_bytes(update.status)
+  store.header.latest == update.time
+    and is_leaf_of(store.pages(disk), leaf, update.burrow)
+    and bytes <= page_format.max_entry_bytes(store.header.page_size)
+    and can_take(page_at(store.pages(disk), leaf), bytes, store.header)
+}
+
+spec fn can_make_room(store: Pager, disk: Snapshot, path: [Link], burrow: Int, now: Time) -> Bool {
+  store.is_sound(disk)
+    and store.header.latest == now
+    and leads_to_leaf(store.pages(disk), path, burrow)
+    and page_at(store.pages(disk), end_of(path)).entries.size >= 2
+}
+
+spec fn can_add_level(store: Pager, disk: Snapshot) -> Bool {
+  store.is_sound(disk) and store.header.latest is not none
 }
 
 spec fn can_split_child(store: Pager, disk: Snapshot, link: Link, now: Time) -> Bool {
@@ -23,7 +81,7 @@ spec fn can_split_child(store: Pager, disk: Snapshot, link: Link, now: Time) -> 
     and store.header.latest == now
     and is_link(store.pages(disk), link)
     and page_at(store.pages(disk), link.child).entries.size >= 2
-    and can_adopt(page_at(store.pages(disk), link.parent), store.header)
+    and can_take(page_at(store.pages(disk), link.parent), page_format.child_bytes, store.header)
 }
 
 // Whether `address` is the next free one, and the later header has counted it.
@@ -123,7 +181,7 @@ proof fn split_keeps_tree(
   require are_halves(whole, first, second, now)
   require is_relinked(parent, new_parent, link.position, first_entry, second_entry)
 
-  require can_adopt(parent, settings)
+  require can_take(parent, page_format.child_bytes, settings)
 
   claim after.is_sound(new_settings)
   claim after.holds_the_same_as(before) and after.keeps_sealed_pages_of(before)
@@ -179,6 +237,7 @@ proof fn new_level_keeps_tree(
     before.with_page(snapshot.current(number), old_root).with_page(snapshot.current(root), top)
 
   require before.is_sound(settings) and is_next(settings, new_settings, snapshot.current(number))
+  require settings.latest is not none
   require top.region == old_root.region and top.level == old_root.level + 1
   require top.entries == [entry_for(old_root, number)]
 
@@ -190,4 +249,72 @@ proof fn new_level_keeps_tree(
   prove after.has_sound_pages(new_settings)
   prove after.is_disjoint()
   prove after.is_linked()
+}
+
+proof fn time_may_pass(pages: Snapshot, settings: Header, later: Header) {
+  require pages.is_sound(settings) and later == Header { ..settings, latest: later.latest }
+  require later.latest is some(time) and snapshot.latest_of(settings) <= time
+  claim pages.is_sound(later)
+}
+
+proof fn leaf_is_ready(pages: Snapshot, settings: Header, leaf: PageNumber, update: Update) {
+  spec holder = page_at(pages, leaf)
+
+  require pages.is_sound(settings) and settings.latest == update.time
+  require is_leaf_of(pages, leaf, update.burrow) and is_free(pages, update)
+
+  claim holder.is_ready_for(update)
+
+  prove holder.is_sound(update.time)
+  prove every entry in holder.entries {
+    not entry.begins_in(region.point(update.burrow, update.time))
+  } by {
+    if entry.begins_in(region.point(update.burrow, update.time))
+        and entry.content is :status(status) {
+      other = Update { time: update.time, burrow: update.burrow, status }
+      prove holder.holds(other, update.time)
+      prove pages.holds(other, update.time)
+    }
+  }
+}
+
+proof fn recording_keeps_tree(
+  before: Snapshot,
+  settings: Header,
+  leaf: PageNumber,
+  changed: Page,
+  update: Update,
+) {
+  spec holder = page_at(before, leaf)
+  spec after = before.with_page(snapshot.current(leaf), changed)
+
+  require before.is_sound(settings) and settings.latest == update.time
+  require is_leaf_of(before, leaf, update.burrow)
+  require changed.region == holder.region and changed.is_leaf()
+  require changed.is_sound(update.time) and page_format.fits(changed, settings.page_size)
+  require every other: Update, time: Time {
+    changed.holds(other, time)
+      == if other.burrow == update.burrow and time >= update.time {
+        other == update
+      } else {
+        holder.holds(other, time)
+      }
+  }
+
+  claim after.is_sound(settings)
+  claim after.adds_to(before, update) and after.keeps_sealed_pages_of(before)
+
+  prove before.has(snapshot.current(leaf), holder) and after.has(snapshot.current(leaf), changed)
+  prove after.has_root()
+  prove after.has_sound_pages(settings)
+  prove after.is_disjoint()
+  prove after.is_linked()
+  prove every other: Update, time: Time {
+    if holder.region.has(other.burrow, time) {
+      after.holds(other, time) == changed.holds(other, time)
+        and before.holds(other, time) == holder.holds(other, time)
+    } else {
+      after.holds(other, time) == before.holds(other, time)
+    }
+  }
 }
