@@ -67,6 +67,8 @@ pub spec fn latest_of(settings: Header) -> Int { settings.latest else Int.min_va
 
 // Whether the pages make a tree, whose root leads to just one leaf for each burrow and time.
 pub spec fn Snapshot.is_sound(self, settings: Header) -> Bool {
+  opaque
+
   @has_root() and @has_sound_pages(settings) and @is_linked() and @is_disjoint()
 }
 

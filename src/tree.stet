@@ -2,7 +2,7 @@
 //
 // A page splits only when its parent has room for one more child, so each split is a small step
 // from one sound tree to another, and no page is ever overfull.
-part proofs/tree
+part proofs/progress, proofs/tree
 
 import ./admission { Limits }
 import ./files { Damaged }
@@ -72,76 +72,78 @@ fn entry_for(child: Page, number: PageNumber) -> Entry {
   Entry { region: child.region, content: :child(number) }
 }
 
-// The second half stays in the child's place. The first is sealed if the split is by time.
-fn split_child(edit store: Pager, link: Link, now: Time) {
-  // Every page, at any level, is cut by the store's own share.
-  claim before split.divide(whole, cut) {
-    cut == split.choose_cut(whole, (old store).header.share, now)
-  }
+// This keeps the parent in order, as earlier children for these burrows are at least as wide.
+fn replace_entry(edit parent: Page, at: Size, first: Entry, second: Entry) {
+  claim is_relinked(old parent, parent, at, first, second)
 
+  parent.entries[at] = second
+  parent.entries.insert(at, first)
+}
+
+// The second half takes the child's place. The first is sealed if the split was by time.
+fn link_halves(edit store: Pager, link: Link, first: Page, second: Page) {
   claim store.follows(old store)
   claim every disk: Snapshot {
-    if succeeds and store.agrees_with(disk) and can_split_child(old store, disk, link, now) {
-      store.answers_as(old store, disk)
+    if succeeds and store.agrees_with(disk) and can_link(old store, disk, link, first, second) {
+      has_split(old store, store, disk, link)
     }
+  } by {
+    linking_is_right(old store, store, disk, link, first, second)
   }
 
-  full = store.current(link.child)
-  (first, second) = split.divide(full.value, split.choose_cut(full.value, store.header.share, now))
   first_number = if first.region.is_current() {
     store.add_current(first)
   } else {
     store.seal(first)
   }
 
-  // This keeps the parent in order, as earlier children for these burrows are at least as wide.
   store.change(link.parent, parent => {
-    parent.entries[link.position] = entry_for(second, link.child)
-    parent.entries.insert(link.position, entry_for(first, first_number))
-  })
-
-  store.change(link.child, child => child = second)
-  prove every disk: Snapshot {
-    if store.agrees_with(disk) and can_split_child(old store, disk, link, now) {
-      store.answers_as(old store, disk)
-    }
-  } by {
-    spec before = (old store).pages(disk)
-    spec address = Address { is_current: first.region.is_current(), number: first_number }
-    spec parent = page_at(before, link.parent)
-    spec new_parent = page_at(store.pages(disk), link.parent)
-    prove before.has(snapshot.current(link.child), full.value)
-    prove split.can_split(full.value, now)
-    prove link.parent != link.child
-    prove before.has(snapshot.current(link.parent), parent)
-    prove parent.may_have(parent.entries[link.position], now)
-    prove are_halves(full.value, first, second, now)
-    prove is_next((old store).header, store.header, address)
-    prove is_relinked(
-      parent,
-      new_parent,
+    replace_entry(
+      edit parent,
       link.position,
       entry_for(first, first_number),
       entry_for(second, link.child),
     )
-    prove identical(
-      store.pages(disk),
-      before
-        .with_page(address, first)
-        .with_page(snapshot.current(link.parent), new_parent)
-        .with_page(snapshot.current(link.child), second),
-    )
-    split_keeps_tree(
-      before,
-      (old store).header,
-      store.header,
-      link,
-      first,
-      second,
-      address,
-      new_parent,
-    )
+  })
+
+  store.change(link.child, child => child = second)
+}
+
+fn split_child(edit store: Pager, link: Link, now: Time) {
+  // Every page, at any level, is cut by the store's own share.
+  claim before split.divide(whole, chosen) {
+    chosen == split.choose_cut(whole, (old store).header.share, now)
   }
+
+  claim store.follows(old store)
+  claim every disk: Snapshot {
+    if succeeds and store.agrees_with(disk) and can_split_child(old store, disk, link, now) {
+      has_split(old store, store, disk, link)
+    }
+  }
+
+  full = store.current(link.child)
+  cut = split.choose_cut(full.value, store.header.share, now)
+
+  // The cut is inside the page, and frees room.
+  prove every disk: Snapshot {
+    if store.agrees_with(disk) and can_split_child(old store, disk, link, now) {
+      split.can_split(full.value, now) and split.is_good_cut(full.value, cut, now)
+    }
+  }
+
+  (first, second) = split.divide(full.value, cut)
+  prove every disk: Snapshot {
+    if store.agrees_with(disk) and can_split_child(old store, disk, link, now) {
+      can_link(store, disk, link, first, second)
+    }
+  } by {
+    prove store.pages(disk).has(snapshot.current(link.child), full.value)
+    prove split.can_split(full.value, now)
+    prove are_halves(full.value, first, second, now)
+  }
+
+  link_halves(edit store, link, first, second)
 }
 
 // Moves the root's entries to a new page, which is then its only child and can be split.
@@ -149,8 +151,18 @@ fn add_level(edit store: Pager) {
   claim store.follows(old store)
   claim every disk: Snapshot {
     if succeeds and store.agrees_with(disk) and can_add_level(old store, disk) {
-      store.answers_as(old store, disk)
+      store.answers_as(old store, disk) and every burrow: Burrow {
+        has_eased((old store).pages(disk), store.pages(disk), store.header, burrow, no_level - 1)
+      }
     }
+  } by {
+    new_level_keeps_tree(
+      (old store).pages(disk),
+      (old store).header,
+      store.header,
+      (old store).header.current_end,
+      page_at(store.pages(disk), root),
+    )
   }
 
   old_root = store.current(root)
@@ -159,23 +171,6 @@ fn add_level(edit store: Pager) {
     top.entries = [entry_for(old_root.value, number)]
     top.level += 1
   })
-
-  prove every disk: Snapshot {
-    if store.agrees_with(disk) and can_add_level(old store, disk) {
-      store.answers_as(old store, disk)
-    }
-  } by {
-    spec before = (old store).pages(disk)
-    spec top = page_at(store.pages(disk), root)
-    prove before.has(snapshot.current(root), old_root.value)
-    prove identical(
-      store.pages(disk),
-      before
-        .with_page(snapshot.current(number), old_root.value)
-        .with_page(snapshot.current(root), top),
-    )
-    new_level_keeps_tree(before, (old store).header, store.header, number, top)
-  }
 }
 
 // Takes one step toward making room in the leaf at the end of a path.
@@ -183,7 +178,7 @@ fn make_room(edit store: Pager, path: [Link], now: Time) {
   claim store.follows(old store)
   claim every disk: Snapshot, burrow: Burrow {
     if succeeds and store.agrees_with(disk) and can_make_room(old store, disk, path, burrow, now) {
-      store.answers_as(old store, disk)
+      store.answers_as(old store, disk) and is_a_step_closer(old store, store, disk, burrow)
     }
   }
 
@@ -191,38 +186,94 @@ fn make_room(edit store: Pager, path: [Link], now: Time) {
     invariant store.has_only_read_since(old store)
     invariant every disk: Snapshot, burrow: Burrow {
       if store.agrees_with(disk) and can_make_room(old store, disk, path, burrow, now) {
-        page_at(store.pages(disk), end_of(path[..at])).entries.size >= 2
+        is_full_up_to(store, disk, burrow, end_of(path[..at]))
       }
     }
 
     if has_room(edit store, link.parent, page_format.child_bytes) {
-      return split_child(edit store, link, now)
+      split_child(edit store, link, now)
+      prove every disk: Snapshot, burrow: Burrow {
+        if store.agrees_with(disk) and can_make_room(old store, disk, path, burrow, now) {
+          is_a_step_closer(old store, store, disk, burrow)
+        }
+      } by {
+        easing_is_a_step(
+          old store,
+          store,
+          disk,
+          burrow,
+          end_of(path),
+          page_at((old store).pages(disk), link.child).level,
+        )
+      }
+
+      return
     }
   }
 
   add_level(edit store)
+  prove every disk: Snapshot, burrow: Burrow {
+    if store.agrees_with(disk) and can_make_room(old store, disk, path, burrow, now) {
+      is_a_step_closer(old store, store, disk, burrow)
+    }
+  } by {
+    easing_is_a_step(old store, store, disk, burrow, end_of(path), no_level - 1)
+  }
+}
+
+// Splits pages until the update's leaf has room for it, and returns that leaf.
+fn leaf_with_room(edit store: Pager, update: Update) -> PageNumber {
+  claim store.follows(old store)
+  claim every disk: Snapshot {
+    if succeeds and store.agrees_with(disk) and can_seek_room(old store, disk, update) {
+      store.answers_as(old store, disk) and is_place_for(store, disk, result, update)
+    }
+  }
+
+  // The loop ends.
+  claim before make_room(crowded, _, _) {
+    every disk: Snapshot {
+      if crowded.agrees_with(disk) and can_seek_room(old store, disk, update) {
+        make_room.calls.size <= max_steps(crowded.header.page_size)
+      }
+    }
+  }
+
+  prove every disk: Snapshot {
+    if store.is_sound(disk) {
+      is_within(store, disk, update.burrow, max_steps(store.header.page_size))
+    }
+  } by {
+    starts_within_max_steps(store, disk, update.burrow)
+  }
+
+  loop {
+    invariant store.follows(old store)
+    invariant every disk: Snapshot {
+      if store.agrees_with(disk) and can_seek_room(old store, disk, update) {
+        store.answers_as(old store, disk)
+      }
+    }
+
+    invariant every disk: Snapshot {
+      spec steps_left = max_steps(store.header.page_size) - make_room.calls.size
+      if store.agrees_with(disk) and can_seek_room(old store, disk, update) {
+        is_within(store, disk, update.burrow, steps_left)
+      }
+    }
+
+    path = path_to_leaf(edit store, update.burrow)
+    leaf = path.last()?.child else root
+    if has_room(edit store, leaf, page_format.status_bytes(update.status)) { return leaf }
+    make_room(edit store, path, update.time)
+  }
 }
 
 fn record_in_leaf(edit store: Pager, leaf: PageNumber, update: Update) {
   claim store.follows(old store)
   claim every disk: Snapshot {
-    if store.agrees_with(disk)
-        and can_insert(old store, disk, update)
-        and can_record_in(old store, disk, leaf, update) {
-      store.is_sound(disk)
-        and store.pages(disk).adds_to((old store).pages(disk), update)
-        and store.pages(disk).keeps_sealed_pages_of((old store).pages(disk))
-    }
-  }
-
-  store.change(leaf, holder => holder.record(update))
-  prove every disk: Snapshot {
-    if store.agrees_with(disk)
-        and can_insert(old store, disk, update)
-        and can_record_in(old store, disk, leaf, update) {
-      store.is_sound(disk)
-        and store.pages(disk).adds_to((old store).pages(disk), update)
-        and store.pages(disk).keeps_sealed_pages_of((old store).pages(disk))
+    if store.agrees_with(disk) and can_record_in(old store, disk, leaf, update) {
+      has_added(old store, store, disk, update)
     }
   } by {
     spec before = (old store).pages(disk)
@@ -230,6 +281,8 @@ fn record_in_leaf(edit store: Pager, leaf: PageNumber, update: Update) {
     leaf_is_ready(before, store.header, leaf, update)
     recording_keeps_tree(before, store.header, leaf, page_at(store.pages(disk), leaf), update)
   }
+
+  store.change(leaf, holder => holder.record(update))
 }
 
 // The update has to be later than its burrow's others.
@@ -243,36 +296,25 @@ fn insert(edit store: Pager, update: Update) {
 
   claim every disk: Snapshot {
     if succeeds and store.agrees_with(disk) and can_insert(old store, disk, update) {
-      store.is_sound(disk)
-        and store.pages(disk).adds_to((old store).pages(disk), update)
-        and store.pages(disk).keeps_sealed_pages_of((old store).pages(disk))
+      has_added(old store, store, disk, update)
     }
   }
 
   store.set_latest(update.time)
-  spec begun = store
   prove every disk: Snapshot {
     if (old store).is_sound(disk) { store.is_sound(disk) }
   } by {
     time_may_pass((old store).pages(disk), (old store).header, store.header)
   }
 
-  // This ends, since each split leaves fewer entries in the page that the path leads through.
-  loop {
-    invariant store.follows(begun)
-    invariant every disk: Snapshot {
-      if store.agrees_with(disk) and (old store).is_sound(disk) { store.answers_as(begun, disk) }
+  leaf = leaf_with_room(edit store, update)
+  prove every disk: Snapshot {
+    if store.agrees_with(disk) and can_insert(old store, disk, update) {
+      can_record_in(store, disk, leaf, update)
     }
-
-    path = path_to_leaf(edit store, update.burrow)
-    leaf = path.last()?.child else root
-    if has_room(edit store, leaf, page_format.status_bytes(update.status)) {
-      record_in_leaf(edit store, leaf, update)
-      return
-    }
-
-    make_room(edit store, path, update.time)
   }
+
+  record_in_leaf(edit store, leaf, update)
 }
 
 // Returns the status that the store already has for this update's burrow and exact time.

@@ -57,12 +57,29 @@ spec fn can_insert(store: Pager, disk: Snapshot, update: Update) -> Bool {
   store.is_sound(disk) and is_free(store.pages(disk), update)
 }
 
-spec fn can_record_in(store: Pager, disk: Snapshot, leaf: PageNumber, update: Update) -> Bool {
+spec fn can_seek_room(store: Pager, disk: Snapshot, update: Update) -> Bool {
+  store.is_sound(disk)
+    and store.header.latest == update.time
+    and page_format.status_bytes(update.status)
+      <= page_format.max_entry_bytes(store.header.page_size)
+}
+
+spec fn is_place_for(store: Pager, disk: Snapshot, leaf: PageNumber, update: Update) -> Bool {
   bytes = page_format.status_bytes(update.status)
-  store.header.latest == update.time
-    and is_leaf_of(store.pages(disk), leaf, update.burrow)
-    and bytes <= page_format.max_entry_bytes(store.header.page_size)
+  is_leaf_of(store.pages(disk), leaf, update.burrow)
     and can_take(page_at(store.pages(disk), leaf), bytes, store.header)
+}
+
+spec fn can_record_in(store: Pager, disk: Snapshot, leaf: PageNumber, update: Update) -> Bool {
+  can_seek_room(store, disk, update)
+    and is_free(store.pages(disk), update)
+    and is_place_for(store, disk, leaf, update)
+}
+
+spec fn has_added(before: Pager, after: Pager, disk: Snapshot, update: Update) -> Bool {
+  after.is_sound(disk)
+    and after.pages(disk).adds_to(before.pages(disk), update)
+    and after.pages(disk).keeps_sealed_pages_of(before.pages(disk))
 }
 
 spec fn can_make_room(store: Pager, disk: Snapshot, path: [Link], burrow: Int, now: Time) -> Bool {
@@ -84,6 +101,22 @@ spec fn can_split_child(store: Pager, disk: Snapshot, link: Link, now: Time) -> 
     and can_take(page_at(store.pages(disk), link.parent), page_format.child_bytes, store.header)
 }
 
+spec fn can_link(store: Pager, disk: Snapshot, link: Link, first: Page, second: Page) -> Bool {
+  store.header.latest is some(now)
+    and can_split_child(store, disk, link, now)
+    and are_halves(page_at(store.pages(disk), link.child), first, second, now)
+}
+
+// Whether the answers are as they were, and the child's burrows have more room.
+spec fn has_split(before: Pager, after: Pager, disk: Snapshot, link: Link) -> Bool {
+  whole = page_at(before.pages(disk), link.child)
+  after.answers_as(before, disk) and every burrow: Burrow {
+    if whole.region.burrows.has(burrow) {
+      has_eased(before.pages(disk), after.pages(disk), after.header, burrow, whole.level)
+    }
+  }
+}
+
 // Whether `address` is the next free one, and the later header has counted it.
 spec fn is_next(before: Header, after: Header, address: Address) -> Bool {
   after.latest == before.latest
@@ -100,6 +133,8 @@ spec fn are_halves(whole: Page, first: Page, second: Page, now: Int) -> Bool {
     and first.is_sound(now)
     and second.is_sound(now)
     and second.region.is_current()
+    and second.entries.size < whole.entries.size
+    and (not first.region.is_current() or first.entries.size < whole.entries.size)
     and (first.region.is_current() or first.region.times.end <= now)
     and page_format.used_bytes(first) <= page_format.used_bytes(whole)
     and page_format.used_bytes(second) <= page_format.used_bytes(whole)
@@ -223,6 +258,53 @@ proof fn split_keeps_tree(
   prove every update: Update, time: Time {
     if after.holds(update, time) { before.holds(update, time) }
   }
+}
+
+proof fn linking_is_right(
+  before: Pager,
+  after: Pager,
+  disk: Snapshot,
+  link: Link,
+  first: Page,
+  second: Page,
+) {
+  spec pages = before.pages(disk)
+  spec address = if first.region.is_current() {
+    snapshot.current(before.header.current_end)
+  } else {
+    snapshot.sealed(before.header.sealed_end)
+  }
+
+  spec new_parent = page_at(after.pages(disk), link.parent)
+
+  require can_link(before, disk, link, first, second)
+  require is_next(before.header, after.header, address)
+  require if link.parent != link.child and address != snapshot.current(link.parent) {
+    is_relinked(
+      page_at(pages, link.parent),
+      new_parent,
+      link.position,
+      entry_for(first, address.number),
+      entry_for(second, link.child),
+    )
+      and identical(
+        after.pages(disk),
+        pages
+          .with_page(address, first)
+          .with_page(snapshot.current(link.parent), new_parent)
+          .with_page(snapshot.current(link.child), second),
+      )
+  }
+
+  claim has_split(before, after, disk, link)
+
+  prove pages.has_child(
+    page_at(pages, link.parent).entries[link.position],
+    page_at(pages, link.parent).level,
+  )
+  prove link.parent != link.child and pages.pages.get(address) is none
+  split_keeps_tree(pages, before.header, after.header, link, first, second, address, new_parent)
+  split_eases(pages, before.header, link, first, second, address, new_parent)
 }
 
 proof fn new_level_keeps_tree(
