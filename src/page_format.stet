@@ -4,11 +4,13 @@
 //   region   start and end of the burrows, then of the times (8 each)
 //   status   burrow (8), start and end of its times (8 each), size of the text (2), text
 //   child    region (32), page number (8)
+part proofs/page_format
+
 import crc
 import cursor { Cursor }
 import ./files { checksum_bytes }
 import ./page { Entry, Page, PageNumber }
-import ./region { Burrow, Interval, Region, only }
+import ./region { Burrow, Interval, Region, Time, only }
 
 pub type PageSize = Int
   where 256 <= it <= 65_536 and it.is_power_of_two(), "must be a power of two from 256 to 65536"
@@ -71,19 +73,29 @@ fn checksum(number: PageNumber, body: [u8]) -> u32 {
   crc.crc32(crc.crc32(0, u64(number).le_bytes()), body)
 }
 
-fn put_int(edit out: List<u8>, value: Int) { out.put_le64(u64.wrap(value)) }
+fn put_int(edit out: List<u8>, value: Int) {
+  claim out == old out + int_bytes(value)
+
+  out.put_le64(u64.wrap(value))
+}
 
 fn put_interval(edit out: List<u8>, interval: Interval) {
+  claim out == old out + interval_bytes(interval)
+
   put_int(edit out, interval.start)
   put_int(edit out, interval.end)
 }
 
 fn put_region(edit out: List<u8>, area: Region) {
+  claim out == old out + region_bytes(area)
+
   put_interval(edit out, area.burrows)
   put_interval(edit out, area.times)
 }
 
 fn put_entry(edit out: List<u8>, entry: Entry) {
+  claim out == old out + bytes_of(entry)
+
   match entry.content {
     :status(status) => {
       put_int(edit out, entry.region.burrows.start)
@@ -100,12 +112,28 @@ fn put_entry(edit out: List<u8>, entry: Entry) {
 
 pub fn encode(holder: Page, number: PageNumber, page_size: PageSize) -> List<u8> {
   require free_bytes(holder, page_size) >= 0
+  claim result.size == page_size and result[checksum_bytes..].starts_with(body_of(holder))
+  claim result.le32(0) == checksum(number, result[checksum_bytes..])
+
+  // A sound page reads back just as it was written.
+  claim every now: Time {
+    if holder.is_sound(now) and fits(holder, page_size) { decode(result, number) == holder }
+  } by {
+    sound_page_is_storable(holder, page_size, now)
+  }
 
   var out = List.filled(checksum_bytes, u8(0))
   out.push(holder.level)
   put_region(edit out, holder.region)
   out.put_le16(u16(holder.entries.size))
-  for entry in holder.entries { put_entry(edit out, entry) }
+  for at, entry in holder.entries {
+    invariant out == [u8(0), 0, 0, 0] + heading_of(holder) + holder.entries[..at].flat_map(bytes_of)
+
+    put_entry(edit out, entry)
+  }
+
+  prove out == [u8(0), 0, 0, 0] + body_of(holder)
+  prove out.size == used_bytes(holder) by { sizes_add_up(holder.entries) }
   out.grow_to(page_size, 0)
   out.store_le32(0, checksum(number, out[checksum_bytes..]))
   out
@@ -113,9 +141,23 @@ pub fn encode(holder: Page, number: PageNumber, page_size: PageSize) -> List<u8>
 
 type Malformed {}
 
-fn read_int(edit input: Cursor) -> Int { Int.wrap(input.le64()) }
+fn read_int(edit input: Cursor) -> Int {
+  claim every value: Int {
+    if (old input.rest).starts_with(int_bytes(value)) {
+      succeeds and result == value and old input.rest == int_bytes(value) + input.rest
+    }
+  }
+
+  Int.wrap(input.le64())
+}
 
 fn read_interval(edit input: Cursor) -> Interval {
+  claim every interval: Interval {
+    if (old input.rest).starts_with(interval_bytes(interval)) {
+      succeeds and result == interval and old input.rest == interval_bytes(interval) + input.rest
+    }
+  }
+
   start = read_int(edit input)
   end = read_int(edit input)
   if start >= end { fail Malformed {} }
@@ -123,11 +165,23 @@ fn read_interval(edit input: Cursor) -> Interval {
 }
 
 fn read_region(edit input: Cursor) -> Region {
+  claim every area: Region {
+    if (old input.rest).starts_with(region_bytes(area)) {
+      succeeds and result == area and old input.rest == region_bytes(area) + input.rest
+    }
+  }
+
   burrows = read_interval(edit input)
   Region { burrows, times: read_interval(edit input) }
 }
 
 fn read_status(edit input: Cursor) -> Entry {
+  claim every entry: Entry {
+    if is_storable_status(entry) and (old input.rest).starts_with(bytes_of(entry)) {
+      succeeds and result == entry and old input.rest == bytes_of(entry) + input.rest
+    }
+  }
+
   burrow = Burrow.of(read_int(edit input)) else fail Malformed {}
   times = read_interval(edit input)
   size = input.le16()
@@ -136,17 +190,37 @@ fn read_status(edit input: Cursor) -> Entry {
 }
 
 fn read_child(edit input: Cursor) -> Entry {
+  claim every entry: Entry {
+    if entry.content is :child(_) and (old input.rest).starts_with(bytes_of(entry)) {
+      succeeds and result == entry and old input.rest == bytes_of(entry) + input.rest
+    }
+  }
+
   area = read_region(edit input)
   number = PageNumber.of(read_int(edit input)) else fail Malformed {}
   Entry { region: area, content: :child(number) }
 }
 
 fn read_page(body: [u8]) -> Page {
+  claim every holder: Page {
+    if is_storable(holder) and body.starts_with(body_of(holder)) { succeeds and result == holder }
+  }
+
   var input = cursor.new(body), entries = List<Entry>()
   level = input.u8()
   area = read_region(edit input)
   count = input.le16()
-  for _ in 0..count {
+  for at in 0..count {
+    invariant every holder: Page {
+      if is_storable(holder) and body.starts_with(body_of(holder)) {
+        level == holder.level
+          and area == holder.region
+          and count == holder.entries.size
+          and entries == holder.entries[..at]
+          and input.rest.starts_with(holder.entries[at..].flat_map(bytes_of))
+      }
+    }
+
     entries.push(if level == 0 { read_status(edit input) } else { read_child(edit input) })
   }
 
@@ -156,6 +230,14 @@ fn read_page(body: [u8]) -> Page {
 // Returns none if the bytes are damaged, or were written as another page.
 pub fn decode(image: [u8], number: PageNumber) -> Page? {
   claim never panics
+  claim every holder: Page {
+    if image.size >= checksum_bytes
+        and image.le32(0) == checksum(number, image[checksum_bytes..])
+        and is_storable(holder)
+        and image[checksum_bytes..].starts_with(body_of(holder)) {
+      result == holder
+    }
+  }
 
   stored_checksum = try image.le32(0)
   body = image[checksum_bytes..]
