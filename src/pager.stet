@@ -46,6 +46,14 @@ pub program_only type Pager {
       }
     }
   }
+  // No change to a current page goes unnoted.
+  claim every disk: Snapshot, number: PageNumber {
+    @changed.has(number)
+      or identical(
+        @trace.pages(disk).pages.get(snapshot.current(number)),
+        disk.pages.get(snapshot.current(number)),
+      )
+  }
 
 // The store's pages with the changes so far, if it had those of `disk` when it was opened.
 pub spec fn Pager.pages(self, disk: Snapshot) -> Snapshot { @trace.pages(disk) }
@@ -308,6 +316,59 @@ pub fn Pager.seal(edit self, past: Page) -> PageNumber {
 
 pub fn Pager.set_latest(edit self, time: Time) { @header.latest = time }
 
+spec fn has_image(
+  writes: Map<Size, List<u8>>,
+  offset: Int,
+  number: PageNumber,
+  holder: Page,
+) -> Bool {
+  Size.of(offset) is some(at)
+    and writes.get(at) is some(image)
+    and page_format.decode(image, number) == holder
+}
+
+// Whether each current page is either on the disk already, or among these writes at its own place.
+pub spec fn Pager.is_saved_by(self, writes: Map<Size, List<u8>>, disk: Snapshot) -> Bool {
+  every number: PageNumber {
+    if @pages(disk).pages.get(snapshot.current(number)) is some(holder) {
+      disk.has(snapshot.current(number), holder)
+        or has_image(writes, number * @header.page_size, number, holder)
+    }
+  }
+}
+
+// The header and the changed pages, by their offsets.
+fn Pager.writes(self) -> Map<Size, List<u8>> {
+  claim every disk: Snapshot {
+    if @is_sound(disk) { @is_saved_by(result, disk) }
+  }
+
+  var writes = Map.of_pairs([(Size(0), @header.encode())])
+  numbers = @changed.keys().sorted()
+  for at, number in numbers {
+    invariant every disk: Snapshot {
+      every done in numbers[..at] {
+        if @is_sound(disk) and @pages(disk).pages.get(snapshot.current(done)) is some(holder) {
+          has_image(writes, done * @header.page_size, done, holder)
+        }
+      }
+    }
+
+    cached = @current_pages.get(number) else panic("a changed page stays in memory")
+    prove every disk: Snapshot {
+      if @is_sound(disk) {
+        @pages(disk).has(snapshot.current(number), cached.value)
+          and cached.value.is_sound(snapshot.latest_of(@header))
+          and page_format.fits(cached.value, @header.page_size)
+      }
+    }
+
+    writes[@header.offset(number)] = page_format.encode(cached.value, number, @header.page_size)
+  }
+
+  writes
+}
+
 // Saves every change since the store was opened, splits and all, or else none of them.
 pub fn Pager.commit(take self) {
   // The journal never refers to a sealed page that a power cut could lose.
@@ -316,15 +377,18 @@ pub fn Pager.commit(take self) {
     not has_sealed or any io.File.sync(synced) returned _ { synced.name == (old @sealed_file).name }
   }
 
+  // The journal has every current page that differs from the one on the disk.
+  claim before journal.commit(_, change) {
+    every disk: Snapshot {
+      if (old self).is_sound(disk) { (old self).is_saved_by(change.writes, disk) }
+    }
+  }
+
+  claim if succeeds { (old @changed).is_empty() or journal.commit returned _ }
+
   if @changed.is_empty() { return }
   if @header.sealed_end > @committed.sealed_end { @sealed_file.sync() }
 
-  var writes = Map.of_pairs([(Size(0), @header.encode())])
-  for number in @changed.keys().sorted() {
-    cached = @current_pages.get(number) else panic("a changed page stays in memory")
-    writes[@header.offset(number)] = page_format.encode(cached.value, number, @header.page_size)
-  }
-
   old_size = @committed.offset(@committed.current_end)
-  journal.commit(@folder, journal.Change { old_size, writes })
+  journal.commit(@folder, journal.Change { old_size, writes: @writes() })
 }
