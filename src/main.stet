@@ -20,7 +20,30 @@ const refused: u8 = 1
 const damaged: u8 = 3
 const io_failed: u8 = 4
 
+// Only `init`, sealing, dropping uncommitted pages and the journal ever change a file.
+claim never uses files except [
+  files.read,
+  io.lock,
+  io.sync,
+  io.File.sync,
+  io.open_to_write,
+  pager.create,
+  pager.Pager.seal,
+  pager.Pager.drop_uncommitted_pages,
+  journal.commit,
+]
+
+// Only `tree.record`, which keeps the tree sound, ever changes a page.
+claim never uses pager.Pager.change except [tree.record]
+claim never uses pager.Pager.add_current except [tree.record]
+claim never uses pager.Pager.seal except [tree.record]
+
+// A command commits at most once, and never after one of its updates has failed.
+claim before pager.Pager.commit(_) { pager.Pager.commit never called and tree.record never failed }
+
 fn set(folder: Path, burrow: Burrow, status_text: Str, at: Time?) {
+  claim if succeeds { tree.record returned _ and pager.Pager.commit returned _ }
+
   status = notation.parse_status(status_text)
   var store = pager.open_to_write(folder)
 
@@ -35,6 +58,9 @@ data RefusedLine { number: Int, message: Text }
 const byte_order_mark = "\u{feff}"
 
 fn load(folder: Path, file: Path?) {
+  claim before Console.print(_) { pager.Pager.commit returned _ }
+  claim if succeeds { pager.Pager.commit returned _ }
+
   // The input is read before locking, since it may come from a query of this same store.
   input = io.reader_or_stdin(file).read_all()
   var store = pager.open_to_write(folder), number = 0, recorded = 0, repeated = 0
