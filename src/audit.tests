@@ -29,3 +29,14 @@ test "a page that nothing refers to is reported"
   _ = store.add_current(page.empty_root())
   expect survey(edit store) fails Damaged { problem: "some pages aren't in the tree" }
 }
+
+test "a flaw below the root is reported" with Fs, Disk, FileInfo, FileControl = FakeDisk.new() {
+  pager.create("store", 256, 50)
+  var store = pager.open_to_write("store")
+  status = Entry { region: region.point(1, 1), content: :status("egg") }
+  leaf = store.add_current(Page { region: region.everything, level: 0, entries: [status, status] })
+  child = Entry { region: region.everything, content: :child(leaf) }
+  _ = store.root_page()
+  store.change(root, top => top = Page { region: region.everything, level: 1, entries: [child] })
+  expect survey(edit store) fails Damaged { problem: "current page 2 is out of order" }
+}

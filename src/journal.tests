@@ -53,3 +53,8 @@ test "a journal that has been read outlasts a power cut, even if its writer neve
   Disk.restart(0)
   expect pending("store") == change
 }
+
+test "a journal that can't be read isn't taken for none" {
+  io.make_folders("store/journal")
+  expect pending("store") fails io.Error { reason: :is_folder, .. }
+}

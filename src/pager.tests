@@ -72,3 +72,34 @@ test "more sealed pages than the cache holds each read back" {
   for number in 0..count { expect pager.sealed(number).value == leaf_of("{number}") }
   for number in reverse 0..count { expect pager.sealed(number).value == leaf_of("{number}") }
 }
+
+test "a store isn't made over a journal, which would be applied to it" {
+  io.make_folders("store")
+  io.save("store/journal", [])
+  expect create("store", 256, 50) fails Refusal.occupied
+}
+
+test "a writer doesn't start until it has finished a commit that's in the journal" {
+  pager = changed_store()
+  Fs.denied = ["store/current"]
+  expect pager.commit() fails journal.NotApplied { .. }
+  expect open_to_write("store") fails io.Error { reason: :denied, .. }
+  expect io.read("store/sealed").size == 256
+}
+
+test "a whole page past the committed end of either file isn't read" {
+  create("store", 256, 50)
+  io.open_to_write("store/current").add(page_format.encode(leaf_of("stray"), 2, 256))
+  io.open_to_write("store/sealed").add(page_format.encode(leaf_of("stray"), 0, 256))
+  var pager = open_to_read("store")
+  expect pager.current(2) fails Damaged { .. }
+  expect pager.sealed(0) fails Damaged { .. }
+}
+
+// Otherwise a new block whose sync had failed wouldn't be cut off before it's written again.
+test "the journal has the size of the file from before its pages were added" {
+  pager = changed_store()
+  Fs.denied = ["store/current"]
+  expect pager.commit() fails journal.NotApplied { .. }
+  expect journal.pending("store")?.old_size == 512
+}
