@@ -44,10 +44,11 @@ claim before pager.Pager.commit(_) { pager.Pager.commit never called and tree.re
 fn set(folder: Path, burrow: Burrow, status_text: Str, at: Time?) {
   claim if succeeds { tree.record returned _ and pager.Pager.commit returned _ }
 
+  // The clock is read under the lock, so that commands which waited for each other are in order.
+  claim before Clock.now() { pager.open_to_write returned _ }
+
   status = notation.parse_status(status_text)
   var store = pager.open_to_write(folder)
-
-  // The clock is read under the lock, so that commands which waited for each other are in order.
   now = Clock.now().micros()
   _ = tree.record(edit store, Update { time: at else now, burrow, status }, now)
   store.commit()
@@ -62,6 +63,8 @@ fn load(folder: Path, file: Path?) {
   claim if succeeds { pager.Pager.commit returned _ }
 
   // The input is read before locking, since it may come from a query of this same store.
+  claim before pager.open_to_write(_) { io.Reader.read_all returned _ }
+
   input = io.reader_or_stdin(file).read_all()
   var store = pager.open_to_write(folder), number = 0, recorded = 0, repeated = 0
   now = Clock.now().micros()

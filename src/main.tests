@@ -1,7 +1,8 @@
 // These tests run the real main on a simulated machine, whose clock starts in March 2027.
+import file_details
 import server/scenarios {
-  CommandResult, check_all_or_nothing, check_concurrent, power_loss, read_file_bytes, run_command,
-  wait, write_file,
+  CommandResult, check_all_or_nothing, check_concurrent, main_host, power_loss, read_file_bytes,
+  run_command, wait, write_file,
 }
 import ./model { Workload }
 
@@ -79,6 +80,36 @@ test "a refused command says why, and changes nothing" with scenarios {
   })
 }
 
+test "a store has a share of 50 and pages of 4096 bytes, unless it's given others" with scenarios {
+  scenarios.run(main, autostart: false, () => {
+    _ = output_of("init colony")
+    expect output_of("check colony").starts_with("page size: 4096\nshare: 50%\n")
+  })
+}
+
+const read_only = 0x124
+
+test "an update that's only in the journal is reported as saved, with exit code 4" with scenarios {
+  with_store(() => {
+    main_host().run_function(() => {
+      file_details.chmod("colony/current", read_only) catch _ { panic("the store has this file") }
+    })
+
+    result = run_command("set colony 1 egg --at 2025-05-01")
+    expect result.exit_code == 4
+    expect result.stderr.starts_with("burrows: saved, but only in the journal: ")
+    expect output_of("show colony") == "2025-05-01T00:00:00Z 1 egg\n"
+  })
+}
+
+test "the present has every update, even if the clock has been set back" with scenarios {
+  with_store(() => {
+    _ = output_of("set colony 1 egg --at 2027-03-01")
+    main_host().move_clock(-48h)
+    expect output_of("show colony") == "2027-03-01T00:00:00Z 1 egg\n"
+  })
+}
+
 test "a wrong command line exits with 2" with scenarios {
   with_store(() => {
     for command in [
@@ -114,6 +145,11 @@ test "one bad line refuses the whole load" with scenarios {
       "load colony",
       "line 2: the store already has a later update, at 2025-05-02T00:00:00Z",
       "2025-05-02 1 egg\n2025-05-01 2 egg\n",
+    )
+    expect_refusal(
+      "load colony",
+      "line 2: that time is in the future",
+      "2025-05-02 1 egg\n2205-05-03 2 egg\n",
     )
     expect output_of("show colony") == ""
     expect run_command("load colony missing").exit_code == 4

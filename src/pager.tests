@@ -1,3 +1,4 @@
+import file_details
 import system { FakeDisk }
 import ./page { Update }
 
@@ -83,6 +84,8 @@ test "a writer doesn't start until it has finished a commit that's in the journa
   pager = changed_store()
   Fs.denied = ["store/current"]
   expect pager.commit() fails journal.NotApplied { .. }
+  Fs.denied = []
+  file_details.chmod("store/current", 0x124)  // read-only
   expect open_to_write("store") fails io.Error { reason: :denied, .. }
   expect io.read("store/sealed").size == 256
 }
