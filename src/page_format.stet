@@ -133,7 +133,7 @@ pub fn encode(holder: Page, number: PageNumber, page_size: PageSize) -> List<u8>
   }
 
   prove out == [u8(0), 0, 0, 0] + body_of(holder)
-  prove out.size == used_bytes(holder) by { sizes_add_up(holder.entries) }
+  prove out.size == used_bytes(holder)
   out.grow_to(page_size, 0)
   out.store_le32(0, checksum(number, out[checksum_bytes..]))
   out

@@ -248,7 +248,6 @@ fn leaf_with_room(edit store: Pager, update: Update) -> PageNumber {
   }
 
   loop {
-    invariant store.follows(old store)
     invariant every disk: Snapshot {
       if store.agrees_with(disk) and can_seek_room(old store, disk, update) {
         store.answers_as(old store, disk)
@@ -303,17 +302,9 @@ fn insert(edit store: Pager, update: Update) {
   store.set_latest(update.time)
   prove every disk: Snapshot {
     if (old store).is_sound(disk) { store.is_sound(disk) }
-  } by {
-    time_may_pass((old store).pages(disk), (old store).header, store.header)
   }
 
   leaf = leaf_with_room(edit store, update)
-  prove every disk: Snapshot {
-    if store.agrees_with(disk) and can_insert(old store, disk, update) {
-      can_record_in(store, disk, leaf, update)
-    }
-  }
-
   record_in_leaf(edit store, leaf, update)
 }
 

@@ -61,10 +61,4 @@ spec fn is_storable(holder: Page) -> Bool {
 proof fn sound_page_is_storable(holder: Page, page_size: PageSize, now: Int) {
   require holder.is_sound(now) and fits(holder, page_size)
   claim is_storable(holder)
-
-  prove used_bytes(holder) > holder.entries.size
-}
-
-proof fn sizes_add_up(entries: [Entry]) {
-  claim entries.flat_map(bytes_of).size == entries.sum(entry => size_of(entry))
 }

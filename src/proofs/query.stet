@@ -83,5 +83,9 @@ proof fn is_under_an_entry(pages: Snapshot, settings: Header, holder: Page) {
         and pages.holds(update, time) {
       any entry in holder.entries { entry.region.has(update.burrow, time) }
     }
+  } by {
+    // An index page has no gaps, and no other leaf overlaps this one.
+    prove holder.is_sound(snapshot.latest_of(settings)) and pages.is_disjoint()
+    prove not holder.is_leaf() or holder.holds(update, time)
   }
 }

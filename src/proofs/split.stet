@@ -18,12 +18,7 @@ proof fn time_cut_is_good(full: Page, now: Time, time: Int) {
       burrow = max(ended.region.burrows.start, full.region.burrows.start)
       prove full.region.has(burrow, region.unbounded - 1)
       prove any entry in full.entries { entry.region.has(burrow, region.unbounded - 1) }
-      prove every i in 0..full.entries.size, j in 0..i {
-        not full.entries[i].region.is_current() or not full.entries[j].region.is_current()
-      }
     }
-
-    prove ended.region.times.end <= time
   }
 }
 

@@ -170,10 +170,6 @@ proof fn relinking_keeps_parent(
   require before.entries[at].region.is_divided_into(first.region, second.region)
   require before.may_have(first, now) and before.may_have(second, now)
   claim after.is_sound(now)
-
-  prove every i in at + 1..before.entries.size { after.entries[i + 1] == before.entries[i] }
-  prove after.is_in_order()
-  prove after.is_covered()
 }
 
 // Only one entry in the whole store leads to a current page.
@@ -326,17 +322,8 @@ proof fn new_level_keeps_tree(
   claim after.is_sound(new_settings)
   claim after.holds_the_same_as(before) and after.keeps_sealed_pages_of(before)
 
-  prove before.pages.get(snapshot.current(number)) is none
-  prove after.has_root()
   prove after.has_sound_pages(new_settings)
-  prove after.is_disjoint()
   prove after.is_linked()
-}
-
-proof fn time_may_pass(pages: Snapshot, settings: Header, later: Header) {
-  require pages.is_sound(settings) and later == Header { ..settings, latest: later.latest }
-  require later.latest is some(time) and snapshot.latest_of(settings) <= time
-  claim pages.is_sound(later)
 }
 
 proof fn leaf_is_ready(pages: Snapshot, settings: Header, leaf: PageNumber, update: Update) {
@@ -386,17 +373,5 @@ proof fn recording_keeps_tree(
   claim after.is_sound(settings)
   claim after.adds_to(before, update) and after.keeps_sealed_pages_of(before)
 
-  prove before.has(snapshot.current(leaf), holder) and after.has(snapshot.current(leaf), changed)
-  prove after.has_root()
-  prove after.has_sound_pages(settings)
-  prove after.is_disjoint()
   prove after.is_linked()
-  prove every other: Update, time: Time {
-    if holder.region.has(other.burrow, time) {
-      after.holds(other, time) == changed.holds(other, time)
-        and before.holds(other, time) == holder.holds(other, time)
-    } else {
-      after.holds(other, time) == before.holds(other, time)
-    }
-  }
 }
