@@ -24,6 +24,8 @@
 - An update that's already there, with the same time, burrow and status, is passed over. So a `load`,
   or a `set` with `--at`, can safely be run again.
 - An update may not be later than the machine's clock, as a mistyped year would block all others.
+- If the clock is set back, `show` still gives every burrow's latest status, but new updates are
+  refused until it has caught up.
 - Times are kept to the microsecond. A query for a future moment gives the present.
 - A burrow is a number from 0 to 2^63 - 2. It appears with its first update, and is never removed.
 - A status is trimmed, can't be blank or have control characters, and has to fit in a page twice. That

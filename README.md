@@ -49,30 +49,57 @@ whole colony at any moment prints in 20 ms, and a history in 3 ms.
 
 ## What's proved
 
-About one page, in memory:
-- The two halves of a split hold just the answers that the page held, and cover no point twice.
-- Between them they list each entry in a history as often as the page did, so a copy adds nothing.
-- A leaf splits by time just when its superseded entries exceed the share, or it has only one burrow.
-  An index page is never cut later than the start of a current child.
-- Adding an update to a leaf changes no answer for an earlier time or for another burrow.
-- No bytes can crash the page decoder.
+The proofs of the tree follow one command at a time, on pages as they are in memory. They suppose that
+the store was a sound tree when it was opened, and that each read of a file gives the page that was
+last put there. `src/snapshot.stet` says what sound means. An empty tree is proved to be sound, and
+every update to keep it so. They cover the calls that give an answer, and don't rule out an error or a
+panic in its place.
 
-About updates and files:
-- An update is only added if it isn't in the future, isn't earlier than the store's latest, and
-  doesn't share its moment with another for its burrow. Finding those others, and keeping track of
-  the latest, are only tested.
+About the whole tree, of any size:
+- The search behind `show` lists just the updates that were in force at its moment, in order of burrow.
+- The search behind `history` lists each of a burrow's updates once, oldest first, however often it
+  was copied.
+- Splitting a page, linking in its halves and adding a level change no answer and no history.
+- A new update is its burrow's answer from its time on, and joins its history. It changes nothing else,
+  so no answer changes for a moment before the store's latest update.
+- An update is added just when it isn't in the future, isn't earlier than the store's latest, fits in
+  a page twice, and is the only one for its burrow and moment. A refusal or a repeat changes nothing.
+- A leaf or an index page splits by time just when its superseded entries exceed the store's share, or
+  it has only one burrow or current child.
+- Each cut is inside its page and frees room, no page is overfilled, and the splits for one update
+  come to an end. The bound on their number is very loose, and says nothing about speed.
+- No update changes a sealed page, and the pages that are cached in memory are never stale.
+
+About files:
+- A sound page decodes to just what was encoded, and no bytes can crash the decoder.
+- A commit's journal has each current page that changed, at its own offset. The header's place in it,
+  and making those writes, are only tested.
 - A commit syncs its sealed pages before it saves the journal, saves the journal before it overwrites
-  a page, and syncs those pages before it removes the journal. What it writes is only tested.
+  a page, and syncs those pages before it removes the journal. A command that finds a journal syncs
+  its folder before relying on it.
+- `set` and `load` commit once before they succeed, and never after one of their updates has failed.
+- Only `init`, sealing a page, dropping uncommitted ones and the journal write to a file. A page is
+  sealed after all the others, and only what's past the committed ones is dropped.
+
+## What's checked as it runs
+
+Each page's checksum, which covers its number, is checked whenever it's read from disk. So are a
+child's region and level against its parent's entry, and the root's region. The header and the journal
+have checksums too, and a page from the cache of sealed ones is checked to have the right number.
+
+That can't tell a current page from an older, intact copy of itself, so back up and restore the folder
+as a whole. Only `check` looks at the order of a page's entries, and for gaps between its children.
 
 ## What's only tested
 
-- That the whole tree, on disk, answers as a plain list of updates does: finding pages, linking the
-  halves of a split, encoding, and the share rule for index pages. This is tested on generated
-  workloads in tiny pages, and on a million updates.
+- That the next command opens the tree that the last one committed, or that `init` made, and so that
+  the proofs hold from one command to the next. Whole stores are compared with a plain list of
+  updates, on generated workloads in tiny pages and on a million updates.
 - That a kill, a power cut or a failing disk at any file operation leaves all of a command or none,
-  keeps what was acknowledged and changes no past answer. These are simulated, and one script kills
-  real loads.
-- That sealed pages never change, and that commands which run at once act as if they took turns.
-
-Each page's checksum, place and region are checked whenever it's read from disk. That can't tell a
-current page from an older, intact copy of itself, so back up and restore the folder as a whole.
+  keeps what was acknowledged, changes no past answer and takes back none that was given. These are
+  simulated. `test/large.sh` also kills a real load as it seals pages and another as it commits, and
+  fails if no kill lands. Where strace can run, `test/kills.sh` kills a small one before each of its
+  writes and syncs.
+- That garbled, missing and misplaced bytes are reported, and that a healthy store never is.
+- That commands which run at once act as if they took turns.
+- Reading command lines and input, printing answers, and all that `pages` and `check` report.

@@ -107,6 +107,10 @@ test "the present has every update, even if the clock has been set back" with sc
     _ = output_of("set colony 1 egg --at 2027-03-01")
     main_host().move_clock(-48h)
     expect output_of("show colony") == "2027-03-01T00:00:00Z 1 egg\n"
+    expect_refusal(
+      "set colony 2 egg",
+      "the store already has a later update, at 2027-03-01T00:00:00Z",
+    )
   })
 }
 

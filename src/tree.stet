@@ -336,6 +336,7 @@ fn recorded_status(edit store: Pager, update: Update) -> Text? {
 // `now` is the time on the clock.
 pub fn record(edit store: Pager, update: Update, now: Time) -> Bool {
   claim before insert(update: inserted) { last admission.judge(update: inserted) returned :accept }
+  claim if succeeds and result { store.header.latest == update.time }
   claim if fails admission.Refusal or (succeeds and not result) {
     store.has_only_read_since(old store)
   }
