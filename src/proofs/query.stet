@@ -86,6 +86,15 @@ proof fn is_under_an_entry(pages: Snapshot, settings: Header, holder: Page) {
   } by {
     // An index page has no gaps, and no other leaf overlaps this one.
     prove holder.is_sound(snapshot.latest_of(settings)) and pages.is_disjoint()
-    prove not holder.is_leaf() or holder.holds(update, time)
+    if holder.is_leaf() {
+      prove holder.holds(update, time)
+      prove every entry in holder.entries {
+        if entry.is_from(update) and entry.region.times.has(time) {
+          entry.region.has(update.burrow, time)
+        }
+      }
+    } else {
+      prove holder.is_covered()
+    }
   }
 }
