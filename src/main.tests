@@ -397,3 +397,12 @@ test "the extremes of burrow, time and status, in the largest pages" with scenar
       == "burrows: BURROW: must be a number from 0 to 9223372036854775806 (see --help)\n"
   })
 }
+
+test "a survey that visits each burrow twice loads, in the smallest pages" with scenarios {
+  survey = List.filled_by(1200, time => Update { time, burrow: time / 2, status: "x".repeat(82) })
+  scenarios.run(main, autostart: false, () => {
+    _ = output_of("init colony --page-size 256 --share 10")
+    expect output_of("load colony", lines_of(survey)) == "1200 recorded, 0 already there\n"
+    expect output_of("show colony") == lines_of(model.colony_at(survey, 1200))
+  })
+}
