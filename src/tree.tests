@@ -47,6 +47,35 @@ test "every moment and history matches a plain list" (workload: Workload, share:
   expect store.current(root).level >= 2
 }
 
+// Which burrow a survey visits next. It works outward from where it began, or closes in on a gap.
+type Move = same | previous | highest | lowest | below_gap | above_gap
+type Round = List<Move> where 1 <= it.size <= 6
+
+// Goes through a round of moves again and again. Two of its updates fill one of the smallest pages.
+fn survey(round: Round, size: Size) -> List<Update> {
+  var burrows: List<Int> = [2 * size, 2 * size]
+  for step in 0..size {
+    burrows.push(match round[step % round.size] {
+      :same => burrows[step + 1]
+      :previous => burrows[step]
+      :highest => 4 * size + step
+      :lowest => size - step
+      :below_gap => 2 * size + step
+      :above_gap => 4 * size - step
+    })
+  }
+
+  List.filled_by(size, time => Update { time, burrow: burrows[time + 2], status: "x".repeat(82) })
+}
+
+test "the tree gains at most two levels for each doubling of its updates" (round: Round) {
+  doublings = 8
+  pager.create("store", 256, each(0, 20, 40, 60, 80, 100))
+  var store = pager.open_to_write("store")
+  for update in survey(round, 1 << doublings) { expect record(edit store, update, present) }
+  expect store.root_page().level <= 2 * doublings
+}
+
 test "a full leaf splits by time only if its superseded entries exceed the share" {
   share = each(49, 50)
   pager.create("store", 256, share)
