@@ -100,6 +100,8 @@ as a whole. Only `check` looks at the order of a page's entries, and for gaps be
   simulated. `test/large.sh` also kills a real load as it seals pages and another as it commits, and
   fails if no kill lands. Where strace can run, `test/kills.sh` kills a small one before each of its
   writes and syncs.
+- That the tree stays shallow. On generated surveys in the smallest pages, it gains at most two levels
+  for each doubling of its updates. A command that needed a 257th level would panic, and save nothing.
 - That garbled, missing and misplaced bytes are reported, and that a healthy store never is.
 - That commands which run at once act as if they took turns.
 - Reading command lines and input, printing answers, and all that `pages` and `check` report.

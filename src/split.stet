@@ -57,6 +57,22 @@ fn latest_cut(full: Page, now: Time) -> Int {
   cut
 }
 
+// Returns how many of a page's current entries go to the lower half of a key split. An odd one in
+// the middle joins the half that has fewer entries. If it joined the fuller one, a small index page
+// could be left to split again for each new child, and so could every page above it.
+fn lower_count(full: Page, current: [Entry]) -> Int {
+  require current.size >= 2
+  claim current.size - 1 <= 2 * result <= current.size + 1
+
+  half = current.size / 2
+  if current.size % 2 == 0 { return half }
+
+  middle = current[half].region.burrows
+  lower = full.entries.count(entry => entry.region.burrows.start < middle.end)
+  higher = full.entries.count(entry => entry.region.burrows.end > middle.start)
+  if lower < higher { half + 1 } else { half }
+}
+
 // Chooses how to split a full current page. `now` is the time of the update that needs the room.
 pub fn choose_cut(full: Page, share: Share, now: Time) -> Cut {
   // A leaf splits by time when its superseded entries exceed the share, and otherwise by key,
@@ -95,8 +111,9 @@ pub fn choose_cut(full: Page, share: Share, now: Time) -> Cut {
     proof time_cut_is_good(full, now, time)
     :time(time)
   } else {
-    proof key_cut_is_good(full, now, current.size / 2)
-    :key(current[current.size / 2].region.burrows.start)
+    middle = lower_count(full, current)
+    proof key_cut_is_good(full, now, middle)
+    :key(current[middle].region.burrows.start)
   }
 }
 

@@ -32,6 +32,11 @@ test "a page with nothing superseded splits by key, whatever the share" {
   expect choose_cut(leaf_of([4, 3, 2, 1]), each(0, 100), 9) == :key(3)
 }
 
+test "the middle burrow joins the half that has fewer entries" {
+  expect choose_cut(leaf_of([1, 1, 1, 2, 3]), 100, 9) == :key(2)
+  expect choose_cut(leaf_of([1, 2, 3, 3, 3]), 100, 9) == :key(3)
+}
+
 test "a page of one burrow splits by time, whatever the share" {
   expect choose_cut(leaf_of([5, 5, 5]), each(0, 100), 9) == :time(9)
 }
