@@ -106,3 +106,16 @@ test "the journal has the size of the file from before its pages were added" {
   expect pager.commit() fails journal.NotApplied { .. }
   expect journal.pending("store")?.old_size == 512
 }
+
+test "a commit goes to the store that was opened, though another has taken its name" {
+  pager = changed_store()
+  io.rename("store", "moved")
+  create("store", 256, 50)
+  untouched = io.read("store/current")
+  pager.commit()
+  expect io.read("store/current") == untouched
+
+  io.remove_tree("store")
+  io.rename("moved", "store")
+  expect_changes()
+}
