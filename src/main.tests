@@ -4,6 +4,7 @@ import server/scenarios {
   CommandResult, check_all_or_nothing, check_concurrent, main_host, power_loss, read_file_bytes,
   run_command, wait, write_file,
 }
+import sim
 import ./model { Workload }
 
 // Runs a command that has to succeed, and returns what it printed.
@@ -318,6 +319,82 @@ test "two commands at once act as if one ran after the other" (
 test "of two inits at once, one makes the store" with scenarios {
   scenarios.run(main, autostart: false, () => {
     check_concurrent("init colony --share 10", "init colony --share 90", reads: ["check colony"])
+  })
+}
+
+data StoreFiles { current: List<u8>?, sealed: List<u8>?, journal: List<u8>? }
+
+fn files_in(folder: Str) -> StoreFiles {
+  StoreFiles {
+    current: read_file_bytes("{folder}/current"),
+    sealed: read_file_bytes("{folder}/sealed"),
+    journal: read_file_bytes("{folder}/journal"),
+  }
+}
+
+fn put_files(folder: Str, store: StoreFiles) {
+  write_file("{folder}/current", store.current else panic("a store has this file"))
+  write_file("{folder}/sealed", store.sealed else panic("a store has this file"))
+}
+
+// What a command prints and leaves behind if it has this store to itself.
+fn run_alone(command: Concurrent, store: StoreFiles) -> (CommandResult, StoreFiles) {
+  put_files("colony", store)
+  result = run_command(command.arguments)
+  (result, files_in("colony"))
+}
+
+// Runs a command, and interferes just before one of its file operations. Returns none if it has
+// fewer than that.
+fn run_disturbed(
+  command: Concurrent,
+  operation: Int,
+  interfere: concurrent fn(),
+) -> CommandResult? {
+  (result, interference) = sim.pause_at_file_operation(
+    operation,
+    1m,
+    () => run_command(command.arguments),
+    _ => interfere(),
+  )
+
+  interference.map(_ => result)
+}
+
+fn swap_folders() {
+  main_host().run_function(() => {
+    {
+      io.rename("colony", "aside")
+      io.rename("other", "colony")
+      io.rename("aside", "other")
+    } catch _ {
+      panic("both folders are there")
+    }
+  })
+}
+
+test "whenever its folder is swapped for another, a command keeps to one of them" with scenarios {
+  command = each(Concurrent.load, :set, :history, :check)
+  with_busy_store(() => {
+    first = files_in("colony")
+    _ = output_of("init other --page-size 256 --share 10")
+    _ = output_of("load other", lines_of(busy_log()[..18]))
+    second = files_in("other")
+    (first_result, first_after) = run_alone(command, first)
+    (second_result, second_after) = run_alone(command, second)
+
+    var operation = 1
+    loop {
+      put_files("colony", first)
+      put_files("other", second)
+      result = run_disturbed(command, operation, () => swap_folders()) else break
+      outcome = (result, files_in("other"), files_in("colony"))
+      expect outcome == (first_result, first_after, second)
+        or outcome == (second_result, first, second_after)
+      operation += 1
+    }
+
+    expect operation > 5
   })
 }
 
