@@ -35,6 +35,8 @@
 - In an index page, a child counts as superseded if it ended by the start of the oldest current child,
   since only those can move to a sealed page.
 - A writer waits for all other commands on its store, and a query waits only for a writer.
+- A command keeps to the folder that it opened, even if that is renamed or a link to it is changed.
+  The folder may be reached through a link, but the files in it can't be links.
 - If a commit fails after its journal is saved, the command exits with 4 and says that its updates
   are saved. The next writer finishes it.
 - A command that's refused or cut off may leave unused pages at the end of `sealed`, until the next

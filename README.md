@@ -103,5 +103,6 @@ as a whole. Only `check` looks at the order of a page's entries, and for gaps be
 - That the tree stays shallow. On generated surveys in the smallest pages, it gains at most two levels
   for each doubling of its updates. A command that needed a 257th level would panic, and save nothing.
 - That garbled, missing and misplaced bytes are reported, and that a healthy store never is.
-- That commands which run at once act as if they took turns.
+- That commands which run at once act as if they took turns, and that a command keeps to one store if
+  its folder is swapped for another.
 - Reading command lines and input, printing answers, and all that `pages` and `check` report.

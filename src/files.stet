@@ -1,14 +1,17 @@
 // The files in a store's folder, and what they have in common.
+//
+// A command opens the folder once, and reaches them through it. Its path could lead to another
+// store by the time that the command commits.
 import crc
 
 // The header and the current pages, which are changed in place.
-pub fn current(folder: Path) -> Path { "{folder}/current" }
+pub const current = "current"
 
 // The sealed pages, which are only ever added.
-pub fn sealed(folder: Path) -> Path { "{folder}/sealed" }
+pub const sealed = "sealed"
 
 // Exists only during a commit, or after one that was cut off.
-pub fn journal(folder: Path) -> Path { "{folder}/journal" }
+pub const journal = "journal"
 
 pub data Damaged { problem: Text }
 

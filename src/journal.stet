@@ -17,18 +17,18 @@ Change is Bytes { is_saved = true }
 pub data NotApplied { cause: io.Error }
 
 // Returns the change of a commit that was cut off. The file is only right with these writes on top.
-pub fn pending(folder: Path) -> Change? {
+pub fn pending(folder: io.Folder) -> Change? {
   // Its writer may have been killed before syncing the name. No answer may rest on a journal that a
   // power cut could still take away.
   claim if succeeds and result is not none {
-    any io.sync(synced) returned _ { synced == folder }
+    any io.Folder.sync(synced, path) returned _ { synced.name == folder.name and path == "" }
   }
 
-  claim before io.sync(_) { io.read returned _ }
+  claim before io.Folder.sync(_, _) { io.Folder.read returned _ }
 
-  saved = io.read(files.journal(folder)) catch io.Error { reason: :missing, .. } { return none }
+  saved = folder.read(files.journal) catch io.Error { reason: :missing, .. } { return none }
   change = decode(saved) else fail Damaged { problem: "the journal can't be read" }
-  io.sync(folder)
+  folder.sync()
   change
 }
 
@@ -36,22 +36,24 @@ fn decode(saved: [u8]) -> Change? { bytes.try_decode<Change>(try files.verified(
 
 // Makes a change, or finishes one that's pending. That is saved again too, since the failure that
 // cut it off may have been the journal's own.
-pub fn commit(folder: Path, change: Change) {
+pub fn commit(folder: io.Folder, change: Change) {
   // No page is touched until the journal is safe, and the journal stays until the pages are.
-  claim before io.File.resize(_, _) { io.save returned _ }
-  claim before io.File.write_at(_, _, _) { io.save returned _ and io.File.sync never called }
-  claim before io.remove(_, _) {
-    any io.File.sync(synced) returned _ { synced.name == files.current(folder).display() }
+  claim before io.File.resize(_, _) { io.Folder.save returned _ }
+  claim before io.File.write_at(_, _, _) { io.Folder.save returned _ and io.File.sync never called }
+  claim before io.Folder.remove(_, _, _) {
+    if folder.name_of(files.current) returns name {
+      any io.File.sync(synced) returned _ { synced.name == name }
+    }
   }
 
-  claim if succeeds { io.save returned _ }
+  claim if succeeds { io.Folder.save returned _ }
 
-  io.save(files.journal(folder), files.with_checksum(bytes.encode(change)))
+  folder.save(files.journal, files.with_checksum(bytes.encode(change)))
   apply(folder, change) catch cause { fail NotApplied { cause } }
 }
 
-fn apply(folder: Path, change: Change) {
-  file = io.open_to_write(files.current(folder), create: false)
+fn apply(folder: io.Folder, change: Change) {
+  file = folder.open_to_write(files.current, create: false)
 
   // After a failed sync, new blocks can't be saved until they have been cut off and added again.
   file.resize(change.old_size)
@@ -59,5 +61,5 @@ fn apply(folder: Path, change: Change) {
   file.sync()
 
   // If a power cut brings the journal back, applying it again does no harm.
-  io.remove(files.journal(folder), durable: false)
+  folder.remove(files.journal, durable: false)
 }

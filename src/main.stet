@@ -23,10 +23,11 @@ const io_failed: u8 = 4
 // Only `init`, sealing, dropping uncommitted pages and the journal ever change a file.
 claim never uses files except [
   files.read,
-  io.lock,
-  io.sync,
+  io.Folder.open_to_edit,
+  io.Folder.lock,
+  io.Folder.sync,
+  io.Folder.open_to_write,
   io.File.sync,
-  io.open_to_write,
   pager.create,
   pager.Pager.seal,
   pager.Pager.drop_uncommitted_pages,

@@ -20,7 +20,7 @@ pub table Refusal | message: Str {
 }
 
 pub program_only type Pager {
-  folder: Path,
+  folder: io.Folder,
   lock: io.Lock,
   current_file: io.File,
   sealed_file: io.File,
@@ -114,39 +114,42 @@ pub spec fn Pager.has(self, address: Address, holder: Page) -> Bool {
 }
 
 // Makes an empty store. It comes into being with the file of current pages, which is saved last.
-pub fn create(folder: Path, page_size: PageSize, share: Share) {
-  io.make_folders(folder)
-  _lock = io.lock("{folder}/")
+pub fn create(path: Path, page_size: PageSize, share: Share) {
+  folder = io.Folder.open_or_create(path)
+  _lock = folder.lock()
 
   // Even the remains of a store are left alone, as the first update would cut its history off.
-  has_history = io.stat(files.sealed(folder)) is some(found) and found.size > 0
-  if has_history or io.exists(files.current(folder)) or io.exists(files.journal(folder)) {
+  has_history = folder.stat(files.sealed) is some(found) and found.size > 0
+  if has_history or folder.exists(files.current) or folder.exists(files.journal) {
     fail Refusal.occupied
   }
 
   var contents = Header.new(page_size, share).encode()
   contents.grow_to(page_size, 0)
   contents.extend(page_format.encode(page.empty_root(), root, page_size))
-  io.save(files.sealed(folder), [])
-  io.save_new(files.current(folder), contents)
+  folder.save(files.sealed, [])
+  folder.save_new(files.current, contents)
 }
 
-fn lock_store(folder: Path, shared: Bool) -> io.Lock {
-  lock = io.lock("{folder}/", shared: shared) catch io.Error { reason: :missing, .. } {
+fn lock_store(path: Path, shared: Bool) -> (io.Folder, io.Lock) {
+  folder = {
+    if shared { io.Folder.open_to_read(path) } else { io.Folder.open_to_edit(path) }
+  } catch io.Error { reason: :missing, .. } {
     fail Refusal.no_store
   }
 
-  if not io.exists(files.current(folder)) { fail Refusal.no_store }
-  lock
+  lock = folder.lock(shared: shared)
+  if not folder.exists(files.current) { fail Refusal.no_store }
+  (folder, lock)
 }
 
 fn open(
-  folder: Path,
+  take folder: io.Folder,
   take lock: io.Lock,
   take sealed_file: io.File,
   take journaled: Map<Size, List<u8>>,
 ) -> Pager {
-  current_file = io.open(files.current(folder))
+  current_file = folder.open(files.current)
   image = journaled.get(0) else current_file.read_exact(0, header_bytes) else []
   committed = header.decode(image) else fail Damaged { problem: "the header can't be read" }
   Pager {
@@ -162,20 +165,22 @@ fn open(
 }
 
 // Waits for any writer. A commit that was cut off is read from the journal, and not repaired.
-pub fn open_to_read(folder: Path) -> Pager {
-  lock = lock_store(folder, shared: true)
+pub fn open_to_read(path: Path) -> Pager {
+  (folder, lock) = lock_store(path, shared: true)
   journaled = if journal.pending(folder) is some(change) { change.writes } else { Map() }
-  open(folder, lock, io.open(files.sealed(folder)), journaled)
+  sealed_file = folder.open(files.sealed)
+  open(folder, lock, sealed_file, journaled)
 }
 
 // Waits for everyone else, and then clears up after any command that was cut off.
-pub fn open_to_write(folder: Path) -> Pager {
-  lock = lock_store(folder, shared: false)
+pub fn open_to_write(path: Path) -> Pager {
+  (folder, lock) = lock_store(path, shared: false)
   if journal.pending(folder) is some(change) {
     journal.commit(folder, change) catch journal.NotApplied(failure) { fail failure.cause }
   }
 
-  pager = open(folder, lock, io.open_to_write(files.sealed(folder), create: false), Map())
+  sealed_file = folder.open_to_write(files.sealed, create: false)
+  pager = open(folder, lock, sealed_file, Map())
   pager.drop_uncommitted_pages()
   pager
 }

@@ -104,7 +104,7 @@ test "the journal has the size of the file from before its pages were added" {
   pager = changed_store()
   Fs.denied = ["store/current"]
   expect pager.commit() fails journal.NotApplied { .. }
-  expect journal.pending("store")?.old_size == 512
+  expect journal.pending(io.Folder.open_to_read("store"))?.old_size == 512
 }
 
 test "a commit goes to the store that was opened, though another has taken its name" {
