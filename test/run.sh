@@ -14,3 +14,9 @@ code=0
 "$PROGRAM" set colony 12 vacant --at 2024-01-01 2> error || code=$?
 test "$code" -eq 1
 grep -q 'already has a later update' error
+
+# A load that can't print its summary has still saved its updates.
+code=0
+echo '2025-08-01 12 fledged' | "$PROGRAM" load colony > /dev/full 2> error || code=$?
+test "$code" -eq 4
+test "$("$PROGRAM" show colony)" = '2025-08-01T00:00:00Z 12 fledged'
