@@ -60,7 +60,7 @@ data RefusedLine { number: Int, message: Text }
 const byte_order_mark = "\u{feff}"
 
 fn load(folder: Path, file: Path?) {
-  claim before Console.print(_) { pager.Pager.commit returned _ }
+  claim before print(_) { pager.Pager.commit returned _ }
   claim if succeeds { pager.Pager.commit returned _ }
 
   // The input is read before locking, since it may come from a query of this same store.
@@ -84,7 +84,7 @@ fn load(folder: Path, file: Path?) {
   }
 
   store.commit()
-  Console.print("{recorded} recorded, {repeated} already there")
+  print("{recorded} recorded, {repeated} already there\n")
 }
 
 // Queries return their answers, so that the store is unlocked before a slow reader gets them.
