@@ -46,6 +46,7 @@ pub fn commit(folder: io.Folder, change: Change) {
     }
   }
 
+  claim before io.Folder.save(_, name, _, _, is_durable) { name == files.journal and is_durable }
   claim if succeeds { io.Folder.save returned _ }
 
   folder.save(files.journal, files.with_checksum(bytes.encode(change)))
