@@ -7,6 +7,19 @@
 - **What if a full page has no keys to divide?** A page that holds one burrow (or an index page with
   one current child) splits by time even when its superseded entries don't exceed the share, since
   a key split would free no room. That is the only exception to the spec's rule.
+- **Should a store notice parts from different days?** It doesn't. With an older copy of a current
+  page, or a backup copied in under a leftover `journal`, updates vanish and `check` passes. With an
+  older header, `set` can panic. With an older `current`, the next writer cuts the newer history off
+  `sealed`. Recording which commit wrote each page would catch most of these, but needs a new format.
+- **Should a writer look out for programs that ignore the lock?** It doesn't. If a backup is copied over
+  the files during a `load`, the load succeeds and the store is left damaged. A look before the commit
+  would catch most such copies, but not all. README.md says how to take the lock.
+- **Should `load` refuse a last line that has no line end?** It accepts one, as some editors save files
+  that way. So input that was cut off can record half a status, which can never be corrected.
+- **Should a waiting writer go before new queries?** It doesn't, so it waits for as long as queries keep
+  overlapping. Letting it go first would need a second lock, and would hold up those queries.
+- **Should an answer about the past be final once it's given?** It's final only for moments before the
+  store's latest update. `set --at` can still change it for that moment or a later one.
 
 ## Rules that must always hold
 1. Asking about a past moment gives the same answer before and after any split or kill, and no update
@@ -26,11 +39,13 @@
 - An update may not be later than the machine's clock, as a mistyped year would block all others.
 - If the clock is set back, `show` still gives every burrow's latest status, but new updates are
   refused until it has caught up.
-- Times are kept to the microsecond. A query for a future moment gives the present.
+- Times are kept to the microsecond, and a leap second counts as the second after it.
+  A query for a future moment gives the present.
 - A burrow is a number from 0 to 2^63 - 2. It appears with its first update, and is never removed.
 - A status is trimmed, can't be blank or have control characters, and has to fit in a page twice. That
   allows 2,002 bytes in the default pages, and 82 in the smallest.
 - `load` skips blank lines and those that start with `#`. It holds its whole input in memory.
+  A line ends with LF or CR LF, and not with CR alone.
 - The share counts entries, not bytes. It and the page size are fixed by `init`.
 - In an index page, a child counts as superseded if it ended by the start of the oldest current child,
   since only those can move to a sealed page.
@@ -38,6 +53,8 @@
 - A command keeps to the folder that it opened, even if that is renamed or a link to it is changed.
   The folder may be reached through a link, but the files in it can't be links.
 - If a commit fails after its journal is saved, the command exits with 4 and says that its updates
-  are saved. The next writer finishes it.
+  are saved. The next writer finishes it. After any other exit with 4 they may be saved or not.
+- A folder with no `current` is reported as having no store, though `init` won't use it while it has
+  sealed pages or a journal. A missing `sealed` exits with 4.
 - A command that's refused or cut off may leave unused pages at the end of `sealed`, until the next
   `set` or `load` drops them.

@@ -44,6 +44,13 @@ A store has the files `current` and `sealed`. A command first syncs the pages th
 saves its other changes and splits as one `journal`, and only then overwrites pages in `current`. If
 it's cut off, queries read through the journal and the next writer finishes it, so never delete one.
 
+Back up and restore the folder as a whole, and not while a command is using it. To wait for its lock:
+
+    $ flock -s colony cp -R colony backup
+    $ flock colony sh -c 'rm -f colony/journal && cp backup/* colony'
+
+A restore is the exception about the journal: one that's left there would be applied to the backup.
+
 With 20,000 burrows and two million updates, the load takes about 3 s and the store 100 MB. The
 whole colony at any moment prints in 20 ms, and a history in 3 ms.
 
@@ -65,7 +72,8 @@ About the whole tree, of any size:
 - An update is added just when it isn't in the future, isn't earlier than the store's latest, fits in
   a page twice, and is the only one for its burrow and moment. A refusal or a repeat changes nothing.
 - A leaf or an index page splits by time just when its superseded entries exceed the store's share, or
-  it has only one burrow or current child.
+  it has only one burrow or current child. A child counts as superseded only if it ended by the start
+  of the oldest current one.
 - Each cut is inside its page and frees room, no page is overfilled, and the splits for one update
   come to an end. The bound on their number is very loose, and says nothing about speed.
 - No update changes a sealed page, and the pages that are cached in memory are never stale.
@@ -73,10 +81,10 @@ About the whole tree, of any size:
 About files:
 - A sound page decodes to just what was encoded, and no bytes can crash the decoder.
 - A commit's journal has each current page that changed, at its own offset. The header's place in it,
-  and making those writes, are only tested.
-- A commit syncs its sealed pages before it saves the journal, saves the journal before it overwrites
-  a page, and syncs those pages before it removes the journal. A command that finds a journal syncs
-  its folder before relying on it.
+  reading it back, and making those writes, are only tested.
+- A commit syncs its sealed pages before it saves the journal, saves and syncs the journal before it
+  overwrites a page, and syncs those pages before it removes the journal. A command that finds a
+  journal syncs its folder before relying on it.
 - `set` and `load` commit once before they succeed, and never after one of their updates has failed.
 - Only `init`, sealing a page, dropping uncommitted ones and the journal write to a file. A page is
   sealed after all the others, and only what's past the committed ones is dropped.
@@ -87,8 +95,10 @@ Each page's checksum, which covers its number, is checked whenever it's read fro
 child's region and level against its parent's entry, and the root's region. The header and the journal
 have checksums too, and a page from the cache of sealed ones is checked to have the right number.
 
-That can't tell a current page from an older, intact copy of itself, so back up and restore the folder
-as a whole. Only `check` looks at the order of a page's entries, and for gaps between its children.
+Neither these checks nor `check` can tell a current page or the header from an older, intact copy of
+itself, or a journal from one that belongs to another state of the store. Answers can then be wrong
+with no warning. Only `check` looks at the order of a page's entries, and for gaps between its
+children.
 
 ## What's only tested
 
