@@ -1,37 +1,29 @@
 # Notes
 
 ## Open questions
-- **May a warden enter an observation late?** The spec seals the past, so the answer here is no: an
-  update may not be earlier than the store's latest one, whichever burrow that was for. Notebooks
-  from several wardens have to be merged in time order before they are loaded.
-- **What if a full page has no keys to divide?** A page that holds one burrow (or an index page with
-  one current child) splits by time even when its superseded entries don't exceed the share, since
-  a key split would free no room. That is the only exception to the spec's rule.
 - **Should a store notice parts from different days?** It doesn't. With an older copy of a current
   page, or a backup copied in under a leftover `journal`, updates vanish and `check` passes. With an
   older header, `set` can panic. With an older `current`, the next writer cuts the newer history off
   `sealed`. Recording which commit wrote each page would catch most of these, but needs a new format.
-- **Should a writer look out for programs that ignore the lock?** It doesn't. If a backup is copied over
-  the files during a `load`, the load succeeds and the store is left damaged. A look before the commit
-  would catch most such copies, but not all. README.md says how to take the lock.
 - **Should `load` refuse a last line that has no line end?** It accepts one, as some editors save files
   that way. So input that was cut off can record half a status, which can never be corrected.
-- **Should a waiting writer go before new queries?** It doesn't, so it waits for as long as queries keep
-  overlapping. Letting it go first would need a second lock, and would hold up those queries.
-- **Should an answer about the past be final once it's given?** It's final only for moments before the
-  store's latest update. `set --at` can still change it for that moment or a later one.
 
 ## Rules that must always hold
 1. Asking about a past moment gives the same answer before and after any split or kill, and no update
    changes the answer for a moment before the store's latest update.
 2. A burrow's history lists each of its updates exactly once, oldest first, however often it was copied.
 3. A full page splits by time when its superseded entries exceed the chosen share, and otherwise by key.
+   One that has no keys to divide (a single burrow, or a single current child) splits by time.
 4. An update that was acknowledged is never lost, and a command that is cut off saves all of its
    updates or none.
 5. A sealed page never changes.
 6. Garbled or missing bytes are reported, and never give a wrong answer.
 
 ## Other rules
+- A late observation is refused: an update may not be earlier than the store's latest one, whichever
+  burrow that was for. Notebooks from several wardens have to be merged in time order first.
+- An answer is final only for moments before the store's latest update. `set --at` can still change
+  it for that moment or a later one.
 - Several burrows may be updated at the same moment, but one burrow has one status for each moment. To
   correct a status, record another at a later time.
 - An update that's already there, with the same time, burrow and status, is passed over. So a `load`,
@@ -49,7 +41,10 @@
 - The share counts entries, not bytes. It and the page size are fixed by `init`.
 - In an index page, a child counts as superseded if it ended by the start of the oldest current child,
   since only those can move to a sealed page.
-- A writer waits for all other commands on its store, and a query waits only for a writer.
+- A writer waits for all other commands on its store, and a query waits only for a writer. A waiting
+  writer doesn't go before new queries, so it waits for as long as they keep overlapping.
+- A writer doesn't look out for programs that ignore the lock. If a backup is copied over the files
+  during a `load`, the load succeeds and the store is left damaged.
 - A command keeps to the folder that it opened, even if that is renamed or a link to it is changed.
   The folder may be reached through a link, but the files in it can't be links.
 - If a commit fails after its journal is saved, the command exits with 4 and says that its updates
