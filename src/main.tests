@@ -161,6 +161,29 @@ test "one bad line refuses the whole load" with scenarios {
   })
 }
 
+fn cut_off_at(line: Int) -> Text {
+  "line {line}: there's no line end, so the input may be cut off"
+}
+
+test "a load that's cut off in a status is refused, and the whole file then loads" with scenarios {
+  with_store(() => {
+    expect_refusal("load colony", cut_off_at(2), "2025-05-01 3 vacant\n2025-05-02 12 two")
+    whole =
+      "2025-05-01 3 vacant\r\n2025-05-02 12 two eggs\r\n2025-05-03 4 chick\r\n# end of the round"
+    expect output_of("load colony", whole) == "3 recorded, 0 already there\n"
+
+    // A repeat needs its line end too, and CR alone isn't one.
+    write_file("notebook.txt", "2025-05-04 5 one egg\n\n2025-05-03 4 chick\r")
+    expect_refusal("load colony notebook.txt", cut_off_at(3))
+    expect output_of("show colony") == """
+      2025-05-01T00:00:00Z 3 vacant
+      2025-05-03T00:00:00Z 4 chick
+      2025-05-02T00:00:00Z 12 two eggs
+
+      """
+  })
+}
+
 fn lines_of(updates: [Update]) -> Text {
   updates.map(update => "{notation.format_update(update)}\n").join("")
 }
