@@ -184,6 +184,54 @@ test "a load that's cut off in a status is refused, and the whole file then load
   })
 }
 
+table InputLine | text: Str                 | is_update: Bool {
+  update        | "2025-05-01 12 two æg"    | true
+  spaced        | " 2025-05-01\t3 one egg " | true
+  comment       | " # north"                | false
+  blank         | " \t"                     | false
+}
+
+type Input = List<(InputLine, Bool)> where 1 <= it.size <= 3
+
+test "wherever its input is cut, a load records whole lines or nothing" (
+  input: Input,
+  is_file: Bool,
+) with scenarios {
+  var whole = ""
+  for (line, has_cr) in input { whole.add("{line.text}{if has_cr { "\r\n" } else { "\n" }}") }
+
+  with_store(() => {
+    empty = files_in("colony")
+    _ = output_of("load colony", whole)
+    statuses = output_of("show colony").lines().map(line => copy line)
+    var start = 0
+    for at, (line, has_cr) in input {
+      end = start + line.text.size + Int(has_cr) + 1
+      for size in start..end {
+        put_files("colony", empty)
+        part = whole.bytes[..size]
+        write_file("part", part)
+        result = if is_file {
+          run_command("load colony part")
+        } else {
+          run_command("load colony", part)
+        }
+
+        shown = output_of("show colony")
+        expect shown.lines().all(status => statuses.has(status))
+        if line.is_update and not part[start..].trim().is_empty() {
+          expect result == CommandResult { exit_code: 1, stderr: "burrows: {cut_off_at(at + 1)}\n" }
+          expect shown == ""
+        } else {
+          expect result.exit_code == 0
+        }
+      }
+
+      start = end
+    }
+  })
+}
+
 fn lines_of(updates: [Update]) -> Text {
   updates.map(update => "{notation.format_update(update)}\n").join("")
 }
