@@ -5,8 +5,6 @@
   page, or a backup copied in under a leftover `journal`, updates vanish and `check` passes. With an
   older header, `set` can panic. With an older `current`, the next writer cuts the newer history off
   `sealed`. Recording which commit wrote each page would catch most of these, but needs a new format.
-- **Should `load` refuse a last line that has no line end?** It accepts one, as some editors save files
-  that way. So input that was cut off can record half a status, which can never be corrected.
 
 ## Rules that must always hold
 1. Asking about a past moment gives the same answer before and after any split or kill, and no update
@@ -18,6 +16,7 @@
    updates or none.
 5. A sealed page never changes.
 6. Garbled or missing bytes are reported, and never give a wrong answer.
+7. Cutting a load's input short never records a status that the whole input doesn't have.
 
 ## Other rules
 - A late observation is refused: an update may not be earlier than the store's latest one, whichever
@@ -38,6 +37,8 @@
   allows 2,002 bytes in the default pages, and 82 in the smallest.
 - `load` skips blank lines and those that start with `#`. It holds its whole input in memory.
   A line ends with LF or CR LF, and not with CR alone.
+- `load` refuses input whose last line has no line end, even a repeat, unless that line is blank or a
+  comment. An earlier bad line is reported first. A cut just after a line end can't be noticed.
 - The share counts entries, not bytes. It and the page size are fixed by `init`.
 - In an index page, a child counts as superseded if it ended by the start of the oldest current child,
   since only those can move to a sealed page.

@@ -67,11 +67,12 @@ fn load(folder: Path, file: Path?) {
   claim before pager.open_to_write(_) { io.Reader.read_all returned _ }
 
   input = io.reader_or_stdin(file).read_all()
+  line_ends = input.count(byte => byte == '\n')
   var store = pager.open_to_write(folder), number = 0, recorded = 0, repeated = 0
   now = Clock.now().micros()
   for line in (input.strip_prefix(byte_order_mark) else input).split('\n') {
     number += 1
-    parsed = notation.parse_line(line) catch mistake {
+    parsed = notation.parse_line(line, has_line_end: number <= line_ends) catch mistake {
       fail RefusedLine { number, message: mistake.message }
     }
 

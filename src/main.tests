@@ -131,7 +131,7 @@ test "a wrong command line exits with 2" with scenarios {
 
 test "a file is loaded, and loading it again adds nothing" with scenarios {
   with_store(() => {
-    write_file("survey", "\u{feff}# May\r\n2025-05-01 2 egg\r\n\r\n2025-05-02 1 vacant")
+    write_file("survey", "\u{feff}# May\r\n2025-05-01 2 egg\r\n\r\n2025-05-02 1 vacant\n")
     expect output_of("load colony survey") == "2 recorded, 0 already there\n"
     expect output_of("load colony survey") == "0 recorded, 2 already there\n"
     expect output_of("load colony -", "2025-05-03 1 egg\n") == "1 recorded, 0 already there\n"
@@ -150,6 +150,11 @@ test "one bad line refuses the whole load" with scenarios {
       "load colony",
       "line 2: the store already has a later update, at 2025-05-02T00:00:00Z",
       "2025-05-02 1 egg\n2025-05-01 2 egg\n",
+    )
+    expect_refusal(
+      "load colony",
+      "line 1: that time is in the future",
+      "2205-05-02 1 egg\n2025-05-03 2 eg",
     )
     expect_refusal(
       "load colony",

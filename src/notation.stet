@@ -32,6 +32,7 @@ pub table Mistake    | message: Str {
   bad_burrow         | "expected a burrow's number after the time"
   blank_status       | "the status is blank"
   unprintable_status | "the status has a control character"
+  cut_off            | "there's no line end, so the input may be cut off"
 }
 
 // A status is printed on its update's line, so it mustn't be able to pass for a second one.
@@ -51,9 +52,12 @@ fn cut_word(text: Str) -> (Str, Str) {
 }
 
 // Reads what `format_update` writes. Returns none for a blank line or a comment.
-pub fn parse_line(line: [u8]) -> Update? {
-  text = line.trim().utf8() else fail Mistake.not_utf8
-  if text.is_empty() or text.starts_with("#") { return none }
+pub fn parse_line(line: [u8], has_line_end: Bool = true) -> Update? {
+  trimmed = line.trim()
+  is_skipped = trimmed.is_empty() or trimmed.starts_with("#")
+  if not is_skipped and not has_line_end { fail Mistake.cut_off }
+  text = trimmed.utf8() else fail Mistake.not_utf8
+  if is_skipped { return none }
 
   (time_text, rest) = cut_word(text)
   (burrow_text, status_text) = cut_word(rest)
