@@ -2,7 +2,7 @@
 import file_details
 import server/scenarios {
   CommandResult, check_all_or_nothing, check_concurrent, main_host, power_loss, read_file_bytes,
-  run_command, wait, write_file,
+  remove_file, run_command, wait, write_file,
 }
 import sim
 import ./model { Workload }
@@ -530,6 +530,18 @@ test "a writer doesn't build on a sealed page in the root's place" with scenario
       exit_code: 3,
       stderr: "burrows: the store is damaged: current page 1 isn't the root\n",
     }
+  })
+}
+
+fn damage_report(problem: Str) -> CommandResult {
+  CommandResult { exit_code: 3, stderr: "burrows: the store is damaged: {problem}\n" }
+}
+
+test "a lost file is reported as damage" with scenarios {
+  file = each(StoreFile.all)
+  with_busy_store(() => {
+    remove_file(file.path)
+    expect run_command("check colony") == damage_report("the file of {file.name} pages is missing")
   })
 }
 
