@@ -89,13 +89,17 @@ test "a store has a share of 50 and pages of 4096 bytes, unless it's given other
 }
 
 const read_only = 0x124
+const read_write = 0x1a4
+
+fn set_mode_of_current(mode: Int) {
+  main_host().run_function(() => {
+    file_details.chmod("colony/current", mode) catch _ { panic("the store has this file") }
+  })
+}
 
 test "an update that's only in the journal is reported as saved, with exit code 4" with scenarios {
   with_store(() => {
-    main_host().run_function(() => {
-      file_details.chmod("colony/current", read_only) catch _ { panic("the store has this file") }
-    })
-
+    set_mode_of_current(read_only)
     result = run_command("set colony 1 egg --at 2025-05-01")
     expect result.exit_code == 4
     expect result.stderr.starts_with("burrows: saved, but only in the journal: ")
@@ -408,9 +412,18 @@ fn files_in(folder: Str) -> StoreFiles {
   }
 }
 
+fn put_file(path: Str, contents: List<u8>?) {
+  if contents is some(bytes) {
+    write_file(path, bytes)
+  } else if read_file_bytes(path) is not none {
+    remove_file(path)
+  }
+}
+
 fn put_files(folder: Str, store: StoreFiles) {
-  write_file("{folder}/current", store.current else panic("a store has this file"))
-  write_file("{folder}/sealed", store.sealed else panic("a store has this file"))
+  put_file("{folder}/current", store.current)
+  put_file("{folder}/sealed", store.sealed)
+  put_file("{folder}/journal", store.journal)
 }
 
 // What a command prints and leaves behind if it has this store to itself.
@@ -542,6 +555,53 @@ test "a lost file is reported as damage" with scenarios {
   with_busy_store(() => {
     remove_file(file.path)
     expect run_command("check colony") == damage_report("the file of {file.name} pages is missing")
+  })
+}
+
+// Runs a command whose commit fails once its journal is saved.
+fn leave_journal(command: Str, input: Str = "") {
+  set_mode_of_current(read_only)
+  expect run_command(command, input).stderr.starts_with("burrows: saved, but only in the journal")
+  set_mode_of_current(read_write)
+}
+
+const all_but_init: List<Text> = [
+  "set colony 20 egg --at 2025-05-01",
+  "load colony more",
+  "show colony",
+  "history colony 20",
+  "pages colony",
+  "check colony",
+]
+
+// Each command but `init` has to end this way, and change no file.
+fn expect_all_to_stop(expected: CommandResult) {
+  before = files_in("colony")
+  for command in all_but_init {
+    expect run_command(command) == expected
+    expect files_in("colony") == before
+  }
+}
+
+test "whichever files are lost, the commands agree on whether a store is left" with scenarios {
+  (has_current, has_sealed) = each((true, false), (false, true), (false, false))
+  has_journal = each(true, false)
+  has_history = each(true, false)
+  with_store(() => {
+    write_file("more", "2025-05-01 20 egg\n")
+    if has_history { _ = output_of("load colony", lines_of(busy_log())) }
+    if has_journal { leave_journal("load colony more") }
+    if not has_current { remove_file("colony/current") }
+    if not has_sealed { remove_file("colony/sealed") }
+
+    if has_current or has_journal or (has_sealed and has_history) {
+      lost = if has_current { "sealed" } else { "current" }
+      expect_all_to_stop(damage_report("the file of {lost} pages is missing"))
+      expect_refusal("init colony", "there's already a store here")
+    } else {
+      expect_all_to_stop(CommandResult { exit_code: 1, stderr: "burrows: there's no store here\n" })
+      expect output_of("init colony") == ""
+    }
   })
 }
 
