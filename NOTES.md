@@ -50,7 +50,7 @@
   The folder may be reached through a link, but the files in it can't be links.
 - If a commit fails after its journal is saved, the command exits with 4 and says that its updates
   are saved. The next writer finishes it. After any other exit with 4 they may be saved or not.
-- A folder with no `current` is reported as having no store, though `init` won't use it while it has
-  sealed pages or a journal. A missing `sealed` exits with 4.
+- A store is damaged if `current` is there without `sealed`, or is missing beside a journal or a
+  `sealed` that isn't empty. `init` won't use such a folder. One with only an empty `sealed` has no store.
 - A command that's refused or cut off may leave unused pages at the end of `sealed`, until the next
   `set` or `load` drops them.

@@ -113,7 +113,8 @@ children.
   writes and syncs.
 - That the tree stays shallow. On generated surveys in the smallest pages, it gains at most two levels
   for each doubling of its updates. A command that needed a 257th level would panic, and save nothing.
-- That garbled, missing and misplaced bytes are reported, and that a healthy store never is.
+- That lost files, and garbled, missing and misplaced bytes, are reported, and that a healthy store
+  never is.
 - That commands which run at once act as if they took turns, and that a command keeps to one store if
   its folder is swapped for another.
 - That input which is cut off at any byte never records part of a status.

@@ -113,16 +113,20 @@ pub spec fn Pager.has(self, address: Address, holder: Page) -> Bool {
   }
 }
 
+// Whether a folder has a store, or the remains of one. An `init` that's cut off leaves neither.
+fn has_store(folder: io.Folder) -> Bool {
+  folder.exists(files.current)
+    or folder.exists(files.journal)
+    or (folder.stat(files.sealed) is some(found) and found.size > 0)
+}
+
 // Makes an empty store. It comes into being with the file of current pages, which is saved last.
 pub fn create(path: Path, page_size: PageSize, share: Share) {
   folder = io.Folder.open_or_create(path)
   _lock = folder.lock()
 
   // Even the remains of a store are left alone, as the first update would cut its history off.
-  has_history = folder.stat(files.sealed) is some(found) and found.size > 0
-  if has_history or folder.exists(files.current) or folder.exists(files.journal) {
-    fail Refusal.occupied
-  }
+  if has_store(folder) { fail Refusal.occupied }
 
   var contents = Header.new(page_size, share).encode()
   contents.grow_to(page_size, 0)
@@ -139,7 +143,13 @@ fn lock_store(path: Path, shared: Bool) -> (io.Folder, io.Lock) {
   }
 
   lock = folder.lock(shared: shared)
-  if not folder.exists(files.current) { fail Refusal.no_store }
+  if not has_store(folder) { fail Refusal.no_store }
+  for name in [files.current, files.sealed] {
+    if not folder.exists(name) {
+      fail Damaged { problem: "the file of {name} pages is missing" }
+    }
+  }
+
   (folder, lock)
 }
 
