@@ -631,3 +631,52 @@ test "a survey that visits each burrow twice loads, in the smallest pages" with 
     expect output_of("show colony") == lines_of(model.colony_at(survey, 1200))
   })
 }
+
+// The program wrote these before its header had digests. It loaded half of `first_format_log` into
+// the smallest pages, and was killed as it loaded the rest, once its journal was saved.
+const first_current: [u8] = embed "first_format/current"
+const first_sealed: [u8] = embed "first_format/sealed"
+const first_journal: [u8] = embed "first_format/journal"
+
+fn first_format_log() -> List<Update> {
+  List.filled_by(40, second => Update {
+    time: second * 1_000_000,
+    burrow: if second % 2 == 1 { 20 } else { second % 14 },
+    status: second.zero_pad(40),
+  })
+}
+
+fn put_first_format_store() {
+  put_files("colony", StoreFiles { current: first_current, sealed: first_sealed, journal: none })
+}
+
+fn expect_answers_of(log: [Update]) {
+  expect totals().get("updates") == log.size
+  expect output_of("history colony 20") == lines_of(model.history(log, 20))
+  for update in [log[log.size / 4], log[log.size - 1]] {
+    expect output_of("show colony --at {notation.format_time(update.time)}")
+      == lines_of(model.colony_at(log, update.time))
+  }
+}
+
+test "a store or a journal in the first format answers as it did, and takes updates"
+    with scenarios {
+  has_journal = each(false, true)
+  log = copy first_format_log()[..if has_journal { 40 } else { 20 }]
+  later = Update { time: 50_000_000, burrow: 20, status: "fledged" }
+  with_store(() => {
+    put_first_format_store()
+    if has_journal { write_file("colony/journal", first_journal) }
+    expect_answers_of(log)
+    _ = output_of("load colony", lines_of([later]))
+    expect_answers_of(log + [later])
+  })
+}
+
+test "whatever fails, a store in the first format takes a load whole or not at all" with scenarios {
+  with_store(() => {
+    put_first_format_store()
+    write_file("more", lines_of(first_format_log()))
+    check_all_or_nothing("load colony more", reads: ["check colony", "show colony"])
+  })
+}
