@@ -680,3 +680,54 @@ test "whatever fails, a store in the first format takes a load whole or not at a
     check_all_or_nothing("load colony more", reads: ["check colony", "show colony"])
   })
 }
+
+// Loads 1,000 vacant burrows and then sets two eggs. The scene is given the files from before the
+// eggs.
+fn with_two_eggs(scene: fn(StoreFiles)) {
+  scenarios.run(main, autostart: false, () => {
+    _ = output_of("init colony")
+    _ = output_of(
+      "load colony",
+      List.filled_by(1000, at => "2025-05-01 {at + 1} vacant\n").join(""),
+    )
+    backup = files_in("colony")
+    _ = output_of("set colony 7 'one egg' --at 2025-06-01")
+    _ = output_of("set colony 900 'one egg' --at 2025-06-02")
+    scene(backup)
+  })
+}
+
+fn contents_of(store: StoreFiles, file: StoreFile) -> List<u8> {
+  contents = if file == :current { store.current } else { store.sealed }
+  contents else panic("a store has this file")
+}
+
+// Overwrites part of one of the colony's files with the same part of another store's.
+fn copy_in(source: StoreFiles, file: StoreFile, start: Size, end: Size) {
+  target = contents_of(files_in("colony"), file)
+  write_file(file.path, concat([
+    target[..start],
+    contents_of(source, file)[start..end],
+    target[end..],
+  ]))
+}
+
+test "check notices a page from a backup, even after the lost egg is set again" with scenarios {
+  with_two_eggs(backup => {
+    copy_in(backup, :current, 2 * 4096, 3 * 4096)
+    expect output_of("history colony 900") == "2025-05-01T00:00:00Z 900 vacant\n"
+    mismatch = damage_report("the current pages aren't the ones that the header was written with")
+    expect run_command("check colony") == mismatch
+    _ = output_of("set colony 900 'one egg' --at 2025-06-02")
+    expect run_command("check colony") == mismatch
+  })
+}
+
+test "a header from a backup is reported, by check and by an update that it lets in"
+    with scenarios {
+  with_two_eggs(backup => {
+    copy_in(backup, :current, 0, 4096)
+    expect run_command(each("set colony 7 chick --at 2025-05-15", "check colony"))
+      == damage_report("current page 3 is newer than the header")
+  })
+}
