@@ -1,5 +1,6 @@
 // These tests run the real main on a simulated machine, whose clock starts in March 2027.
 import file_details
+import random
 import server/scenarios {
   CommandResult, check_all_or_nothing, check_concurrent, main_host, power_loss, read_file_bytes,
   remove_file, run_command, wait, write_file,
@@ -729,5 +730,82 @@ test "a header from a backup is reported, by check and by an update that it lets
     copy_in(backup, :current, 0, 4096)
     expect run_command(each("set colony 7 chick --at 2025-05-15", "check colony"))
       == damage_report("current page 3 is newer than the header")
+  })
+}
+
+// Some states of one store, each made by a load on top of an earlier one. So of any two, one may
+// be the older, or they may have parted ways. Many have the same latest time.
+fn drawn_states(workload: Workload, seed: u32) -> List<StoreFiles> {
+  var rng = random.new(seed), states: List<StoreFiles> = [files_in("colony")], done = 0
+  log = model.random_log(workload, seed, 60)
+  for most in [20, 1, 20, 1, 4] {
+    put_files("colony", states[max(rng.below(states.size), rng.below(states.size))])
+    size = 1 + rng.below(most)
+    _ = output_of("load colony", lines_of(log[done..done + size]))
+    done += size
+    states.push(files_in("colony"))
+  }
+
+  states
+}
+
+type Copied = one_page | first_pages | some_pages | whole_file
+
+// Copies some of a file from another state into the colony. Only the pages that differ count.
+fn mix_in(source: StoreFiles, file: StoreFile, copied: Copied, seed: u32) {
+  (from, to) = (contents_of(source, file), contents_of(files_in("colony"), file))
+  if copied == :whole_file { return write_file(file.path, from) }
+
+  var rng = random.new(seed)
+  offsets = List
+    .filled_by(min(from.size, to.size) / 256, number => 256 * number)
+    .filter(at => from[at..at + 256] != to[at..at + 256])
+  chosen = rng.choice(offsets) else return
+  for at in offsets {
+    is_copied = match copied {
+      :one_page => at == chosen
+      :first_pages => at <= chosen
+      else => rng.below(2) == 0
+    }
+
+    if is_copied { copy_in(source, file, at, at + 256) }
+  }
+}
+
+// Whether the colony has this state's header and pages, with perhaps some unused ones after them.
+fn colony_has(state: StoreFiles) -> Bool {
+  colony = files_in("colony")
+  StoreFile.all.all(file => contents_of(colony, file).starts_with(contents_of(state, file)))
+}
+
+test "check passes just the mixtures that are one state, whatever updates follow" (
+  workload: Workload,
+  seed: u32,
+  copied: Copied,
+) with scenarios {
+  with_store(() => {
+    var rng = random.new(seed)
+    states = drawn_states(workload, seed)
+    for source in states {
+      for file in StoreFile.all {
+        put_files("colony", states[rng.below(states.size)])
+        mix_in(source, file, copied, seed)
+        verdict = if states.any(state => colony_has(state)) { 0 } else { 3 }
+        expect run_command("check colony").exit_code == verdict
+
+        // From before the latest update of any state to after them all. A panic fails the test.
+        for time in [-20, -15, -10, -5, 0, 5, 10, 100] {
+          update = Update {
+            time,
+            burrow: if time % 2 == 0 { 20 } else { rng.below(60) },
+            status: "x",
+          }
+
+          expect run_command("load colony", lines_of([update])).exit_code is 0 | 1 | 3
+        }
+
+        expect run_command("check colony").exit_code == verdict
+      }
+    }
   })
 }
