@@ -1,10 +1,7 @@
 # Notes
 
 ## Open questions
-- **Should a store notice parts from different days?** It doesn't. With an older copy of a current
-  page, or a backup copied in under a leftover `journal`, updates vanish and `check` passes. With an
-  older header, `set` can panic. With an older `current`, the next writer cuts the newer history off
-  `sealed`. Recording which commit wrote each page would catch most of these, but needs a new format.
+None.
 
 ## Rules that must always hold
 1. Asking about a past moment gives the same answer before and after any split or kill, and no update
@@ -17,6 +14,8 @@
 5. A sealed page never changes.
 6. Garbled or missing bytes are reported, and never give a wrong answer.
 7. Cutting a load's input short never records a status that the whole input doesn't have.
+8. If `check` passes a store, it holds just what it held after some one command. Only one in the first
+   format is taken on trust, until its next update.
 
 ## Other rules
 - A late observation is refused: an update may not be earlier than the store's latest one, whichever
@@ -50,6 +49,12 @@
   The folder may be reached through a link, but the files in it can't be links.
 - If a commit fails after its journal is saved, the command exits with 4 and says that its updates
   are saved. The next writer finishes it. After any other exit with 4 they may be saved or not.
+- Once a store's header and pages are from different states, no update makes `check` pass it. Other
+  commands exit with 3 if they read a current page that's newer than the header.
+- A whole older `current` beside a longer `sealed` opens as the older store, and the next writer drops
+  the rest of `sealed`.
+- The first update to a store in the first format reads all of its pages once, and exits with 3 if one
+  is damaged. From then on, the program that wrote that format can't open it.
 - A store is damaged if `current` is there without `sealed`, or is missing beside a journal or a
   `sealed` that isn't empty. `init` won't use such a folder. One with only an empty `sealed` has no store.
 - A command that's refused or cut off may leave unused pages at the end of `sealed`, until the next

@@ -1,5 +1,6 @@
 // What a store knows about itself. This takes the place of the first current page.
 import bytes { Bytes }
+import ./digest { Digest }
 import ./files
 import ./page { PageNumber }
 import ./page_format { PageSize }
@@ -12,12 +13,16 @@ pub const root: PageNumber = 1
 // It fits in the smallest page, so it can be read before the page size is known.
 pub const header_bytes = 256
 
+// Of all the pages that are in use in each file.
+pub data Digests { current: Digest, sealed: Digest }
+
 pub data Header {
   page_size: PageSize,
   share: Share,
-  current_end: PageNumber,  // the number that the next current page will get
-  sealed_end: PageNumber,   // the same for sealed pages. Any from here on were never committed
-  latest: Time?,            // of any update
+  current_end: PageNumber,   // the number that the next current page will get
+  sealed_end: PageNumber,    // the same for sealed pages. Any from here on were never committed
+  latest: Time?,             // of any update
+  digests: Digests? = none,  // as of the last commit. The first format had none
 }
 
 Header is Bytes { is_saved = true }

@@ -108,6 +108,7 @@ fn pages(folder: Path) -> Text {
 fn check(folder: Path) -> Text {
   var store = pager.open_to_read(folder)
   summaries = audit.survey(edit store)
+  store.check_digests()
   reports.totals(store.header, summaries)
 }
 

@@ -105,6 +105,19 @@ pub spec fn Page.is_covered(self) -> Bool {
   }
 }
 
+// Whether nothing in this page began or ended after `latest`.
+pub fn Page.is_no_later_than(self, latest: Int) -> Bool {
+  // Whichever state of a store a page comes from, this is all that it needs to be sound in another.
+  claim every then: Int {
+    if @is_sound(then) { result == @is_sound(latest) }
+  }
+
+  @region.times.start <= latest and @entries.all(entry => {
+    times = entry.region.times
+    times.start <= latest and (entry.region.is_current() or times.end <= latest)
+  })
+}
+
 // Returns the position of the entry that holds for a burrow at a time.
 pub fn Page.find(self, burrow: Burrow, time: Time) -> Size? {
   @entries.find_where(entry => entry.region.has(burrow, time))

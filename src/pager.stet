@@ -1,9 +1,12 @@
 // An open store's pages. Changes to current pages stay in memory until `commit`. Newly sealed pages
 // go straight to the end of their file, where nothing refers to them until then.
+part matching
+
 import io
 import lru { Lru }
+import ./digest { Digest }
 import ./files { Damaged }
-import ./header { Header, header_bytes, root }
+import ./header { Digests, Header, header_bytes, root }
 import ./journal
 import ./page { Entry, Page, PageNumber }
 import ./page_format { PageSize }
@@ -29,6 +32,8 @@ pub program_only type Pager {
   journaled: Map<Size, List<u8>>,  // a reader sees these writes on top of the current file
   current_pages: Map<PageNumber, Frozen<Page>> = Map(),
   changed: Set<PageNumber> = Set(),
+  read_digests: Map<Size, Digest> = Map(),  // of the current pages as they were read, by offset
+  newly_sealed: Digest = 0,  // of the pages that have been sealed since the last commit
   sealed_pages: Lru<PageNumber, Frozen<Page>>,
   trace: ProofOnly<Trace> = proof_only(Trace { accesses: [] }),
 }
@@ -128,9 +133,11 @@ pub fn create(path: Path, page_size: PageSize, share: Share) {
   // Even the remains of a store are left alone, as the first update would cut its history off.
   if has_store(folder) { fail Refusal.occupied }
 
-  var contents = Header.new(page_size, share).encode()
+  image = page_format.encode(page.empty_root(), root, page_size)
+  digests = Digests { current: digest.of(root * page_size, image), sealed: 0 }
+  var contents = Header { ..Header.new(page_size, share), digests }.encode()
   contents.grow_to(page_size, 0)
-  contents.extend(page_format.encode(page.empty_root(), root, page_size))
+  contents.extend(image)
   folder.save(files.sealed, [])
   folder.save_new(files.current, contents)
 }
@@ -207,17 +214,36 @@ fn Pager.drop_uncommitted_pages(self) {
   if size > committed_size { @sealed_file.resize(committed_size) }
 }
 
-fn Pager.read_current(self, number: PageNumber) -> Page? {
+fn Pager.current_image(self, number: PageNumber) -> List<u8>? {
   if number >= @header.current_end { return none }
   offset = @header.offset(number)
-  image = @journaled.get(offset) else try @current_file.read_exact(offset, @header.page_size)
-  page_format.decode(image, number)
+  @journaled.get(offset) else try @current_file.read_exact(offset, @header.page_size)
 }
 
-fn Pager.read_sealed(self, number: PageNumber) -> Page? {
+fn Pager.sealed_image(self, number: PageNumber) -> List<u8>? {
   if number >= @header.sealed_end { return none }
-  image = try @sealed_file.read_exact(@header.offset(number), @header.page_size)
-  page_format.decode(image, number)
+  @sealed_file.read_exact(@header.offset(number), @header.page_size)
+}
+
+fn unreadable(file: Str, number: PageNumber) -> Damaged {
+  Damaged { problem: "{file} page {number} can't be read" }
+}
+
+fn Pager.read_current(self, number: PageNumber) -> (Page, Digest) {
+  image = @current_image(number) else fail unreadable(files.current, number)
+  found = page_format.decode(image, number) else fail unreadable(files.current, number)
+
+  // An update is only known to come after the header's latest, so it couldn't go in such a page.
+  if not found.is_no_later_than(@committed.latest else Int.min_value()) {
+    fail Damaged { problem: "current page {number} is newer than the header" }
+  }
+
+  (found, digest.of(@header.offset(number), image))
+}
+
+fn Pager.read_sealed(self, number: PageNumber) -> Page {
+  image = @sealed_image(number) else fail unreadable(files.sealed, number)
+  page_format.decode(image, number) else fail unreadable(files.sealed, number)
 }
 
 pub fn Pager.current(edit self, number: PageNumber) -> Frozen<Page> {
@@ -225,7 +251,8 @@ pub fn Pager.current(edit self, number: PageNumber) -> Frozen<Page> {
   claim if succeeds { @has(snapshot.current(number), result.value) }
 
   if @current_pages.get(number) is some(cached) { return cached }
-  found = @read_current(number) else fail Damaged { problem: "current page {number} can't be read" }
+  (found, found_digest) = @read_current(number)
+  @read_digests[@header.offset(number)] = found_digest
   @trace = proof_only(@trace.then(:loaded(snapshot.current(number), found)))
   @current_pages.get_or_insert(number, Frozen.of(found))
 }
@@ -240,7 +267,7 @@ pub fn Pager.sealed(edit self, number: PageNumber) -> Frozen<Page> {
     return cached.value
   }
 
-  found = @read_sealed(number) else fail Damaged { problem: "sealed page {number} can't be read" }
+  found = @read_sealed(number)
   @trace = proof_only(@trace.then(:loaded(snapshot.sealed(number), found)))
   frozen = Frozen.of(found)
   _ = @sealed_pages.put(number, frozen, 1)
@@ -323,7 +350,9 @@ pub fn Pager.seal(edit self, past: Page) -> PageNumber {
   }
 
   number = @header.sealed_end
-  @sealed_file.write_at(@header.offset(number), page_format.encode(past, number, @header.page_size))
+  image = page_format.encode(past, number, @header.page_size)
+  @sealed_file.write_at(@header.offset(number), image)
+  @newly_sealed +%= digest.of(@header.offset(number), image)
   @trace = proof_only(@trace.then(:stored(snapshot.sealed(number), past)))
   @header.sealed_end += 1
   number
@@ -352,13 +381,14 @@ pub spec fn Pager.is_saved_by(self, writes: Map<Size, List<u8>>, disk: Snapshot)
   }
 }
 
-// The header and the changed pages, by their offsets.
-fn Pager.writes(self) -> Map<Size, List<u8>> {
+// The header and the changed pages, by their offsets. `before` is of the committed pages.
+fn Pager.writes(self, before: Digests) -> Map<Size, List<u8>> {
   claim every disk: Snapshot {
     if @is_sound(disk) { @is_saved_by(result, disk) }
   }
 
-  var writes = Map.of_pairs([(Size(0), @header.encode())])
+  // The header comes first, but can't be filled in until the pages' digests are known.
+  var writes = Map.of_pairs([(Size(0), List<u8>())]), current = before.current
   numbers = @changed.keys().sorted()
   for at, number in numbers {
     invariant every disk: Snapshot {
@@ -369,6 +399,7 @@ fn Pager.writes(self) -> Map<Size, List<u8>> {
       }
     }
 
+    if number < root { panic("the header is in the place of page 0") }
     cached = @current_pages.get(number) else panic("a changed page stays in memory")
     prove every disk: Snapshot {
       if @is_sound(disk) {
@@ -378,9 +409,15 @@ fn Pager.writes(self) -> Map<Size, List<u8>> {
       }
     }
 
-    writes[@header.offset(number)] = page_format.encode(cached.value, number, @header.page_size)
+    offset = @header.offset(number)
+    image = page_format.encode(cached.value, number, @header.page_size)
+    if @read_digests.get(offset) is some(replaced) { current -%= replaced }
+    current +%= digest.of(offset, image)
+    writes[offset] = image
   }
 
+  digests = Digests { current, sealed: before.sealed +% @newly_sealed }
+  writes[0] = Header { ..@header, digests }.encode()
   writes
 }
 
@@ -402,8 +439,9 @@ pub fn Pager.commit(take self) {
   claim if succeeds { (old @changed).is_empty() or journal.commit returned _ }
 
   if @changed.is_empty() { return }
+  writes = @writes(@committed.digests else @first_digests())
   if @header.sealed_end > @committed.sealed_end { @sealed_file.sync() }
 
   old_size = @committed.offset(@committed.current_end)
-  journal.commit(@folder, journal.Change { old_size, writes: @writes() })
+  journal.commit(@folder, journal.Change { old_size, writes })
 }

@@ -15,6 +15,7 @@ fn changed_store() -> Pager {
   create("store", 256, 50)
   var pager = open_to_write("store")
   _ = pager.current(root)
+  pager.set_latest(1)
   pager.change(root, leaf => leaf = leaf_of("changed"))
   expect pager.add_current(leaf_of("added")) == 2 and pager.seal(leaf_of("sealed")) == 0
   pager
@@ -35,7 +36,9 @@ test "committed pages are there when the store is opened again" {
 test "without a commit nothing changes, and the next writer drops the sealed pages" {
   _ = changed_store()
   var pager = open_to_write("store")
-  expect pager.header == Header.new(256, 50) and pager.current(root).value == page.empty_root()
+  create("new", 256, 50)
+  expect pager.header == open_to_read("new").header
+  expect pager.current(root).value == page.empty_root()
   expect io.read("store/sealed").is_empty()
 }
 
