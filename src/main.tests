@@ -809,3 +809,16 @@ test "check passes just the mixtures that are one state, whatever updates follow
     }
   })
 }
+
+test "check notices a header in the first format that's put back after an update" with scenarios {
+  with_store(() => {
+    put_first_format_store()
+    backup = files_in("colony")
+
+    // These are at the store's latest time, so neither page is newer than the old header.
+    _ = output_of("set colony 0 egg --at 1970-01-01T00:00:19Z")
+    _ = output_of("set colony 6 egg --at 1970-01-01T00:00:19Z")
+    copy_in(backup, :current, 0, 4 * 256)
+    expect run_command("check colony") == damage_report("current page 9 is newer than the header")
+  })
+}
