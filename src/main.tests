@@ -638,6 +638,7 @@ test "a survey that visits each burrow twice loads, in the smallest pages" with 
 const first_current: [u8] = embed "first_format/current"
 const first_sealed: [u8] = embed "first_format/sealed"
 const first_journal: [u8] = embed "first_format/journal"
+const first_latest = 19_000_000
 
 fn first_format_log() -> List<Update> {
   List.filled_by(40, second => Update {
@@ -733,12 +734,30 @@ test "a header from a backup is reported, by check and by an update that it lets
   })
 }
 
+// Updates that can follow those of the store in the first format, whose latest was to burrow 20.
+// With no workload they all share its time, so no page of theirs has a later one than any header.
+fn later_log(workload: Workload?, seed: u32) -> List<Update> {
+  log = if workload is some(chosen) {
+    model.random_log(chosen, seed, 60)
+  } else {
+    List.filled_by(60, at => Update { time: -20, burrow: (seed + 7 * at) % 60, status: "egg" })
+  }
+
+  log
+    .map(update => Update { ..update, time: first_latest + 20 + update.time })
+    .filter(update => update.time > first_latest or update.burrow != 20)
+}
+
 // Some states of one store, each made by a load on top of an earlier one. So of any two, one may
-// be the older, or they may have parted ways. Many have the same latest time.
-fn drawn_states(workload: Workload, seed: u32) -> List<StoreFiles> {
+// be the older, or they may have parted ways.
+fn drawn_states(log: [Update], seed: u32, is_first_format: Bool) -> List<StoreFiles> {
+  if is_first_format {
+    put_first_format_store()
+    _ = output_of("load colony")  // This drops its uncommitted pages, which are no part of a state.
+  }
+
   var rng = random.new(seed), states: List<StoreFiles> = [files_in("colony")], done = 0
-  log = model.random_log(workload, seed, 60)
-  for most in [20, 1, 20, 1, 4] {
+  for most in [2, 20, 1, 20, 4] {
     put_files("colony", states[max(rng.below(states.size), rng.below(states.size))])
     size = 1 + rng.below(most)
     _ = output_of("load colony", lines_of(log[done..done + size]))
@@ -778,33 +797,34 @@ fn colony_has(state: StoreFiles) -> Bool {
   StoreFile.all.all(file => contents_of(colony, file).starts_with(contents_of(state, file)))
 }
 
+// `check` has to give this exit code, before and after some updates. A panic fails the test too.
+fn expect_lasting_verdict(exit_code: Int) {
+  expect run_command("check colony").exit_code == exit_code
+  for (delay, burrow) in [(0, 3), (5, 20), (10, 0), (15, 20), (20, 45), (120, 20)] {
+    update = Update { time: first_latest + delay, burrow, status: "x" }
+    expect run_command("load colony", lines_of([update])).exit_code is 0 | 1 | 3
+  }
+
+  expect run_command("check colony").exit_code == exit_code
+}
+
 test "check passes just the mixtures that are one state, whatever updates follow" (
   workload: Workload,
   seed: u32,
-  copied: Copied,
 ) with scenarios {
+  log = later_log(if each(true, false) { workload } else { none }, seed)
+  is_first_format = each(true, false)
   with_store(() => {
-    var rng = random.new(seed)
-    states = drawn_states(workload, seed)
+    states = drawn_states(log, seed, is_first_format)
     for source in states {
-      for file in StoreFile.all {
-        put_files("colony", states[rng.below(states.size)])
-        mix_in(source, file, copied, seed)
-        verdict = if states.any(state => colony_has(state)) { 0 } else { 3 }
-        expect run_command("check colony").exit_code == verdict
-
-        // From before the latest update of any state to after them all. A panic fails the test.
-        for time in [-20, -15, -10, -5, 0, 5, 10, 100] {
-          update = Update {
-            time,
-            burrow: if time % 2 == 0 { 20 } else { rng.below(60) },
-            status: "x",
+      for target in states {
+        for file in StoreFile.all {
+          for copied in Copied.all {
+            put_files("colony", target)
+            mix_in(source, file, copied, seed)
+            expect_lasting_verdict(if states.any(state => colony_has(state)) { 0 } else { 3 })
           }
-
-          expect run_command("load colony", lines_of([update])).exit_code is 0 | 1 | 3
         }
-
-        expect run_command("check colony").exit_code == verdict
       }
     }
   })
