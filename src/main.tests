@@ -830,6 +830,17 @@ test "check passes just the mixtures that are one state, whatever updates follow
   })
 }
 
+test "a store in the first format doesn't take in a sealed page from a later one" with scenarios {
+  with_store(() => {
+    _ = output_of("load colony", lines_of(first_format_log()))
+    later = files_in("colony")
+    put_first_format_store()
+    copy_in(later, :sealed, 256, 512)
+    expect run_command(each("check colony", "set colony 0 egg"))
+      == damage_report("sealed page 1 is newer than the header")
+  })
+}
+
 test "check notices a header in the first format that's put back after an update" with scenarios {
   with_store(() => {
     put_first_format_store()

@@ -70,7 +70,18 @@ pub fn max_status_size(page_size: PageSize) -> Int {
 
 // This covers the page's number too, to catch a page that's whole but in the wrong place.
 fn checksum(number: PageNumber, body: [u8]) -> u32 {
-  crc.crc32(crc.crc32(0, u64(number).le_bytes()), body)
+  ~crc.crc32(crc.crc32(0, u64(number).le_bytes()), body)
+}
+
+// Pages are written in the second format, which differs only in that its checksum is inverted. So a
+// header in the first, which has no digests, can't pass for the header of any page written since.
+pub type Format = first | second
+
+// Returns none if the bytes are damaged, or were written as another page.
+pub fn format_of(image: [u8], number: PageNumber) -> Format? {
+  stored = try image.le32(0)
+  expected = checksum(number, image[checksum_bytes..])
+  if stored == expected { :second } else if stored == ~expected { :first } else { none }
 }
 
 fn put_int(edit out: List<u8>, value: Int) {
@@ -239,8 +250,6 @@ pub fn decode(image: [u8], number: PageNumber) -> Page? {
     }
   }
 
-  stored_checksum = try image.le32(0)
-  body = image[checksum_bytes..]
-  if stored_checksum != checksum(number, body) { return none }
-  read_page(body) catch _ { none }
+  if format_of(image, number) is none { return none }
+  read_page(image[checksum_bytes..]) catch _ { none }
 }

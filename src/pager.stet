@@ -229,20 +229,30 @@ fn unreadable(file: Str, number: PageNumber) -> Damaged {
   Damaged { problem: "{file} page {number} can't be read" }
 }
 
+fn too_new(file: Str, number: PageNumber) -> Damaged {
+  Damaged { problem: "{file} page {number} is newer than the header" }
+}
+
+fn Pager.is_in_later_format(self, image: [u8], number: PageNumber) -> Bool {
+  @committed.digests is none and page_format.format_of(image, number) == :second
+}
+
 fn Pager.read_current(self, number: PageNumber) -> (Page, Digest) {
   image = @current_image(number) else fail unreadable(files.current, number)
   found = page_format.decode(image, number) else fail unreadable(files.current, number)
 
   // An update is only known to come after the header's latest, so it couldn't go in such a page.
-  if not found.is_no_later_than(@committed.latest else Int.min_value()) {
-    fail Damaged { problem: "current page {number} is newer than the header" }
-  }
-
+  is_too_late = not found.is_no_later_than(@committed.latest else Int.min_value())
+  if is_too_late or @is_in_later_format(image, number) { fail too_new(files.current, number) }
   (found, digest.of(@header.offset(number), image))
 }
 
 fn Pager.read_sealed(self, number: PageNumber) -> Page {
   image = @sealed_image(number) else fail unreadable(files.sealed, number)
+  if number < @committed.sealed_end and @is_in_later_format(image, number) {
+    fail too_new(files.sealed, number)
+  }
+
   page_format.decode(image, number) else fail unreadable(files.sealed, number)
 }
 
