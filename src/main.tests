@@ -853,3 +853,15 @@ test "check notices a header in the first format that's put back after an update
     expect run_command("check colony") == damage_report("current page 9 is newer than the header")
   })
 }
+
+test "a writer doesn't cut off history on the word of an older header" with scenarios {
+  with_busy_store(() => {
+    backup = files_in("colony")
+    _ = output_of("load colony more")
+    newest = files_in("colony")
+    copy_in(backup, :current, 0, 256)
+    expect run_command("set colony 20 egg").exit_code == 3
+    copy_in(newest, :current, 0, 256)
+    expect output_of("history colony 20") == lines_of(model.history(busy_log(), 20))
+  })
+}
