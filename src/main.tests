@@ -791,14 +791,21 @@ fn mix_in(source: StoreFiles, file: StoreFile, copied: Copied, seed: u32) {
   }
 }
 
-// Whether the colony has this state's header and pages, with perhaps some unused ones after them.
-fn colony_has(state: StoreFiles) -> Bool {
-  colony = files_in("colony")
-  StoreFile.all.all(file => contents_of(colony, file).starts_with(contents_of(state, file)))
+// Whether a store's file has all of a state's pages, with perhaps some unused ones after them.
+fn has_pages_of(store: StoreFiles, state: StoreFiles, file: StoreFile) -> Bool {
+  contents_of(store, file).starts_with(contents_of(state, file))
 }
 
-// `check` has to give this exit code, before and after some updates. A panic fails the test too.
-fn expect_lasting_verdict(exit_code: Int) {
+// `check` has to pass just if the colony is one of these states, before and after some updates.
+// A panic fails the test too.
+fn expect_lasting_verdict(states: [StoreFiles]) {
+  before = files_in("colony")
+  exit_code = if states.any(state => StoreFile.all.all(file => has_pages_of(before, state, file))) {
+    0
+  } else {
+    3
+  }
+
   expect run_command("check colony").exit_code == exit_code
   for (delay, burrow) in [(0, 3), (5, 20), (10, 0), (15, 20), (20, 45), (120, 20)] {
     update = Update { time: first_latest + delay, burrow, status: "x" }
@@ -806,6 +813,13 @@ fn expect_lasting_verdict(exit_code: Int) {
   }
 
   expect run_command("check colony").exit_code == exit_code
+
+  // Only a `current` that's whole can show that a page isn't in use.
+  if not states.any(state => has_pages_of(before, state, :current)) {
+    after = files_in("colony")
+    expect has_pages_of(after, before, :sealed)
+    expect contents_of(after, :current).size >= contents_of(before, :current).size
+  }
 }
 
 test "check passes just the mixtures that are one state, whatever updates follow" (
@@ -822,7 +836,7 @@ test "check passes just the mixtures that are one state, whatever updates follow
           for copied in Copied.all {
             put_files("colony", target)
             mix_in(source, file, copied, seed)
-            expect_lasting_verdict(if states.any(state => colony_has(state)) { 0 } else { 3 })
+            expect_lasting_verdict(states)
           }
         }
       }
