@@ -58,4 +58,5 @@ None.
 - A store is damaged if `current` is there without `sealed`, or is missing beside a journal or a
   `sealed` that isn't empty. `init` won't use such a folder. One with only an empty `sealed` has no store.
 - A command that's refused or cut off may leave unused pages at the end of `sealed`, until the next
-  `set` or `load` drops them.
+  `set` or `load` drops them. That first reads all of `current`, and exits with 3 if it doesn't match
+  its header.

@@ -204,11 +204,18 @@ pub fn open_to_write(path: Path) -> Pager {
 
 fn Pager.drop_uncommitted_pages(self) {
   claim before io.File.resize(_, size) { size == @committed.offset(@committed.sealed_end) }
+  claim before io.File.resize(_, _) { Pager.check_current returned _ }
 
   committed_size = @committed.offset(@committed.sealed_end)
   size = @sealed_file.size()
   if size < committed_size {
     fail Damaged { problem: "the file of sealed pages is cut short" }
+  }
+
+  // Extra pages may be in use after all, if the header is an older one. A commit would drop those
+  // of the current file.
+  if size > committed_size or @current_file.size() > @committed.offset(@committed.current_end) {
+    @check_current()
   }
 
   if size > committed_size { @sealed_file.resize(committed_size) }
