@@ -879,3 +879,20 @@ test "a writer doesn't cut off history on the word of an older header" with scen
     expect output_of("history colony 20") == lines_of(model.history(busy_log(), 20))
   })
 }
+
+fn foreign_journal() -> CommandResult {
+  damage_report("the journal doesn't belong to this state of the store")
+}
+
+test "a backup that's copied in under a journal gives no answer until that's removed"
+    with scenarios {
+  with_two_eggs(backup => {
+    write_file("more", "")
+    leave_journal("set colony 901 'one egg' --at 2025-06-03")
+    put_files("colony", StoreFiles { ..backup, journal: files_in("colony").journal })
+    expect_all_to_stop(foreign_journal())
+
+    remove_file("colony/journal")
+    expect output_of("show colony").count("vacant") == 1000 and totals().get("updates") == 1000
+  })
+}
