@@ -896,3 +896,74 @@ test "a backup that's copied in under a journal gives no answer until that's rem
     expect output_of("show colony").count("vacant") == 1000 and totals().get("updates") == 1000
   })
 }
+
+// Each page that differs is as it was before a commit, as it is after, part of each, or garbled.
+fn half_written(before: [u8], after: [u8], seed: u32) -> List<u8> {
+  var rng = random.new(seed), contents = copy before
+  contents.grow_to(before.size + rng.below(after.size - before.size + 1), 0)
+  for start in 0..before.size by 256 {
+    if before[start..start + 256] == after[start..start + 256] { continue }
+    kind = rng.below(4)
+    for at in start..start + [0, 256, rng.below(64), 64][kind] {
+      contents[at] = if kind == 3 { 0xee } else { after[at] }
+    }
+  }
+
+  contents
+}
+
+test "a journal is used with the state that it was written for, and with no other" (
+  workload: Workload,
+  seed: u32,
+) with scenarios {
+  log = later_log(if each(true, false) { workload } else { none }, seed)
+  is_first_format = each(true, false)
+  with_store(() => {
+    states = drawn_states(log, seed, is_first_format)
+    write_file("more", lines_of(log[47..48 + seed % 8]))
+    for before in states {
+      // A refused load may leave sealed pages just where the journal's will go.
+      put_files("colony", before)
+      others = log[47..].map(update => Update { ..update, status: "x".repeat(82) })
+      expect run_command("load colony", lines_of(others) + "cut").exit_code == 1
+      littered = files_in("colony")
+
+      leave_journal("load colony more")
+      journal = files_in("colony").journal
+      _ = output_of("load colony")
+      after = files_in("colony")
+      answers = state_queries.map(command => output_of(command))
+      _ = output_of("set colony 20 egg")
+      later = files_in("colony")
+
+      torn = half_written(contents_of(before, :current), contents_of(after, :current), seed)
+      for found in states + [littered, after, later, StoreFiles { ..after, current: torn }] {
+        belongs = [before.current, after.current, torn].has(found.current)
+          and has_pages_of(found, after, :sealed)
+        for is_header_whole in [true, false] {
+          var current = contents_of(found, :current)
+          if not is_header_whole { current[200] ^= 1 }
+          put_files("colony", StoreFiles { ..found, current, journal })
+          if belongs {
+            expect state_queries.map(command => output_of(command)) == answers
+            _ = output_of("load colony")
+            expect files_in("colony") == after
+          } else {
+            expect_all_to_stop(foreign_journal())
+          }
+        }
+      }
+    }
+  })
+}
+
+test "a journal in the first format isn't used once its store has had an update" with scenarios {
+  with_store(() => {
+    write_file("more", "")
+    put_first_format_store()
+    write_file("colony/journal", first_journal)
+    _ = output_of("set colony 20 egg")
+    write_file("colony/journal", first_journal)
+    expect_all_to_stop(foreign_journal())
+  })
+}
