@@ -16,6 +16,9 @@ None.
 7. Cutting a load's input short never records a status that the whole input doesn't have.
 8. If `check` passes a store, it holds just what it held after some one command. Only one in the first
    format is taken on trust, until its next update.
+9. A journal is used only with the state of the store that it was written for. With any other, each
+   command but `init` exits with 3, gives no answer and changes no file.
+10. A store that was only killed, or lost power, is never called damaged.
 
 ## Other rules
 - A late observation is refused: an update may not be earlier than the store's latest one, whichever
@@ -51,6 +54,9 @@ None.
   are saved. The next writer finishes it. After any other exit with 4 they may be saved or not.
 - Once a store's header and pages are from different states, no update makes `check` pass it. Other
   commands exit with 3 if they read a current page that's newer than the header.
+- While there's a journal, each command first reads all of `current` and the pages that were sealed for
+  that journal. So damage there stops every command, and a journal doesn't belong to a store that was
+  already a mixture. One in the first format is taken on trust, unless its store has left that format.
 - A whole older `current` beside a longer `sealed` opens as the older store, and the next writer drops
   the rest of `sealed`.
 - The first update to a store in the first format reads all of its pages once, and exits with 3 if one

@@ -50,7 +50,8 @@ Back up and restore the folder as a whole, and not while a command is using it. 
     $ flock -s colony cp -R colony backup
     $ flock colony sh -c 'rm -f colony/journal && cp backup/* colony'
 
-A restore is the exception about the journal: one that's left there would be applied to the backup.
+A restore is the exception about the journal. If one is left beside another state of the store than
+it was written for, each command exits with 3 and says that it doesn't belong, until it's removed.
 
 With 20,000 burrows and two million updates, the load takes about 3 s and the store 100 MB. The
 whole colony at any moment prints in 20 ms, and a history in 3 ms.

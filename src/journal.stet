@@ -4,11 +4,21 @@
 // overwritten, so whatever a crash leaves of those writes, the journal can make them again.
 import bytes { Bytes }
 import io
+import ./digest { Digest }
 import ./files { Damaged }
+import ./page { PageNumber }
+
+// What a change rests on. With the header among its writes, this tells its state from any other.
+pub data Basis {
+  replaced: Map<Size, Digest>,  // of what the writes replace, by offset
+  sealed_start: PageNumber,     // the pages from here on were sealed for this change
+  newly_sealed: Digest,         // of those pages
+}
 
 pub data Change {
   old_size: Size,               // of the file, before the change
   writes: Map<Size, List<u8>>,  // what belongs at each offset, including all that's past old_size
+  basis: Basis? = none,         // the first format had none
 }
 
 Change is Bytes { is_saved = true }

@@ -967,3 +967,25 @@ test "a journal in the first format isn't used once its store has had an update"
     expect_all_to_stop(foreign_journal())
   })
 }
+
+test "a journal still belongs if unused pages follow those of its current file" with scenarios {
+  with_busy_store(() => {
+    backup = files_in("colony")
+    _ = output_of("load colony more")
+    copy_in(backup, :current, 0, contents_of(backup, :current).size)
+    log = busy_log()[..12] + later_log(:rising, 1)
+    leave_journal("load colony", lines_of(log))
+    expect_answers_of(log)
+  })
+}
+
+test "a garbled page isn't blamed on the journal, which mustn't be removed" with scenarios {
+  with_two_eggs(_ => {
+    write_file("more", "")
+    leave_journal("set colony 7 chick --at 2025-06-03")
+    var current = contents_of(files_in("colony"), :current)
+    current[2 * 4096 + 100] ^= 1
+    write_file("colony/current", current)
+    expect_all_to_stop(damage_report("current page 2 can't be read"))
+  })
+}

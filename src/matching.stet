@@ -1,19 +1,20 @@
-// Whether a store's header and pages belong together. All of this is about the committed ones.
+// Whether a store's header, pages and journal belong together. This is all about what's committed.
 part of pager
 
 fn Pager.digest_of_current(self) -> Digest {
   var sum: Digest = 0
   for number in root..@committed.current_end {
     image = @current_image(number) else fail unreadable(files.current, number)
+    if page_format.format_of(image, number) is none { fail unreadable(files.current, number) }
     sum +%= digest.of(@committed.offset(number), image)
   }
 
   sum
 }
 
-fn Pager.digest_of_sealed(self) -> Digest {
+fn Pager.digest_of_sealed(self, start: PageNumber = 0) -> Digest {
   var sum: Digest = 0
-  for number in 0..@committed.sealed_end {
+  for number in start..@committed.sealed_end {
     image = @sealed_image(number) else fail unreadable(files.sealed, number)
     sum +%= digest.of(@committed.offset(number), image)
   }
@@ -45,4 +46,41 @@ fn Pager.first_digests(self) -> Digests {
   @check_current()
   for number in 0..@committed.sealed_end { _ = @read_sealed(number) }
   Digests { current: @digest_of_current(), sealed: @digest_of_sealed() }
+}
+
+fn Pager.basis_of(self, writes: Map<Size, List<u8>>) -> Basis {
+  var replaced = Map<Size, Digest>()
+  for offset, written in writes {
+    found = @current_file.read_exact(offset, written.size) else continue
+    replaced[offset] = digest.of(offset, found)
+  }
+
+  Basis { replaced, sealed_start: @committed.sealed_end, newly_sealed: @newly_sealed }
+}
+
+// Whether this is a header or a page that some commit wrote in full.
+fn Pager.is_whole(self, offset: Size, image: [u8]) -> Bool {
+  if offset == 0 { return header.decode(image) is not none }
+  page_format.format_of(image, offset / @committed.page_size) is not none
+}
+
+// Whether the files are as a pending change found them, apart from any of its own writes. Sealed
+// pages from before it are left to `check_digests`, as there may be very many.
+fn Pager.is_state_for(self, change: Change) -> Bool {
+  if @current_file.size() < change.old_size { return false }
+  if @sealed_file.size() < @committed.offset(@committed.sealed_end) { return false }
+
+  // A journal in the first format is taken on trust, unless the store has left that format.
+  basis = change.basis
+    else return header.decode(@current_file.read_exact(0, header_bytes) else [])?.digests is none
+
+  for offset, written in change.writes {
+    found = @current_file.read_exact(offset, written.size) else continue
+    if found == written or not @is_whole(offset, found) { continue }
+    if basis.replaced.get(offset) != digest.of(offset, found) { return false }
+  }
+
+  // The header can't settle it alone, since it may be half written or have no digests.
+  @digest_of_sealed(basis.sealed_start) == basis.newly_sealed
+    and @digest_of_current() == @committed.digests?.current
 }

@@ -7,7 +7,7 @@ import lru { Lru }
 import ./digest { Digest }
 import ./files { Damaged }
 import ./header { Digests, Header, header_bytes, root }
-import ./journal
+import ./journal { Basis, Change }
 import ./page { Entry, Page, PageNumber }
 import ./page_format { PageSize }
 import ./region { Time }
@@ -28,11 +28,11 @@ pub program_only type Pager {
   current_file: io.File,
   sealed_file: io.File,
   committed: Header,
-  pub readonly header: Header,     // with the changes so far
-  journaled: Map<Size, List<u8>>,  // a reader sees these writes on top of the current file
+  pub readonly header: Header,  // with the changes so far
+  pending: Change?,             // a reader sees its writes on top of the current file
   current_pages: Map<PageNumber, Frozen<Page>> = Map(),
   changed: Set<PageNumber> = Set(),
-  read_digests: Map<Size, Digest> = Map(),  // of the current pages as they were read, by offset
+  read_digests: Map<PageNumber, Digest> = Map(),  // of the current pages, as they were read
   newly_sealed: Digest = 0,  // of the pages that have been sealed since the last commit
   sealed_pages: Lru<PageNumber, Frozen<Page>>,
   trace: ProofOnly<Trace> = proof_only(Trace { accesses: [] }),
@@ -160,44 +160,50 @@ fn lock_store(path: Path, shared: Bool) -> (io.Folder, io.Lock) {
   (folder, lock)
 }
 
-fn open(
-  take folder: io.Folder,
-  take lock: io.Lock,
-  take sealed_file: io.File,
-  take journaled: Map<Size, List<u8>>,
-) -> Pager {
+// Reads through any journal, and changes no file.
+fn open(take folder: io.Folder, take lock: io.Lock, take sealed_file: io.File) -> Pager {
+  claim if succeeds and result.pending is not none { Pager.is_state_for returned true }
+
+  pending = journal.pending(folder)
   current_file = folder.open(files.current)
-  image = journaled.get(0) else current_file.read_exact(0, header_bytes) else []
+  image = pending?.writes.get(0) else current_file.read_exact(0, header_bytes) else []
   committed = header.decode(image) else fail Damaged { problem: "the header can't be read" }
-  Pager {
+  pager = Pager {
     folder,
     lock,
     current_file,
     sealed_file,
     committed,
     header: committed,
-    journaled,
+    pending,
     sealed_pages: Lru.new(sealed_cache_pages, sealed_cache_pages),
   }
+
+  if pager.pending is some(change) and not pager.is_state_for(change) {
+    fail Damaged { problem: "the journal doesn't belong to this state of the store" }
+  }
+
+  pager
 }
 
 // Waits for any writer. A commit that was cut off is read from the journal, and not repaired.
 pub fn open_to_read(path: Path) -> Pager {
   (folder, lock) = lock_store(path, shared: true)
-  journaled = if journal.pending(folder) is some(change) { change.writes } else { Map() }
   sealed_file = folder.open(files.sealed)
-  open(folder, lock, sealed_file, journaled)
+  open(folder, lock, sealed_file)
 }
 
 // Waits for everyone else, and then clears up after any command that was cut off.
 pub fn open_to_write(path: Path) -> Pager {
+  claim before journal.commit(_, _) { Pager.is_state_for returned true }
+
   (folder, lock) = lock_store(path, shared: false)
-  if journal.pending(folder) is some(change) {
-    journal.commit(folder, change) catch journal.NotApplied(failure) { fail failure.cause }
+  sealed_file = folder.open_to_write(files.sealed, create: false)
+  var pager = open(folder, lock, sealed_file)
+  if pager.pending.take() is some(change) {
+    journal.commit(pager.folder, change) catch journal.NotApplied(failure) { fail failure.cause }
   }
 
-  sealed_file = folder.open_to_write(files.sealed, create: false)
-  pager = open(folder, lock, sealed_file, Map())
   pager.drop_uncommitted_pages()
   pager
 }
@@ -224,7 +230,7 @@ fn Pager.drop_uncommitted_pages(self) {
 fn Pager.current_image(self, number: PageNumber) -> List<u8>? {
   if number >= @header.current_end { return none }
   offset = @header.offset(number)
-  @journaled.get(offset) else try @current_file.read_exact(offset, @header.page_size)
+  @pending?.writes.get(offset) else try @current_file.read_exact(offset, @header.page_size)
 }
 
 fn Pager.sealed_image(self, number: PageNumber) -> List<u8>? {
@@ -269,7 +275,7 @@ pub fn Pager.current(edit self, number: PageNumber) -> Frozen<Page> {
 
   if @current_pages.get(number) is some(cached) { return cached }
   (found, found_digest) = @read_current(number)
-  @read_digests[@header.offset(number)] = found_digest
+  @read_digests[number] = found_digest
   @trace = proof_only(@trace.then(:loaded(snapshot.current(number), found)))
   @current_pages.get_or_insert(number, Frozen.of(found))
 }
@@ -428,7 +434,7 @@ fn Pager.writes(self, before: Digests) -> Map<Size, List<u8>> {
 
     offset = @header.offset(number)
     image = page_format.encode(cached.value, number, @header.page_size)
-    if @read_digests.get(offset) is some(replaced) { current -%= replaced }
+    if @read_digests.get(number) is some(replaced) { current -%= replaced }
     current +%= digest.of(offset, image)
     writes[offset] = image
   }
@@ -460,5 +466,5 @@ pub fn Pager.commit(take self) {
   if @header.sealed_end > @committed.sealed_end { @sealed_file.sync() }
 
   old_size = @committed.offset(@committed.current_end)
-  journal.commit(@folder, journal.Change { old_size, writes })
+  journal.commit(@folder, Change { old_size, writes, basis: @basis_of(writes) })
 }
