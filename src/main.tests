@@ -962,9 +962,16 @@ test "a journal in the first format isn't used once its store has had an update"
     write_file("more", "")
     put_first_format_store()
     write_file("colony/journal", first_journal)
-    _ = output_of("set colony 20 egg")
+    _ = output_of("load colony", "2025-05-01 0 {"x".repeat(82)}\n")
     write_file("colony/journal", first_journal)
     expect_all_to_stop(foreign_journal())
+
+    // With the header garbled, only a page can show it.
+    write_file("colony/current", concat([
+      [0; 256],
+      contents_of(files_in("colony"), :current)[256..],
+    ]))
+    expect_all_to_stop(damage_report("current page 7 is newer than the header"))
   })
 }
 

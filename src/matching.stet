@@ -71,8 +71,12 @@ fn Pager.is_state_for(self, change: Change) -> Bool {
   if @sealed_file.size() < @committed.offset(@committed.sealed_end) { return false }
 
   // A journal in the first format is taken on trust, unless the store has left that format.
-  basis = change.basis
-    else return header.decode(@current_file.read_exact(0, header_bytes) else [])?.digests is none
+  basis = change.basis else {
+    found = header.decode(@current_file.read_exact(0, header_bytes) else [])
+    if found?.digests is not none { return false }
+    @check_current()
+    return true
+  }
 
   for offset, written in change.writes {
     found = @current_file.read_exact(offset, written.size) else continue
