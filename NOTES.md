@@ -55,8 +55,9 @@ None.
 - Once a store's header and pages are from different states, no update makes `check` pass it. Other
   commands exit with 3 if they read a current page that's newer than the header.
 - While there's a journal, each command first reads all of `current` and the pages that were sealed for
-  that journal. So damage there stops every command, and a journal doesn't belong to a store that was
-  already a mixture. One in the first format is taken on trust, unless its store has left that format.
+  that journal. So damage there stops every command, and a journal doesn't belong to a store whose
+  `current` was already a mixture. Older sealed pages are left to `check`. A journal in the first format
+  is taken on trust, unless its store's header or a page is newer than it.
 - A whole older `current` beside a longer `sealed` opens as the older store, and the next writer drops
   the rest of `sealed`.
 - The first update to a store in the first format reads all of its pages once, and exits with 3 if one

@@ -45,6 +45,10 @@ A store has the files `current` and `sealed`. A command first syncs the pages th
 saves its other changes and splits as one `journal`, and only then overwrites pages in `current`. If
 it's cut off, queries read through the journal and the next writer finishes it, so never delete one.
 
+The header has a digest of each file's pages, which every commit brings up to date. A journal has
+digests of what it replaces, and of the pages that were sealed for it. Stores and journals in the first
+format, which had no digests, still open. They're taken on trust until their next update.
+
 Back up and restore the folder as a whole, and not while a command is using it. To wait for its lock:
 
     $ flock -s colony cp -R colony backup
@@ -52,6 +56,7 @@ Back up and restore the folder as a whole, and not while a command is using it. 
 
 A restore is the exception about the journal. If one is left beside another state of the store than
 it was written for, each command exits with 3 and says that it doesn't belong, until it's removed.
+Run `check` after a restore, since only that notices every copy that was interrupted.
 
 With 20,000 burrows and two million updates, the load takes about 3 s and the store 100 MB. The
 whole colony at any moment prints in 20 ms, and a history in 3 ms.
@@ -87,6 +92,11 @@ About files:
 - A commit syncs its sealed pages before it saves the journal, saves and syncs the journal before it
   overwrites a page, and syncs those pages before it removes the journal. A command that finds a
   journal syncs its folder before relying on it.
+- No command reads pages through a journal or finishes one until its test of whether the journal belongs
+  has passed, and none drops sealed pages until it has checked the current ones. That those tests give
+  the right verdict is only tested.
+- A page that was sound in any store, and passes the test that it's no newer than the header, is sound
+  in this one as far as its own entries go.
 - `set` and `load` commit once before they succeed, and never after one of their updates has failed.
 - Only `init`, sealing a page, dropping uncommitted ones and the journal write to a file. A page is
   sealed after all the others, and only what's past the committed ones is dropped.
@@ -97,10 +107,16 @@ Each page's checksum, which covers its number, is checked whenever it's read fro
 child's region and level against its parent's entry, and the root's region. The header and the journal
 have checksums too, and a page from the cache of sealed ones is checked to have the right number.
 
-Neither these checks nor `check` can tell a current page or the header from an older, intact copy of
-itself, or a journal from one that belongs to another state of the store. Answers can then be wrong
-with no warning. Only `check` looks at the order of a page's entries, and for gaps between its
-children.
+A current page that's read mustn't have a time after the header's latest update. While there's a
+journal, each command compares it with all of `current` and with the pages that were sealed for it.
+
+Only `check` is sure to notice an intact page or header that's from another state of the store, as an
+interrupted copy can leave. Other commands may answer from it, wrongly and with no warning, or add
+updates to it, but `check` goes on failing until the store is restored. Only `check` and `pages` look
+at the order of a page's entries, and for gaps between its children.
+
+Nothing notices a whole older `current` beside a longer `sealed`, which opens as the older store. The
+digests have 64 bits, and guard against accidents and not against forgery.
 
 ## What's only tested
 
@@ -116,6 +132,10 @@ children.
   for each doubling of its updates. A command that needed a 257th level would panic, and save nothing.
 - That lost files, and garbled, missing and misplaced bytes, are reported, and that a healthy store
   never is.
+- That `check` passes a mixture of a store's states only if it's all one of them, that no later update
+  changes its verdict, and that none panics. That a journal is finished on its own state, however much
+  of it was written, and refused on others. Both are tried on generated states.
+- That a store and a journal in the first format, which are kept in `src/first_format`, still open.
 - That commands which run at once act as if they took turns, and that a command keeps to one store if
   its folder is swapped for another.
 - That input which is cut off at any byte never records part of a status.
