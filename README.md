@@ -92,9 +92,9 @@ About files:
 - A commit syncs its sealed pages before it saves the journal, saves and syncs the journal before it
   overwrites a page, and syncs those pages before it removes the journal. A command that finds a
   journal syncs its folder before relying on it.
-- No command reads pages through a journal or finishes one until its test of whether the journal belongs
-  has passed, and none drops sealed pages until it has checked the current ones. That those tests give
-  the right verdict is only tested.
+- A store isn't opened through a journal, and a journal isn't finished, until the test of whether it
+  belongs has passed. No sealed page is dropped until the current ones have been checked. That those
+  checks give the right verdict is only tested.
 - A page that was sound in any store, and passes the test that it's no newer than the header, is sound
   in this one as far as its own entries go.
 - `set` and `load` commit once before they succeed, and never after one of their updates has failed.

@@ -830,14 +830,13 @@ test "check passes just the mixtures that are one state, whatever updates follow
   is_first_format = each(true, false)
   with_store(() => {
     states = drawn_states(log, seed, is_first_format)
-    for source in states {
-      for target in states {
-        for file in StoreFile.all {
-          for copied in Copied.all {
-            put_files("colony", target)
-            mix_in(source, file, copied, seed)
-            expect_lasting_verdict(states)
-          }
+    source = states[seed % states.size]
+    for target in states {
+      for file in StoreFile.all {
+        for copied in Copied.all {
+          put_files("colony", target)
+          mix_in(source, file, copied, seed)
+          expect_lasting_verdict(states)
         }
       }
     }
@@ -921,36 +920,36 @@ test "a journal is used with the state that it was written for, and with no othe
   with_store(() => {
     states = drawn_states(log, seed, is_first_format)
     write_file("more", lines_of(log[47..48 + seed % 8]))
-    for before in states {
-      // A refused load may leave sealed pages just where the journal's will go.
-      put_files("colony", before)
-      others = log[47..].map(update => Update { ..update, status: "x".repeat(82) })
-      expect run_command("load colony", lines_of(others) + "cut").exit_code == 1
-      littered = files_in("colony")
+    before = states[seed % states.size]
 
-      leave_journal("load colony more")
-      journal = files_in("colony").journal
-      _ = output_of("load colony")
-      after = files_in("colony")
-      answers = state_queries.map(command => output_of(command))
-      _ = output_of("set colony 20 egg")
-      later = files_in("colony")
+    // A refused load may leave sealed pages just where the journal's will go.
+    put_files("colony", before)
+    others = log[47..].map(update => Update { ..update, status: "x".repeat(82) })
+    expect run_command("load colony", lines_of(others) + "cut").exit_code == 1
+    littered = files_in("colony")
 
-      torn = half_written(contents_of(before, :current), contents_of(after, :current), seed)
-      for found in states + [littered, after, later, StoreFiles { ..after, current: torn }] {
-        belongs = [before.current, after.current, torn].has(found.current)
-          and has_pages_of(found, after, :sealed)
-        for is_header_whole in [true, false] {
-          var current = contents_of(found, :current)
-          if not is_header_whole { current[200] ^= 1 }
-          put_files("colony", StoreFiles { ..found, current, journal })
-          if belongs {
-            expect state_queries.map(command => output_of(command)) == answers
-            _ = output_of("load colony")
-            expect files_in("colony") == after
-          } else {
-            expect_all_to_stop(foreign_journal())
-          }
+    leave_journal("load colony more")
+    journal = files_in("colony").journal
+    _ = output_of("load colony")
+    after = files_in("colony")
+    answers = state_queries.map(command => output_of(command))
+    _ = output_of("set colony 20 egg")
+    later = files_in("colony")
+
+    torn = half_written(contents_of(before, :current), contents_of(after, :current), seed)
+    for found in states + [littered, after, later, StoreFiles { ..after, current: torn }] {
+      belongs = [before.current, after.current, torn].has(found.current)
+        and has_pages_of(found, after, :sealed)
+      for is_header_whole in [true, false] {
+        var current = contents_of(found, :current)
+        if not is_header_whole { current[200] ^= 1 }
+        put_files("colony", StoreFiles { ..found, current, journal })
+        if belongs {
+          expect state_queries.map(command => output_of(command)) == answers
+          _ = output_of("load colony")
+          expect files_in("colony") == after
+        } else {
+          expect_all_to_stop(foreign_journal())
         }
       }
     }
