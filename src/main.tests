@@ -725,6 +725,20 @@ test "check notices a page from a backup, even after the lost egg is set again" 
   })
 }
 
+test "check notices sealed pages that differ only in a past status" with scenarios {
+  log = first_format_log()
+  with_store(() => {
+    empty = files_in("colony")
+    _ = output_of("load colony", lines_of(log).replace(log[1].status, "x".repeat(40)))
+    twin = files_in("colony")
+    put_files("colony", empty)
+    _ = output_of("load colony", lines_of(log))
+    write_file("colony/sealed", contents_of(twin, :sealed))
+    expect run_command("check colony")
+      == damage_report("the sealed pages aren't the ones that the header was written with")
+  })
+}
+
 test "a header from a backup is reported, by check and by an update that it lets in"
     with scenarios {
   with_two_eggs(backup => {
