@@ -63,7 +63,8 @@ None.
 - The first update to a store in the first format reads all of its pages once, and exits with 3 if one
   is damaged. From then on, the program that wrote that format can't open it.
 - A store is damaged if `current` is there without `sealed`, or is missing beside a journal or a
-  `sealed` that isn't empty. `init` won't use such a folder. One with only an empty `sealed` has no store.
+  `sealed` that isn't empty. `init` won't use such a folder. One with only an empty `sealed` has no
+  store.
 - A command that's refused or cut off may leave unused pages at the end of `sealed`, until the next
   `set` or `load` drops them. That first reads all of `current`, and exits with 3 if it doesn't match
   its header.

@@ -30,9 +30,9 @@ Build it with `stet build -o burrows`, and then:
 | `check STORE` | Verifies every page, and counts the updates, copies and splits |
 
 A burrow is a number, and a status is a line of text. A time is RFC 3339, or a date for its midnight
-in UTC. Updates have to arrive in time order, and each one that's loaded needs its line end. The exit
-code is 1 if a command is refused, 2 for a wrong command line, 3 if the store is damaged, and 4 if a
-file can't be read or written.
+in UTC. Updates have to arrive in time order, and each one that's loaded needs its line end. The
+exit code is 1 if a command is refused, 2 for a wrong command line, 3 if the store is damaged, and 4
+if a file can't be read or written.
 
 ## How it works
 
