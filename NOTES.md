@@ -4,16 +4,19 @@
 None.
 
 ## Rules that must always hold
-1. Asking about a past moment gives the same answer before and after any split or kill, and no update
-   changes the answer for a moment before the store's latest update.
-2. A burrow's history lists each of its updates exactly once, oldest first, however often it was copied.
+1. Asking about a past moment gives the same answer before and after any split or kill, and only an
+   amendment changes the answer for a moment before the store's latest update. For such a moment,
+   `show --revision N` gives the same answer for good, whatever is loaded or amended afterwards.
+2. At any revision, a burrow's history lists each update that stands exactly once, oldest first, however
+   often it was copied, and `show` agrees with it at every moment.
 3. A full page splits by time when its superseded entries exceed the chosen share, and otherwise by key.
    One that has no keys to divide (a single burrow, or a single current child) splits by time.
-4. An update that was acknowledged is never lost, and a command that is cut off saves all of its
-   updates or none.
-5. A sealed page never changes.
+4. An update or an amendment that was acknowledged is never lost, and a command that is cut off saves
+   all of its changes or none. A withdrawn update still counts in the revisions that had it.
+5. A sealed page never changes, not even for an amendment.
 6. Garbled or missing bytes are reported, and never give a wrong answer.
-7. Cutting a load's input short never records a status that the whole input doesn't have.
+7. Cutting the input of `load` or `amend` short never records or withdraws a status that the whole input
+   doesn't have.
 8. If `check` passes a store, it holds just what it held after some one command. Only one in the first
    format is taken on trust, until its next update.
 9. A journal is used only with the state of the store that it was written for. With any other, each
@@ -21,25 +24,36 @@ None.
 10. A store that was only killed, or lost power, is never called damaged.
 
 ## Other rules
-- A late observation is refused: an update may not be earlier than the store's latest one, whichever
-  burrow that was for. Notebooks from several wardens have to be merged in time order first.
+- `set` and `load` refuse a late observation, and point to `amend`: an update may not be earlier than the
+  store's latest one, whichever burrow that was for. One that `amend` added counts as the latest too,
+  even once it's withdrawn.
 - An answer is final only for moments before the store's latest update. `set --at` can still change
-  it for that moment or a later one.
+  it for that moment or a later one, in every revision.
 - Several burrows may be updated at the same moment, but one burrow has one status for each moment. To
-  correct a status, record another at a later time.
-- An update that's already there, with the same time, burrow and status, is passed over. So a `load`,
-  or a `set` with `--at`, can safely be run again.
-- An update may not be later than the machine's clock, as a mistyped year would block all others.
+  correct a status, withdraw it with `amend` and then add the right one. `set` and `load` refuse any
+  other status for a burrow and moment that has ever had one.
+- `set` and `load` pass over an update that the store has ever had, with the same time, burrow and
+  status. So a `load`, or a `set` with `--at`, can safely be run again, and undoes no correction.
+- `amend` takes its lines in turn, at any times. It passes over adding an update that stands and
+  withdrawing one that's withdrawn. It refuses to add a second status for a moment, to withdraw what the
+  store never had, and the later of two lines that add and withdraw the same update, even if either
+  would be passed over. A withdrawal begins with `-` and a space or a tab.
+- Only an `amend` that changes something makes a revision. `--revision N` leaves out later amendments,
+  but has every update from `set` or `load` that it doesn't withdraw, whenever that was recorded.
+- A revision is written in digits alone. One that doesn't exist yet exits with 1, however large it is.
+- An update may not be later than the machine's clock, as a mistyped year would block all others. One
+  that the store already has can be withdrawn whatever the clock says.
 - If the clock is set back, `show` still gives every burrow's latest status, but new updates are
   refused until it has caught up.
 - Times are kept to the microsecond, and a leap second counts as the second after it.
   A query for a future moment gives the present.
-- A burrow is a number from 0 to 2^63 - 2. It appears with its first update, and is never removed.
+- A burrow is a number from 0 to 2^63 - 2. It appears with its first update, and isn't shown if they
+  have all been withdrawn.
 - A status is trimmed, can't be blank or have control characters, and has to fit in a page twice. That
   allows 2,002 bytes in the default pages, and 82 in the smallest.
-- `load` skips blank lines and those that start with `#`. It holds its whole input in memory.
-  A line ends with LF or CR LF, and not with CR alone.
-- `load` refuses input whose last line has no line end, even a repeat, unless that line is blank or a
+- `load` and `amend` skip blank lines and those that start with `#`. They hold their whole input in
+  memory. A line ends with LF or CR LF, and not with CR alone.
+- They refuse input whose last line has no line end, even a repeat, unless that line is blank or a
   comment. An earlier bad line is reported first. A cut just after a line end can't be noticed.
 - The share counts entries, not bytes. It and the page size are fixed by `init`.
 - In an index page, a child counts as superseded if it ended by the start of the oldest current child,
@@ -66,5 +80,7 @@ None.
   `sealed` that isn't empty. `init` won't use such a folder. One with only an empty `sealed` has no
   store.
 - A command that's refused or cut off may leave unused pages at the end of `sealed`, until the next
-  `set` or `load` drops them. That first reads all of `current`, and exits with 3 if it doesn't match
-  its header.
+  writer drops them. That first reads all of `current`, and exits with 3 if it doesn't match its
+  header.
+- `pages` and `check` tell of amendments only if the store has some, after all their other lines. The
+  updates that `check` counts are those from `set` and `load`, withdrawn or not.
