@@ -1,0 +1,60 @@
+// What one line of `amend` changed, and what such changes do to a burrow's answers.
+//
+// The tree of updates only ever has those that `set` and `load` *recorded*. Amendments are kept
+// beside it, and laid over its answers. Nothing is recorded for a moment once that has been
+// amended, so the last amendment to a moment settles it.
+import ./page { Update }
+import ./region { Burrow, Time }
+
+pub type Revision = Size
+
+// `previous` is the time of the burrow's last recorded update before the withdrawn one, which can't
+// change any more. It saves searching the tree once for each update in a run of withdrawn ones.
+pub type Effect = added | withdrawn(previous: Time?)
+
+pub data Amendment { burrow: Burrow, time: Time, status: Text, revision: Revision, effect: Effect }
+
+// Amendments are kept in order of this. Those that share it are in the order that they were made.
+pub type Place = (Burrow, Time)
+
+pub fn Amendment.place(self) -> Place { (@burrow, @time) }
+
+pub fn Amendment.update(self) -> Update { Update { time: @time, burrow: @burrow, status: @status } }
+
+// Returns the updates that stand at a revision. All three lists are one burrow's, oldest first.
+pub fn history(recorded: [Update], amendments: [Amendment], revision: Revision) -> List<Update> {
+  var standing = List<Update>(), next = 0
+  for amendment in amendments {
+    if amendment.revision > revision { continue }
+    while next < recorded.size and recorded[next].time <= amendment.time {
+      standing.push(recorded[next])
+      next += 1
+    }
+
+    if standing.last()?.time == amendment.time { _ = standing.pop() }
+    if amendment.effect == :added { standing.push(amendment.update()) }
+  }
+
+  standing.extend(recorded[next..])
+  standing
+}
+
+pub type Standing = added(Update) | recorded(Time) | nothing
+
+// Finds the last update of `history`, given only the time of the last one that was recorded.
+pub fn last_standing(
+  last_recorded: Time?,
+  amendments: [Amendment],
+  revision: Revision,
+) -> Standing {
+  var recorded = last_recorded, emptied: Time? = none
+  for amendment in reverse amendments {
+    if amendment.revision > revision or amendment.time == emptied { continue }
+    if recorded is some(time) and amendment.time < time { break }
+    :withdrawn(previous) = amendment.effect else return :added(amendment.update())
+    recorded = previous
+    emptied = amendment.time
+  }
+
+  if recorded is some(time) { :recorded(time) } else { :nothing }
+}

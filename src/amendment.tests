@@ -1,0 +1,46 @@
+const egg = Update { time: 10, burrow: 7, status: "egg" }
+const chick = Update { time: 20, burrow: 7, status: "chick" }
+const hatching = Update { time: 15, burrow: 7, status: "hatching" }
+const two_eggs = Update { time: 10, burrow: 7, status: "two eggs" }
+
+fn made(revision: Revision, update: Update, effect: Effect) -> Amendment {
+  Amendment { burrow: update.burrow, time: update.time, status: update.status, revision, effect }
+}
+
+// These are for a burrow that had the egg and the chick recorded.
+const amendments: List<Amendment> = [
+  made(2, egg, :withdrawn(none)),
+  made(2, two_eggs, :added),
+  made(5, two_eggs, :withdrawn(none)),
+  made(1, hatching, :added),
+  made(4, hatching, :withdrawn(10)),
+  made(3, chick, :withdrawn(10)),
+  made(6, chick, :added),
+]
+
+test "a history has the amendments up to its revision" {
+  expect List.filled_by(7, revision => history([egg, chick], amendments, revision)) == [
+    [egg, chick],
+    [egg, hatching, chick],
+    [two_eggs, hatching, chick],
+    [two_eggs, hatching],
+    [two_eggs],
+    [],
+    [chick],
+  ]
+}
+
+test "a late update holds only until the next, and a withdrawal lets the one before hold on" {
+  expect List.filled_by(7, revision => last_standing(chick.time, amendments, revision)) == [
+    :recorded(chick.time),
+    :recorded(chick.time),
+    :recorded(chick.time),
+    :added(hatching),
+    :added(two_eggs),
+    :nothing,
+    :added(chick),
+  ]
+
+  expect last_standing(chick.time, amendments[3..], 4) == :recorded(egg.time)
+  expect last_standing(none, [], 0) == :nothing
+}
