@@ -73,15 +73,24 @@ fn checksum(number: PageNumber, body: [u8]) -> u32 {
   ~crc.crc32(crc.crc32(0, u64(number).le_bytes()), body)
 }
 
+// A page of amendments has a layout of its own, and this keeps it from passing for any other.
+const amendments_mark: u32 = 0x5555_5555
+
+pub fn amendments_checksum(number: PageNumber, body: [u8]) -> u32 {
+  checksum(number, body) ^ amendments_mark
+}
+
 // Pages are written in the second format, which differs only in that its checksum is inverted. So a
 // header in the first, which has no digests, can't pass for the header of any page written since.
-pub type Format = first | second
+pub type Format = first | second | amendments
 
 // Returns none if the bytes are damaged, or were written as another page.
 pub fn format_of(image: [u8], number: PageNumber) -> Format? {
   stored = try image.le32(0)
   expected = checksum(number, image[checksum_bytes..])
-  if stored == expected { :second } else if stored == ~expected { :first } else { none }
+  if stored == expected { return :second }
+  if stored == ~expected { return :first }
+  if stored == (expected ^ amendments_mark) { :amendments } else { none }
 }
 
 fn put_int(edit out: List<u8>, value: Int) {
@@ -250,6 +259,6 @@ pub fn decode(image: [u8], number: PageNumber) -> Page? {
     }
   }
 
-  if format_of(image, number) is none { return none }
+  :first | :second = format_of(image, number) else return none
   read_page(image[checksum_bytes..]) catch _ { none }
 }
