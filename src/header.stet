@@ -1,5 +1,6 @@
 // What a store knows about itself. This takes the place of the first current page.
 import bytes { Bytes }
+import ./amendment { Revision }
 import ./digest { Digest }
 import ./files
 import ./page { PageNumber }
@@ -16,13 +17,17 @@ pub const header_bytes = 256
 // Of all the pages that are in use in each file.
 pub data Digests { current: Digest, sealed: Digest }
 
+// `root` is the current page at the top of the tree of amendments.
+pub data Amended { revision: Revision, root: PageNumber }
+
 pub data Header {
   page_size: PageSize,
   share: Share,
   current_end: PageNumber,   // the number that the next current page will get
   sealed_end: PageNumber,    // the same for sealed pages. Any from here on were never committed
-  latest: Time?,             // of any update
+  latest: Time?,             // of any update, even one that has been withdrawn
   digests: Digests? = none,  // as of the last commit. The first format had none
+  amended: Amended? = none,  // none at revision 0
 }
 
 Header is Bytes { is_saved = true }
@@ -30,6 +35,8 @@ Header is Bytes { is_saved = true }
 pub fn Header.new(page_size: PageSize, share: Share) -> Header {
   Header { page_size, share, current_end: root + 1, sealed_end: 0, latest: none }
 }
+
+pub fn Header.revision(self) -> Revision { @amended?.revision else 0 }
 
 pub fn Header.offset(self, number: PageNumber) -> Size { number * @page_size }
 

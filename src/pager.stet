@@ -4,9 +4,10 @@ part matching
 
 import io
 import lru { Lru }
+import ./amendment_page { AmendmentPage }
 import ./digest { Digest }
 import ./files { Damaged }
-import ./header { Digests, Header, header_bytes, root }
+import ./header { Amended, Digests, Header, header_bytes, root }
 import ./journal { Basis, Change }
 import ./page { Entry, Page, PageNumber }
 import ./page_format { PageSize }
@@ -32,6 +33,8 @@ pub program_only type Pager {
   pending: Change?,             // a reader sees its writes on top of the current file
   current_pages: Map<PageNumber, Frozen<Page>> = Map(),
   changed: Set<PageNumber> = Set(),
+  amendment_pages: Map<PageNumber, Frozen<AmendmentPage>> = Map(),
+  changed_amendment_pages: Set<PageNumber> = Set(),
   read_digests: Map<PageNumber, Digest> = Map(),  // of the current pages, as they were read
   newly_sealed: Digest = 0,  // of the pages that have been sealed since the last commit
   sealed_pages: Lru<PageNumber, Frozen<Page>>,
@@ -383,6 +386,34 @@ pub fn Pager.seal(edit self, past: Page) -> PageNumber {
 
 pub fn Pager.set_latest(edit self, time: Time) { @header.latest = time }
 
+// Reads a current page that's in the tree of amendments.
+pub fn Pager.amendment_page(edit self, number: PageNumber) -> Frozen<AmendmentPage> {
+  if @amendment_pages.get(number) is some(cached) { return cached }
+  image = @current_image(number) else fail unreadable(files.current, number)
+  found = amendment_page.decode(image, number) else fail unreadable(files.current, number)
+  if not found.is_no_later_than(@committed.revision(), @committed.latest else Int.min_value()) {
+    fail too_new(files.current, number)
+  }
+
+  @read_digests[number] = digest.of(@header.offset(number), image)
+  @amendment_pages.get_or_insert(number, Frozen.of(found))
+}
+
+// Replaces a page of amendments that has been read, or else adds one. Returns its number.
+pub fn Pager.put_amendment_page(
+  edit self,
+  replaced: PageNumber?,
+  take holder: AmendmentPage,
+) -> PageNumber {
+  number = replaced else @header.current_end
+  if replaced is none { @header.current_end += 1 }
+  @amendment_pages[number] = Frozen.of(holder)
+  _ = @changed_amendment_pages.add(number)
+  number
+}
+
+pub fn Pager.set_amended(edit self, amended: Amended) { @header.amended = amended }
+
 spec fn has_image(
   writes: Map<Size, List<u8>>,
   offset: Int,
@@ -404,6 +435,11 @@ pub spec fn Pager.is_saved_by(self, writes: Map<Size, List<u8>>, disk: Snapshot)
   }
 }
 
+// What writing this image adds to the digest of the current pages. A new page replaces nothing.
+fn Pager.digest_change(self, number: PageNumber, image: [u8]) -> Digest {
+  digest.of(@header.offset(number), image) -% (@read_digests.get(number) else 0)
+}
+
 // The header and the changed pages, by their offsets. `before` is of the committed pages.
 fn Pager.writes(self, before: Digests) -> Map<Size, List<u8>> {
   claim every disk: Snapshot {
@@ -412,6 +448,13 @@ fn Pager.writes(self, before: Digests) -> Map<Size, List<u8>> {
 
   // The header comes first, but can't be filled in until the pages' digests are known.
   var writes = Map.of_pairs([(Size(0), List<u8>())]), current = before.current
+  for number in @changed_amendment_pages.keys().sorted() {
+    cached = @amendment_pages.get(number) else panic("a changed page stays in memory")
+    image = cached.encode(number, @header.page_size)
+    current +%= @digest_change(number, image)
+    writes[@header.offset(number)] = image
+  }
+
   numbers = @changed.keys().sorted()
   for at, number in numbers {
     invariant every disk: Snapshot {
@@ -434,8 +477,7 @@ fn Pager.writes(self, before: Digests) -> Map<Size, List<u8>> {
 
     offset = @header.offset(number)
     image = page_format.encode(cached.value, number, @header.page_size)
-    if @read_digests.get(number) is some(replaced) { current -%= replaced }
-    current +%= digest.of(offset, image)
+    current +%= @digest_change(number, image)
     writes[offset] = image
   }
 
@@ -459,9 +501,12 @@ pub fn Pager.commit(take self) {
     }
   }
 
-  claim if succeeds { (old @changed).is_empty() or journal.commit returned _ }
+  claim if succeeds {
+    ((old @changed).is_empty() and (old @changed_amendment_pages).is_empty())
+      or journal.commit returned _
+  }
 
-  if @changed.is_empty() { return }
+  if @changed.is_empty() and @changed_amendment_pages.is_empty() { return }
   writes = @writes(@committed.digests else @first_digests())
   if @header.sealed_end > @committed.sealed_end { @sealed_file.sync() }
 

@@ -1,0 +1,135 @@
+// Keeps a store's amendments in a B+ tree, in order of burrow and time. Its pages are current ones,
+// so they share the journal and the digest, and none is ever sealed.
+import ./amendment { Amendment, Place }
+import ./amendment_page { AmendmentPage, Child }
+import ./files { Damaged }
+import ./header { Amended }
+import ./page { PageNumber }
+import ./pager { Pager }
+import ./region { Interval, all_times }
+
+// Reads the page that an entry of an index page refers to.
+fn read_child(edit store: Pager, parent_level: u8, child: Child) -> Frozen<AmendmentPage> {
+  found = store.amendment_page(child.number)
+  if found.level() != Int(parent_level) - 1 or found.first() != child.first {
+    fail Damaged { problem: "current page {child.number} isn't the one that its parent expects" }
+  }
+
+  found
+}
+
+// Adds the amendments under this page whose places are from `low` to `high`.
+fn search(
+  edit store: Pager,
+  holder: AmendmentPage,
+  low: Place,
+  high: Place,
+  edit found: List<Amendment>,
+) {
+  match holder {
+    :leaf(amendments) => {
+      start = amendments.partition_point(each => each.place() < low)
+      for next in amendments[start..] {
+        if next.place() > high { break }
+        if found.last() is some(last) and last.place() > next.place() {
+          fail Damaged { problem: "the amendments are out of order" }
+        }
+
+        found.push(next)
+      }
+    }
+    :index(level, children) => {
+      // The amendments at one place can run on from the child before.
+      start = children[1..].partition_point(child => child.first < low)
+      for child in children[start..] {
+        if child.first > high { break }
+        below = read_child(edit store, level, child)
+        search(edit store, below.value, low, high, edit found)
+      }
+    }
+  }
+}
+
+fn between(edit store: Pager, low: Place, high: Place) -> List<Amendment> {
+  amended = store.header.amended else return []
+  var found = List<Amendment>()
+  top = store.amendment_page(amended.root)
+  search(edit store, top.value, low, high, edit found)
+  found
+}
+
+// Returns the amendments to one burrow at one moment, in the order that they were made.
+pub fn at(edit store: Pager, place: Place) -> List<Amendment> { between(edit store, place, place) }
+
+// Returns all the amendments to these burrows, in order.
+pub fn of_burrows(edit store: Pager, burrows: Interval) -> List<Amendment> {
+  between(edit store, (burrows.start, all_times.start), (burrows.end - 1, all_times.end - 1))
+}
+
+// Stores a page under its number, or a new one if it has none. If it has outgrown its block it's
+// divided, and the result has an entry for each part.
+fn put(edit store: Pager, number: PageNumber?, take holder: AmendmentPage) -> List<Child> {
+  if holder.fits(store.header.page_size) {
+    first = holder.first()
+    return [Child { first, number: store.put_amendment_page(number, holder) }]
+  }
+
+  (left, right) = holder.halves()
+  put(edit store, number, left) + put(edit store, none, right)
+}
+
+// Returns a page with these amendments added under it, each after any others at its place.
+fn with_added(edit store: Pager, holder: AmendmentPage, added: [Amendment]) -> AmendmentPage {
+  match holder {
+    :leaf(amendments) => :leaf((amendments + added).sorted_by(each => each.place()))
+    :index(level, children) => {
+      var grown = List<Child>(), start = 0
+      for position, child in children {
+        end = match children.get(position + 1) {
+          some(next) => start + added[start..].partition_point(each => each.place() < next.first)
+          none => added.size
+        }
+
+        if start == end {
+          grown.push(child)
+        } else {
+          below = read_child(edit store, level, child)
+          changed = with_added(edit store, below.value, added[start..end])
+          grown.append(put(edit store, child.number, changed))
+        }
+
+        start = end
+      }
+
+      :index(level, grown)
+    }
+  }
+}
+
+// Makes the next revision from its amendments, which are in the order that they were made.
+pub fn add_revision(edit store: Pager, amendments: [Amendment]) {
+  require not amendments.is_empty()
+
+  added = amendments.sorted_by(each => each.place())
+  var number = store.header.amended?.root
+  var top = if number is some(root) {
+    old_top = store.amendment_page(root)
+    with_added(edit store, old_top.value, added)
+  } else {
+    AmendmentPage.leaf(added)
+  }
+
+  loop {
+    level = top.level()
+    parts = put(edit store, number, top)
+    if parts is [whole] {
+      return store.set_amended(Amended {
+        revision: store.header.revision() + 1,
+        root: whole.number,
+      })
+    }
+
+    top = :index(level + 1, parts)
+    number = none
+  }
+}
