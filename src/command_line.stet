@@ -11,7 +11,7 @@ pub type Command =
   | set(store: cli.File, burrow: Burrow, status: Text, SetOptions)  // record a burrow's status
   | load(store: cli.File, file: cli.FileOrDash?)  // record lines of TIME BURROW STATUS, all or none
   | show(store: cli.File, ShowOptions)  // print the colony as it is, or as it was
-  | history(store: cli.File, burrow: Burrow)  // print each of a burrow's updates
+  | history(store: cli.File, burrow: Burrow, HistoryOptions)  // print each of a burrow's updates
   | pages(store: cli.File)  // print the burrows and the time that each page covers
   | check(store: cli.File)  // verify every page, and print totals
 
@@ -25,14 +25,24 @@ pub data SetOptions {
 }
 
 pub data ShowOptions {
-  at: TimeOption?,          // the moment to show, if not the present
-  burrows: BurrowsOption?,  // only one burrow, or a range such as 10-19
+  at: TimeOption?,            // the moment to show, if not the present
+  burrows: BurrowsOption?,    // only one burrow, or a range such as 10-19
+  revision: RevisionOption?,  // leave out the amendments after this revision
+}
+
+pub data HistoryOptions {
+  revision: RevisionOption?,  // leave out the amendments after this revision
 }
 
 pub Command is cli.Cli
 Settings is cli.Cli { share as "--share PERCENT", page_size as "--page-size BYTES" }
 SetOptions is cli.Cli { at as "--at TIME" }
-ShowOptions is cli.Cli { at as "--at TIME", burrows as "--burrows RANGE" }
+
+ShowOptions is cli.Cli {
+  at as "--at TIME", burrows as "--burrows RANGE", revision as "--revision N"
+}
+
+HistoryOptions is cli.Cli { revision as "--revision N" }
 
 pub data TimeOption { time: Time }
 
@@ -50,4 +60,15 @@ pub BurrowsOption is Shown, FromText {
 
   fn text(self) -> Text { "{@range.start}-{@range.end - 1}" }
   fn read(text: Str) -> BurrowsOption? { BurrowsOption { range: try notation.parse_burrows(text) } }
+}
+
+pub data RevisionOption { number: Int }
+
+pub RevisionOption is Shown, FromText {
+  misfit = "must be a whole number, from 0 up"
+
+  fn text(self) -> Text { "{@number}" }
+  fn read(text: Str) -> RevisionOption? {
+    RevisionOption { number: try notation.parse_revision(text) }
+  }
 }

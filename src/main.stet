@@ -4,7 +4,7 @@ import io
 import system
 import ./admission
 import ./audit
-import ./command_line { Command, ShowOptions }
+import ./command_line { Command, HistoryOptions, ShowOptions }
 import ./files { Damaged }
 import ./journal { NotApplied }
 import ./notation { Mistake }
@@ -13,6 +13,7 @@ import ./pager
 import ./query
 import ./region { Burrow, Time }
 import ./reports
+import ./revisions { NoSuchRevision }
 import ./tree
 
 // The exit codes. A wrong command line is 2.
@@ -92,12 +93,14 @@ fn load(folder: Path, file: Path?) {
 fn show(folder: Path, options: ShowOptions) -> List<Update> {
   var store = pager.open_to_read(folder)
   burrows = options.burrows?.range else region.all_burrows
-  query.colony_at(edit store, burrows, options.at?.time else query.present)
+  revision = revisions.choose(store.header, options.revision?.number)
+  revisions.colony_at(edit store, burrows, options.at?.time else query.present, revision)
 }
 
-fn history(folder: Path, burrow: Burrow) -> List<Update> {
+fn history(folder: Path, burrow: Burrow, options: HistoryOptions) -> List<Update> {
   var store = pager.open_to_read(folder)
-  query.history(edit store, burrow)
+  revision = revisions.choose(store.header, options.revision?.number)
+  revisions.history(edit store, burrow, revision)
 }
 
 fn pages(folder: Path) -> Text {
@@ -124,7 +127,7 @@ fn run(command: Command) {
     :set(store, burrow, status, options) => set(store.path(), burrow, status, options.at?.time)
     :load(store, file) => load(store.path(), file?.path())
     :show(store, options) => print_updates(show(store.path(), options))
-    :history(store, burrow) => print_updates(history(store.path(), burrow))
+    :history(store, burrow, options) => print_updates(history(store.path(), burrow, options))
     :pages(store) => print(pages(store.path()))
     :check(store) => print(check(store.path()))
   }
@@ -142,6 +145,8 @@ fn main() -> u8 {
       RefusedLine(line) => report(refused, "line {line.number}: {line.message}")
       admission.Refusal(refusal) => report(refused, refusal.message())
       pager.Refusal(refusal) => report(refused, refusal.message)
+      NoSuchRevision(missing) =>
+        report(refused, "there's no such revision yet: the store is at revision {missing.latest}")
       Damaged(damage) => report(damaged, "the store is damaged: {damage.problem}")
       NotApplied(unfinished) =>
         report(io_failed, "saved, but only in the journal: {unfinished.cause}")

@@ -128,9 +128,25 @@ test "a wrong command line exits with 2" with scenarios {
       "set colony -1 egg",
       "show colony --at May",
       "show colony --burrows 9-1",
+      "show colony --revision -1",
+      "show colony --revision 1.5",
+      "history colony 1 --revision=-1",
+      "history colony 1 --revision first",
     ] {
       expect run_command(command).exit_code == 2
     }
+  })
+}
+
+test "a store that hasn't been amended has only revision 0" with scenarios {
+  query = each("show colony", "history colony 1")
+  with_store(() => {
+    _ = output_of("set colony 1 egg --at 2025-05-01")
+    expect output_of("{query} --revision 0") == "2025-05-01T00:00:00Z 1 egg\n"
+    expect_refusal(
+      "{query} --revision {each("1", "99999999999999999999")}",
+      "there's no such revision yet: the store is at revision 0",
+    )
   })
 }
 

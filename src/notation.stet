@@ -26,6 +26,12 @@ pub fn parse_burrows(text: Str) -> Interval? {
   if first <= last { Interval { start: first, end: last + 1 } } else { none }
 }
 
+// A number that's too large for an Int is still a whole one, and no store has that revision either.
+pub fn parse_revision(text: Str) -> Int? {
+  if text.is_empty() or not text.bytes.all(byte => byte.is_digit()) { return none }
+  text.parse_digits(10) else Int.max_value()
+}
+
 pub table Mistake    | message: Str {
   not_utf8           | "the line isn't UTF-8"
   bad_time           | "expected a time such as 2026-05-01 or 2026-05-01T09:30:00Z"

@@ -22,6 +22,15 @@ test parse_burrows {
   "7-"                    => none
 }
 
+test parse_revision {
+  "0"                    => 0
+  "012"                  => 12
+  "99999999999999999999" => Int.max_value()
+  "-1"                   => none
+  "1.0"                  => none
+  ""                     => none
+}
+
 test "a status is one printable line, without the spaces around it" {
   expect parse_status("  2 æg, adult on nest ") == "2 æg, adult on nest"
   expect parse_status(each("", " \t")) fails Mistake.blank_status
