@@ -1,4 +1,5 @@
 // Which updates a store accepts.
+import ./amendment { Known, Request }
 import ./notation
 import ./page { Update }
 import ./region { Time }
@@ -8,6 +9,8 @@ pub type Refusal =
   | backdated(latest: Time)
   | in_future
   | too_long(max_size: Int)
+  | never_had
+  | contradicted
 
 pub fn Refusal.message(self) -> Text {
   match self {
@@ -16,6 +19,8 @@ pub fn Refusal.message(self) -> Text {
     :in_future => "that time is in the future"
     :too_long(max_size) =>
       "the status is longer than the {max_size} bytes that this store's pages allow"
+    :never_had => "the store never had that update, so it can't be withdrawn"
+    :contradicted => "the input both adds and withdraws that update"
   }
 }
 
@@ -52,4 +57,14 @@ pub fn judge(update: Update, recorded: Str?, limits: Limits) -> Verdict {
   }
 
   :accept
+}
+
+// Judges a line of `amend`, for which no time is too early.
+pub fn judge_request(request: Request, known: Known, now: Time, max_status_size: Int) -> Verdict {
+  if request.action == :add {
+    return judge(request.update, known.standing, Limits { latest: none, now, max_status_size })
+  }
+
+  if known.standing == request.update.status { return :accept }
+  if known.has_had { :repeat } else { :refuse(:never_had) }
 }

@@ -8,6 +8,11 @@ import ./region { Burrow, Time }
 
 pub type Revision = Size
 
+pub type Action = add | withdraw
+
+// What one line of `amend` asks for.
+pub data Request { action: Action, update: Update }
+
 // `previous` is the time of the burrow's last recorded update before the withdrawn one, which can't
 // change any more. It saves searching the tree once for each update in a run of withdrawn ones.
 pub type Effect = added | withdrawn(previous: Time?)
@@ -20,6 +25,22 @@ pub type Place = (Burrow, Time)
 pub fn Amendment.place(self) -> Place { (@burrow, @time) }
 
 pub fn Amendment.update(self) -> Update { Update { time: @time, burrow: @burrow, status: @status } }
+
+// What a store knows about an update's burrow and moment.
+pub data Known {
+  standing: Text?,  // the status that it has now
+  has_had: Bool,    // whether it has ever had this update's status
+}
+
+// `recorded` and `amendments` are all that there is for one burrow and moment.
+pub fn known(recorded: Str?, amendments: [Amendment], status: Str) -> Known {
+  standing: Str? = match amendments.last() {
+    some(last) => if last.effect == :added { last.status } else { none }
+    none => recorded
+  }
+
+  Known { standing, has_had: recorded == status or amendments.any(each => each.status == status) }
+}
 
 // Returns the updates that stand at a revision. All three lists are one burrow's, oldest first.
 pub fn history(recorded: [Update], amendments: [Amendment], revision: Revision) -> List<Update> {

@@ -10,6 +10,7 @@ pub type Command =
   | init(store: cli.File, Settings)  // make an empty store in a folder
   | set(store: cli.File, burrow: Burrow, status: Text, SetOptions)  // record a burrow's status
   | load(store: cli.File, file: cli.FileOrDash?)  // record lines of TIME BURROW STATUS, all or none
+  | amend(store: cli.File, file: cli.FileOrDash?)  // add late lines, and withdraw those after a -
   | show(store: cli.File, ShowOptions)  // print the colony as it is, or as it was
   | history(store: cli.File, burrow: Burrow, HistoryOptions)  // print each of a burrow's updates
   | pages(store: cli.File)  // print the burrows and the time that each page covers

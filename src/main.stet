@@ -3,6 +3,7 @@ import cli
 import io
 import system
 import ./admission
+import ./amending { Draft }
 import ./audit
 import ./command_line { Command, HistoryOptions, ShowOptions }
 import ./files { Damaged }
@@ -60,6 +61,26 @@ data RefusedLine { number: Int, message: Text }
 
 const byte_order_mark = "\u{feff}"
 
+// Passes on each line, and whether it has a line end. A refusal stops it, and gains the line's
+// number.
+fn for_each_line(
+  input: [u8],
+  handle: fn([u8], Bool) fails Mistake | admission.Refusal | Damaged | io.Error,
+) {
+  line_ends = input.count(byte => byte == '\n')
+  var number = 0
+  for line in (input.strip_prefix(byte_order_mark) else input).split('\n') {
+    number += 1
+    {
+      handle(line, number <= line_ends) catch Mistake(mistake) {
+        fail RefusedLine { number, message: mistake.message }
+      }
+    } catch admission.Refusal(refusal) {
+      fail RefusedLine { number, message: refusal.message() }
+    }
+  }
+}
+
 fn load(folder: Path, file: Path?) {
   claim before print(_) { pager.Pager.commit returned _ }
   claim if succeeds { pager.Pager.commit returned _ }
@@ -68,25 +89,36 @@ fn load(folder: Path, file: Path?) {
   claim before pager.open_to_write(_) { io.Reader.read_all returned _ }
 
   input = io.reader_or_stdin(file).read_all()
-  line_ends = input.count(byte => byte == '\n')
-  var store = pager.open_to_write(folder), number = 0, recorded = 0, repeated = 0
+  var store = pager.open_to_write(folder), recorded = 0, repeated = 0
   now = Clock.now().micros()
-  for line in (input.strip_prefix(byte_order_mark) else input).split('\n') {
-    number += 1
-    parsed = notation.parse_line(line, has_line_end: number <= line_ends) catch mistake {
-      fail RefusedLine { number, message: mistake.message }
+  for_each_line(input, (line, has_line_end) => {
+    if notation.parse_line(line, has_line_end) is some(update) {
+      if tree.record(edit store, update, now) { recorded += 1 } else { repeated += 1 }
     }
-
-    update = parsed else continue
-    is_new = tree.record(edit store, update, now) catch admission.Refusal(refusal) {
-      fail RefusedLine { number, message: refusal.message() }
-    }
-
-    if is_new { recorded += 1 } else { repeated += 1 }
-  }
+  })
 
   store.commit()
   print("{recorded} recorded, {repeated} already there\n")
+}
+
+fn amend(folder: Path, file: Path?) {
+  claim before print(_) { pager.Pager.commit returned _ }
+  claim if succeeds { pager.Pager.commit returned _ }
+  claim before pager.open_to_write(_) { io.Reader.read_all returned _ }
+
+  input = io.reader_or_stdin(file).read_all()
+  var store = pager.open_to_write(folder), draft = Draft()
+  now = Clock.now().micros()
+  for_each_line(input, (line, has_line_end) => {
+    if notation.parse_request(line, has_line_end) is some(request) {
+      draft.take_line(edit store, request, now)
+    }
+  })
+
+  changes = draft.finish(edit store)
+  summary = reports.describe_revision(store.header.revision(), changes)
+  store.commit()
+  print("{summary}, {draft.passed_over} passed over\n")
 }
 
 // Queries return their answers, so that the store is unlocked before a slow reader gets them.
@@ -126,6 +158,7 @@ fn run(command: Command) {
     :init(store, settings) => pager.create(store.path(), settings.page_size, settings.share)
     :set(store, burrow, status, options) => set(store.path(), burrow, status, options.at?.time)
     :load(store, file) => load(store.path(), file?.path())
+    :amend(store, file) => amend(store.path(), file?.path())
     :show(store, options) => print_updates(show(store.path(), options))
     :history(store, burrow, options) => print_updates(history(store.path(), burrow, options))
     :pages(store) => print(pages(store.path()))

@@ -276,6 +276,101 @@ test "the commands answer as a plain list does" (workload: Workload, seed: u32) 
   })
 }
 
+test "late notes and corrections change the answers, but not those of revision 0" with scenarios {
+  with_store(() => {
+    _ = output_of(
+      "load colony",
+      """
+        2025-05-01 3 vacant
+        2025-05-01 12 one egg
+        2025-06-01 4 adult
+        2025-07-01 12 chick
+
+        """,
+    )
+    write_file(
+      "late.txt",
+      """
+        # late notes, and two corrections
+        2025-07-02 7 chick
+        - 2025-05-01 12 one egg
+        2025-05-01 12 two eggs
+        2025-06-10 12 hatching
+        2025-05-20 3 one egg
+        - 2025-06-01 4 adult
+        2025-07-01 12 chick
+
+        """,
+    )
+    expect output_of("amend colony late.txt") == "revision 1: 4 added, 2 withdrawn, 1 passed over\n"
+    expect output_of("amend colony late.txt") == "revision 1: 0 added, 0 withdrawn, 7 passed over\n"
+    _ = output_of("load colony", "2025-08-01 12 fledged\n")
+    expect_refusal(
+      "amend colony",
+      "line 3: the store never had that update, so it can't be withdrawn",
+      "2025-04-01 9 vacant\n- 2025-05-01 12 one egg\n- 2025-05-20 3 vacant\n",
+    )
+
+    expect output_of("show colony --at 2025-06-15") == """
+      2025-05-20T00:00:00Z 3 one egg
+      2025-06-10T00:00:00Z 12 hatching
+
+      """
+    expect output_of("show colony --revision 0") == """
+      2025-05-01T00:00:00Z 3 vacant
+      2025-06-01T00:00:00Z 4 adult
+      2025-08-01T00:00:00Z 12 fledged
+
+      """
+    expect output_of("history colony 12") == """
+      2025-05-01T00:00:00Z 12 two eggs
+      2025-06-10T00:00:00Z 12 hatching
+      2025-07-01T00:00:00Z 12 chick
+      2025-08-01T00:00:00Z 12 fledged
+
+      """
+  })
+}
+
+test "one bad line refuses the whole amendment, and changes no file" with scenarios {
+  both = "the input both adds and withdraws that update"
+  with_store(() => {
+    _ = output_of("load colony", "2025-05-01 1 egg\n2025-05-02 2 egg\n")
+    _ = output_of("amend colony", "- 2025-05-02 2 egg\n")
+    before = files_in("colony")
+    for (lines, message) in [
+      ("2025-05-01 1 chick", "line 2: the burrow already has another status for that moment: egg"),
+      ("2025-04-01 9 egg", "line 2: the burrow already has another status for that moment: late"),
+      ("- 2025-05-02 1 egg", "line 2: the store never had that update, so it can't be withdrawn"),
+      ("2205-05-01 1 egg", "line 2: that time is in the future"),
+      ("- 2025-05-01 1", "line 2: the status is blank"),
+      ("- 2025-04-01T01:00:00+01:00 09 late ", "line 2: {both}"),
+      ("2025-05-01 1 egg\n\n- 2025-05-01 1 egg", "line 4: {both}"),
+      ("- 2025-05-02 2 egg\n2025-05-02 2 egg", "line 3: {both}"),
+      (
+        "2025-05-01 3 {"x".repeat(83)}",
+        "line 2: the status is longer than the 82 bytes that this store's pages allow",
+      ),
+    ] {
+      expect_refusal("amend colony", message, "2025-04-01 9 late\n{lines}\nnonsense\n")
+    }
+
+    expect_refusal("amend colony", cut_off_at(2), "2025-04-01 9 late\n- 2025-05-01 1 egg")
+    expect output_of("amend colony") == "revision 1: 0 added, 0 withdrawn, 0 passed over\n"
+    expect files_in("colony") == before
+  })
+}
+
+test "an update can be withdrawn though the clock has been set back before it" with scenarios {
+  with_store(() => {
+    _ = output_of("set colony 1 egg --at 2027-03-01")
+    main_host().move_clock(-48h)
+    expect output_of("amend colony", "- 2027-03-01 1 egg\n")
+      == "revision 1: 0 added, 1 withdrawn, 0 passed over\n"
+    expect_refusal("amend colony", "line 1: that time is in the future", "2027-03-01 1 egg\n")
+  })
+}
+
 test "pages and check show a key split and then a time split" with scenarios {
   // Four of these updates fill a page.
   status = "x".repeat(28)

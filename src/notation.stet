@@ -1,6 +1,7 @@
 // Times, burrows and updates as wardens type and read them.
 import time { Date, Timestamp }
 import unicode
+import ./amendment { Request }
 import ./page { Update }
 import ./region { Burrow, Interval, Time }
 
@@ -57,20 +58,38 @@ fn cut_word(text: Str) -> (Str, Str) {
   (text[..end], text[end..].trim_start())
 }
 
-// Reads what `format_update` writes. Returns none for a blank line or a comment.
-pub fn parse_line(line: [u8], has_line_end: Bool = true) -> Update? {
+// Returns none for a blank line or a comment.
+fn text_of(line: [u8], has_line_end: Bool) -> Str? {
   trimmed = line.trim()
   is_skipped = trimmed.is_empty() or trimmed.starts_with("#")
   if not is_skipped and not has_line_end { fail Mistake.cut_off }
   text = trimmed.utf8() else fail Mistake.not_utf8
-  if is_skipped { return none }
+  if is_skipped { none } else { text }
+}
 
+fn parse_update(text: Str) -> Update {
   (time_text, rest) = cut_word(text)
   (burrow_text, status_text) = cut_word(rest)
   Update {
     time: parse_time(time_text) else fail Mistake.bad_time,
     burrow: parse_burrow(burrow_text) else fail Mistake.bad_burrow,
     status: parse_status(status_text),
+  }
+}
+
+// Reads what `format_update` writes. Returns none for a blank line or a comment.
+pub fn parse_line(line: [u8], has_line_end: Bool = true) -> Update? {
+  parse_update(try text_of(line, has_line_end))
+}
+
+// Reads a line of `amend`, which is the same unless a minus sign makes it a withdrawal.
+pub fn parse_request(line: [u8], has_line_end: Bool = true) -> Request? {
+  text = try text_of(line, has_line_end)
+  (first_word, rest) = cut_word(text)
+  if first_word == "-" {
+    Request { action: :withdraw, update: parse_update(rest) }
+  } else {
+    Request { action: :add, update: parse_update(text) }
   }
 }
 

@@ -48,3 +48,16 @@ test "a line is a time, a burrow and a status" {
   expect parse_line("1970-01-01 7") fails Mistake.blank_status
   expect parse_line([0xff]) fails Mistake.not_utf8
 }
+
+test "a minus sign and a blank make a line of amend a withdrawal" {
+  update = Update { time: 0, burrow: 7, status: "- egg" }
+  expect parse_request("1970-01-01 7 - egg") == Request { action: :add, update }
+  expect parse_request(each("- 1970-01-01 7 - egg", " -\t 1970-01-01 7 - egg\r"))
+    == Request { action: :withdraw, update }
+  expect parse_request(each("", "# - 1970-01-01 7 egg")) is none
+  expect parse_request(
+    each("-", "- # north", "-1970-01-01 7 egg", "- - 1970-01-01 7 egg")
+  ) fails Mistake.bad_time
+  expect parse_request(each("-", "- 1970-01-01 7 egg"), has_line_end: false) fails Mistake.cut_off
+  expect parse_line("- 1970-01-01 7 egg") fails Mistake.bad_time
+}

@@ -1,4 +1,5 @@
 // What the commands `pages` and `check` print.
+import ./amendment { Amendment, Revision }
 import ./audit { PageSummary }
 import ./header { Header }
 import ./notation { format_time }
@@ -56,4 +57,9 @@ pub fn totals(settings: Header, pages: [PageSummary]) -> Text {
     time splits: {pages.size - current_pages}
 
     """
+}
+
+pub fn describe_revision(revision: Revision, amendments: [Amendment]) -> Text {
+  added = amendments.count(each => each.effect == :added)
+  "revision {revision}: {added} added, {amendments.size - added} withdrawn"
 }

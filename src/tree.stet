@@ -309,7 +309,7 @@ fn insert(edit store: Pager, update: Update) {
 }
 
 // Returns the status that the store already has for this update's burrow and exact time.
-fn recorded_status(edit store: Pager, update: Update) -> Text? {
+pub fn recorded_status(edit store: Pager, update: Update) -> Text? {
   claim store.has_only_read_since(old store)
   claim every disk: Snapshot {
     if succeeds and store.is_sound(disk) {

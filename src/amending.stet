@@ -1,0 +1,69 @@
+// Takes the lines of an `amend` in turn, and makes a revision of those that change something.
+import ./admission { Refusal }
+import ./amendment { Action, Amendment, Effect, Place, Request }
+import ./amendment_tree
+import ./page { Update }
+import ./page_format
+import ./pager { Pager }
+import ./query
+import ./region { Time, only }
+import ./tree
+
+// The lines so far. The store isn't changed until they have all been taken.
+pub type Draft {
+  asked: Map<Update, Action> = Map(),
+  made: Map<Place, List<Amendment>> = Map(),
+  pub readonly passed_over: Size = 0,
+}
+
+pub fn Draft.new() -> Draft { Draft {} }
+
+// Returns the time of the burrow's last recorded update before this one.
+fn previous_time(edit store: Pager, update: Update) -> Time? {
+  query.colony_at(edit store, only(update.burrow), update.time - 1).pop()?.time
+}
+
+// Takes the next line, or fails with the reason for refusing it. `now` is the time on the clock.
+pub fn Draft.take_line(edit self, edit store: Pager, request: Request, now: Time) {
+  Request { action, update } = request
+  if @asked.get_or_insert(update, action) != action { fail Refusal.contradicted }
+
+  place: Place = (update.burrow, update.time)
+  var earlier = amendment_tree.at(edit store, place)
+  if @made.get(place) is some(drafted) { earlier.extend(drafted) }
+
+  known = amendment.known(tree.recorded_status(edit store, update), earlier, update.status)
+  max_status_size = page_format.max_status_size(store.header.page_size)
+  match admission.judge_request(request, known, now, max_status_size) {
+    :accept => {}
+    :repeat => {
+      @passed_over += 1
+      return
+    }
+    :refuse(reason) => fail reason
+  }
+
+  effect: Effect = match action {
+    :add => :added
+    :withdraw => :withdrawn(previous_time(edit store, update))
+  }
+
+  @made.get_or_insert(place, []).push(Amendment {
+    burrow: update.burrow,
+    time: update.time,
+    status: update.status,
+    revision: store.header.revision() + 1,
+    effect,
+  })
+}
+
+// Adds the draft to the store as its next revision, unless it changes nothing. Returns its changes.
+pub fn Draft.finish(self, edit store: Pager) -> List<Amendment> {
+  amendments = @made.values().join([])
+  newest = amendments.map(each => each.time).max() else return []
+
+  // A withdrawn update has already counted toward the latest, so only an added one can move it.
+  store.set_latest(max(newest, store.header.latest else newest))
+  amendment_tree.add_revision(edit store, amendments)
+  amendments
+}
