@@ -6,6 +6,7 @@ import ./region { Time }
 
 pub type Refusal =
   | conflict(recorded: Text)
+  | emptied
   | backdated(latest: Time)
   | in_future
   | too_long(max_size: Int)
@@ -15,7 +16,9 @@ pub type Refusal =
 pub fn Refusal.message(self) -> Text {
   match self {
     :conflict(recorded) => "the burrow already has another status for that moment: {recorded}"
-    :backdated(latest) => "the store already has a later update, at {notation.format_time(latest)}"
+    :emptied => "the burrow's status for that moment was withdrawn, so use amend to give it another"
+    :backdated(latest) =>
+      "the store already has a later update, at {notation.format_time(latest)}, so use amend"
     :in_future => "that time is in the future"
     :too_long(max_size) =>
       "the status is longer than the {max_size} bytes that this store's pages allow"

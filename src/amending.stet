@@ -1,4 +1,4 @@
-// Takes the lines of an `amend` in turn, and makes a revision of those that change something.
+// Makes a revision from the lines of an `amend`, and keeps `set` and `load` from undoing one.
 import ./admission { Refusal }
 import ./amendment { Action, Amendment, Effect, Place, Request }
 import ./amendment_tree
@@ -66,4 +66,22 @@ pub fn Draft.finish(self, edit store: Pager) -> List<Amendment> {
   store.set_latest(max(newest, store.header.latest else newest))
   amendment_tree.add_revision(edit store, amendments)
   amendments
+}
+
+// Records an update from `set` or `load`, unless its burrow's moment has been amended. Returns
+// false if the store has ever had it.
+pub fn record(edit store: Pager, update: Update, now: Time) -> Bool {
+  if store.header.latest is some(latest) and update.time <= latest {
+    amendments = amendment_tree.at(edit store, (update.burrow, update.time))
+
+    // The tree needn't be asked. If it has an update for this moment, the first of these withdrew
+    // it.
+    if not amendments.is_empty() {
+      known = amendment.known(none, amendments, update.status)
+      if known.has_had { return false }
+      fail if known.standing is some(status) { Refusal.conflict(status) } else { Refusal.emptied }
+    }
+  }
+
+  tree.record(edit store, update, now)
 }

@@ -41,11 +41,20 @@ claim never uses pager.Pager.change except [tree.record]
 claim never uses pager.Pager.add_current except [tree.record]
 claim never uses pager.Pager.seal except [tree.record]
 
+// No update goes into the tree until its moment is known not to have been amended.
+claim never uses tree.record except [amending.record]
+
 // A command commits at most once, and never after one of its updates has failed.
-claim before pager.Pager.commit(_) { pager.Pager.commit never called and tree.record never failed }
+claim before pager.Pager.commit(_) {
+  pager.Pager.commit never called
+    and tree.record never failed
+    and amending.record never failed
+    and Draft.take_line never failed
+    and Draft.finish never failed
+}
 
 fn set(folder: Path, burrow: Burrow, status_text: Str, at: Time?) {
-  claim if succeeds { tree.record returned _ and pager.Pager.commit returned _ }
+  claim if succeeds { amending.record returned _ and pager.Pager.commit returned _ }
 
   // The clock is read under the lock, so that commands which waited for each other are in order.
   claim before Clock.now() { pager.open_to_write returned _ }
@@ -53,7 +62,7 @@ fn set(folder: Path, burrow: Burrow, status_text: Str, at: Time?) {
   status = notation.parse_status(status_text)
   var store = pager.open_to_write(folder)
   now = Clock.now().micros()
-  _ = tree.record(edit store, Update { time: at else now, burrow, status }, now)
+  _ = amending.record(edit store, Update { time: at else now, burrow, status }, now)
   store.commit()
 }
 
@@ -93,7 +102,7 @@ fn load(folder: Path, file: Path?) {
   now = Clock.now().micros()
   for_each_line(input, (line, has_line_end) => {
     if notation.parse_line(line, has_line_end) is some(update) {
-      if tree.record(edit store, update, now) { recorded += 1 } else { repeated += 1 }
+      if amending.record(edit store, update, now) { recorded += 1 } else { repeated += 1 }
     }
   })
 

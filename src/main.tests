@@ -68,7 +68,7 @@ test "a refused command says why, and changes nothing" with scenarios {
     expect_refusal("set colony 2 egg --at 2205-05-01", "that time is in the future")
     expect_refusal(
       "set colony 2 egg --at 2025-04-30",
-      "the store already has a later update, at 2025-05-01T00:00:00Z",
+      "the store already has a later update, at 2025-05-01T00:00:00Z, so use amend",
     )
     expect_refusal(
       "set colony 1 chick --at 2025-05-01",
@@ -115,7 +115,7 @@ test "the present has every update, even if the clock has been set back" with sc
     expect output_of("show colony") == "2027-03-01T00:00:00Z 1 egg\n"
     expect_refusal(
       "set colony 2 egg",
-      "the store already has a later update, at 2027-03-01T00:00:00Z",
+      "the store already has a later update, at 2027-03-01T00:00:00Z, so use amend",
     )
   })
 }
@@ -169,7 +169,7 @@ test "one bad line refuses the whole load" with scenarios {
     )
     expect_refusal(
       "load colony",
-      "line 2: the store already has a later update, at 2025-05-02T00:00:00Z",
+      "line 2: the store already has a later update, at 2025-05-02T00:00:00Z, so use amend",
       "2025-05-02 1 egg\n2025-05-01 2 egg\n",
     )
     expect_refusal(
@@ -277,17 +277,9 @@ test "the commands answer as a plain list does" (workload: Workload, seed: u32) 
 }
 
 test "late notes and corrections change the answers, but not those of revision 0" with scenarios {
+  notebook = "2025-05-01 3 vacant\n2025-05-01 12 one egg\n2025-06-01 4 adult\n2025-07-01 12 chick\n"
   with_store(() => {
-    _ = output_of(
-      "load colony",
-      """
-        2025-05-01 3 vacant
-        2025-05-01 12 one egg
-        2025-06-01 4 adult
-        2025-07-01 12 chick
-
-        """,
-    )
+    expect output_of("load colony", notebook) == "4 recorded, 0 already there\n"
     write_file(
       "late.txt",
       """
@@ -304,7 +296,8 @@ test "late notes and corrections change the answers, but not those of revision 0
     )
     expect output_of("amend colony late.txt") == "revision 1: 4 added, 2 withdrawn, 1 passed over\n"
     expect output_of("amend colony late.txt") == "revision 1: 0 added, 0 withdrawn, 7 passed over\n"
-    _ = output_of("load colony", "2025-08-01 12 fledged\n")
+    expect output_of("load colony", notebook + "2025-07-02 7 chick\n2025-08-01 12 fledged\n")
+      == "1 recorded, 5 already there\n"
     expect_refusal(
       "amend colony",
       "line 3: the store never had that update, so it can't be withdrawn",
@@ -358,6 +351,36 @@ test "one bad line refuses the whole amendment, and changes no file" with scenar
     expect_refusal("amend colony", cut_off_at(2), "2025-04-01 9 late\n- 2025-05-01 1 egg")
     expect output_of("amend colony") == "revision 1: 0 added, 0 withdrawn, 0 passed over\n"
     expect files_in("colony") == before
+  })
+}
+
+test "set and load undo no correction, and count a withdrawn update as the latest" with scenarios {
+  with_store(() => {
+    _ = output_of("load colony", "2025-05-01 1 egg\n")
+    _ = output_of("amend colony", "- 2025-05-01 1 egg\n2025-05-01 1 chick\n2025-06-01 2 egg\n")
+    _ = output_of("amend colony", "- 2025-06-01 2 egg\n")
+    before = files_in("colony")
+
+    expect output_of("load colony", "2025-06-01 2 egg\n2025-05-01 1 egg\n2025-05-01 1 chick\n")
+      == "0 recorded, 3 already there\n"
+    expect output_of("set colony 2 egg --at 2025-06-01") == ""
+    expect_refusal(
+      "set colony 1 vacant --at 2025-05-01",
+      "the burrow already has another status for that moment: chick",
+    )
+    expect_refusal(
+      "set colony 2 vacant --at 2025-06-01",
+      "the burrow's status for that moment was withdrawn, so use amend to give it another",
+    )
+    expect_refusal(
+      "set colony 3 vacant --at 2025-05-15",
+      "the store already has a later update, at 2025-06-01T00:00:00Z, so use amend",
+    )
+    expect files_in("colony") == before
+
+    _ = output_of("set colony 3 vacant --at 2025-06-01")
+    expect output_of("show colony --burrows 2-3 --revision {each(0, 2)}")
+      == "2025-06-01T00:00:00Z 3 vacant\n"
   })
 }
 
