@@ -13,6 +13,7 @@ pub type Command =
   | amend(store: cli.File, file: cli.FileOrDash?)  // add late lines, and withdraw those after a -
   | show(store: cli.File, ShowOptions)  // print the colony as it is, or as it was
   | history(store: cli.File, burrow: Burrow, HistoryOptions)  // print each of a burrow's updates
+  | revisions(store: cli.File)  // print what each amendment added and withdrew
   | pages(store: cli.File)  // print the burrows and the time that each page covers
   | check(store: cli.File)  // verify every page, and print totals
 

@@ -144,6 +144,11 @@ fn history(folder: Path, burrow: Burrow, options: HistoryOptions) -> List<Update
   revisions.history(edit store, burrow, revision)
 }
 
+fn list_revisions(folder: Path) -> Text {
+  var store = pager.open_to_read(folder)
+  reports.revision_list(revisions.changes(edit store))
+}
+
 fn pages(folder: Path) -> Text {
   var store = pager.open_to_read(folder)
   reports.tree_outline(audit.survey(edit store))
@@ -170,6 +175,7 @@ fn run(command: Command) {
     :amend(store, file) => amend(store.path(), file?.path())
     :show(store, options) => print_updates(show(store.path(), options))
     :history(store, burrow, options) => print_updates(history(store.path(), burrow, options))
+    :revisions(store) => print(list_revisions(store.path()))
     :pages(store) => print(pages(store.path()))
     :check(store) => print(check(store.path()))
   }

@@ -325,6 +325,19 @@ test "late notes and corrections change the answers, but not those of revision 0
   })
 }
 
+test "each amend that changed something is listed as a revision" with scenarios {
+  with_store(() => {
+    _ = output_of("load colony", "2025-05-01 9 egg\n")
+    expect output_of("amend colony", "2025-05-01 9 egg\n")
+      == "revision 0: 0 added, 0 withdrawn, 1 passed over\n"
+    expect output_of("revisions colony") == ""
+    _ = output_of("amend colony", "- 2025-05-01 9 egg\n- 2025-05-01 9 egg\n")
+    _ = output_of("amend colony -", "2025-05-01 9 egg\n2025-04-01 1 egg\n2025-04-01 1 egg\n")
+    expect output_of("revisions colony")
+      == "revision 1: 0 added, 1 withdrawn\nrevision 2: 2 added, 0 withdrawn\n"
+  })
+}
+
 test "one bad line refuses the whole amendment, and changes no file" with scenarios {
   both = "the input both adds and withdraws that update"
   with_store(() => {

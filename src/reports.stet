@@ -63,3 +63,9 @@ pub fn describe_revision(revision: Revision, amendments: [Amendment]) -> Text {
   added = amendments.count(each => each.effect == :added)
   "revision {revision}: {added} added, {amendments.size - added} withdrawn"
 }
+
+pub fn revision_list(revisions: [List<Amendment>]) -> Text {
+  var list = ""
+  for before, amendments in revisions { list.add("{describe_revision(before + 1, amendments)}\n") }
+  list
+}

@@ -1,11 +1,12 @@
 // What a store answers at a revision: the recorded updates, with the amendments laid over them.
 import ./amendment { Amendment, Revision }
 import ./amendment_tree
+import ./files { Damaged }
 import ./header { Header }
 import ./page { Update }
 import ./pager { Pager }
 import ./query
-import ./region { Burrow, Interval, Time, only }
+import ./region { Burrow, Interval, Time, all_burrows, only }
 
 pub data NoSuchRevision { latest: Revision }
 
@@ -15,6 +16,14 @@ pub fn choose(settings: Header, asked: Int?) -> Revision {
   chosen = asked else return latest
   if not 0 <= chosen <= latest { fail NoSuchRevision { latest } }
   chosen
+}
+
+// Returns the amendments of each revision, from the first on.
+pub fn changes(edit store: Pager) -> List<List<Amendment>> {
+  var groups = amendment_tree.of_burrows(edit store, all_burrows).group_by(each => each.revision)
+  List.filled_by(store.header.revision(), before => {
+    groups.swap_remove(before + 1) else fail Damaged { problem: "revision {before + 1} is missing" }
+  })
 }
 
 // Returns each of a burrow's updates that stands, oldest first.
