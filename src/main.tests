@@ -6,7 +6,7 @@ import server/scenarios {
   remove_file, run_command, wait, write_file,
 }
 import sim
-import ./model { Workload }
+import ./model { Line, Outcome, Workload }
 
 // Runs a command that has to succeed, and returns what it printed.
 fn output_of(command: Str, input: Str = "") -> Text {
@@ -404,6 +404,76 @@ test "an update can be withdrawn though the clock has been set back before it" w
     expect output_of("amend colony", "- 2027-03-01 1 egg\n")
       == "revision 1: 0 added, 1 withdrawn, 0 passed over\n"
     expect_refusal("amend colony", "line 1: that time is in the future", "2027-03-01 1 egg\n")
+  })
+}
+
+fn input_of(lines: [Line]) -> Text {
+  lines
+    .map(line => "{if line.is_withdrawal { "- " } else { "" }}{lines_of([line.update])}")
+    .join("")
+}
+
+fn expect_outcome(command: Str, input: Str, expected: Outcome) {
+  match expected {
+    :printed(text) => expect output_of(command, input) == text
+    :refused(number) => {
+      result = run_command(command, input)
+      expect result.exit_code == 1 and result.stdout == ""
+      expect result.stderr.starts_with("burrows: line {number}: ")
+    }
+  }
+}
+
+fn show_at(time: Int, revision: Int) -> Text {
+  "show colony --at {notation.format_time(time)} --revision {revision}"
+}
+
+test "loads and amendments answer as a plain list does, and published figures last" (seed: u32)
+    with scenarios {
+  rounds = 10
+  with_store(() => {
+    var rng = random.new(seed), plain = model.Store {}, published = Map<Text, Text>()
+    for round in 0..rounds {
+      // These are new updates in time order, and then perhaps one from any time.
+      var updates = List.filled_by(rng.below(5), at => {
+        Update { time: 2 * round + at / 2, burrow: (round + at) % 3, status: "x".repeat(82) }
+      })
+
+      if rng.below(2) == 0 {
+        updates.push(plain.random_lines(edit rng, 2 * round + 2)[0].update)
+      }
+
+      expect_outcome("load colony", lines_of(updates), plain.load(updates))
+      lines = plain.random_lines(edit rng, 2 * round + 3)
+      expect_outcome("amend colony", input_of(lines), plain.amend(lines))
+
+      latest = plain.ever_had().map(update => update.time).max() else continue
+      expect output_of("show colony")
+        == lines_of(model.colony_at(plain.log(plain.revisions.size), latest))
+      command = show_at(latest - 1, plain.revisions.size)
+      _ = published.get_or_insert(command, output_of(command))
+    }
+
+    for command, answer in published { expect output_of(command) == answer }
+
+    var listed = ""
+    for revision in 0..=plain.revisions.size {
+      log = plain.log(revision)
+      for burrow in 0..3 {
+        expect output_of("history colony {burrow} --revision {revision}")
+          == lines_of(model.history(log, burrow))
+      }
+
+      for time in -1..=2 * rounds {
+        expect output_of(show_at(time, revision)) == lines_of(model.colony_at(log, time))
+      }
+
+      if revision > 0 {
+        listed.add("{model.describe(revision, plain.revisions[revision - 1])}\n")
+      }
+    }
+
+    expect output_of("revisions colony") == listed
   })
 }
 
