@@ -133,3 +133,27 @@ pub fn add_revision(edit store: Pager, amendments: [Amendment]) {
     number = none
   }
 }
+
+pub data PageSummary { number: PageNumber, level: u8, first: Place, entries: Size }
+
+fn visit(edit store: Pager, holder: AmendmentPage, number: PageNumber) -> List<PageSummary> {
+  var summaries: List<PageSummary> = [
+    PageSummary { number, level: holder.level(), first: holder.first(), entries: holder.size() },
+  ]
+
+  if holder is :index(level, children) {
+    for child in children {
+      below = read_child(edit store, level, child)
+      summaries.append(visit(edit store, below.value, child.number))
+    }
+  }
+
+  summaries
+}
+
+// Lists each page after its parent.
+pub fn pages(edit store: Pager) -> List<PageSummary> {
+  amended = store.header.amended else return []
+  top = store.amendment_page(amended.root)
+  visit(edit store, top.value, amended.root)
+}

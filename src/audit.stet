@@ -1,4 +1,5 @@
 // Reads every page of a store, and checks that together they make a sound tree.
+import ./amendment_tree
 import ./files { Damaged }
 import ./header { root }
 import ./page { Entry, Page, PageNumber }
@@ -66,12 +67,13 @@ fn Walk.visit(edit self, edit store: Pager, holder: Page, number: PageNumber) {
   }
 }
 
-// Lists each page once, after its first parent. Fails if the store is damaged.
+// Lists each page of updates once, after its first parent. Fails if the store is damaged.
 pub fn survey(edit store: Pager) -> List<PageSummary> {
   var walk = Walk {}
   top = store.root_page()
   walk.visit(edit store, top.value, root)
-  if walk.summaries.size != store.header.current_end - root + store.header.sealed_end {
+  reached = walk.summaries.size + amendment_tree.pages(edit store).size
+  if reached != store.header.current_end - root + store.header.sealed_end {
     fail Damaged { problem: "some pages aren't in the tree" }
   }
 

@@ -4,6 +4,7 @@ import io
 import system
 import ./admission
 import ./amending { Draft }
+import ./amendment_tree
 import ./audit
 import ./command_line { Command, HistoryOptions, ShowOptions }
 import ./files { Damaged }
@@ -152,13 +153,16 @@ fn list_revisions(folder: Path) -> Text {
 fn pages(folder: Path) -> Text {
   var store = pager.open_to_read(folder)
   reports.tree_outline(audit.survey(edit store))
+    + reports.amendments_outline(amendment_tree.pages(edit store))
 }
 
 fn check(folder: Path) -> Text {
   var store = pager.open_to_read(folder)
   summaries = audit.survey(edit store)
   store.check_digests()
-  reports.totals(store.header, summaries)
+  changes = revisions.changes(edit store)
+  page_count = amendment_tree.pages(edit store).size
+  reports.totals(store.header, summaries) + reports.amendment_totals(changes, page_count)
 }
 
 fn print(text: Str) { io.with_stdout(add => add(text)) }

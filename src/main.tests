@@ -474,6 +474,7 @@ test "loads and amendments answer as a plain list does, and published figures la
     }
 
     expect output_of("revisions colony") == listed
+    expect totals().get("updates") == plain.loaded.size
   })
 }
 
@@ -505,6 +506,24 @@ test "pages and check show a key split and then a time split" with scenarios {
       time splits: 1
 
       """
+  })
+}
+
+test "pages and check tell of amendments after all else" with scenarios {
+  status = "x".repeat(82)
+  with_store(() => {
+    _ = output_of("load colony", "2025-05-01 1 {status}\n")
+    (outline, counts) = (output_of("pages colony"), output_of("check colony"))
+    _ = output_of("amend colony", "2025-04-01 2 {status}\n2025-04-02 2 {status}\n")
+    _ = output_of("amend colony", "- 2025-05-01 1 {status}\n")
+    expect output_of("pages colony") == outline + """
+      current page 4: amendments from burrow 1 at 2025-05-01T00:00:00Z, 2 children
+        current page 2: amendments from burrow 1 at 2025-05-01T00:00:00Z, 1 entry
+        current page 3: amendments from burrow 2 at 2025-04-01T00:00:00Z, 2 entries
+
+      """
+    expect output_of("check colony")
+      == counts + "revisions: 2\nadded updates: 2\nwithdrawn updates: 1\npages of amendments: 3\n"
   })
 }
 

@@ -1,5 +1,6 @@
 // What the commands `pages` and `check` print.
 import ./amendment { Amendment, Revision }
+import ./amendment_tree
 import ./audit { PageSummary }
 import ./header { Header }
 import ./notation { format_time }
@@ -38,6 +39,21 @@ pub fn tree_outline(pages: [PageSummary]) -> Text {
   outline
 }
 
+// The same for the tree of amendments, whose pages each go on until the next on their level.
+pub fn amendments_outline(pages: [amendment_tree.PageSummary]) -> Text {
+  var outline = ""
+  for summary in pages {
+    (burrow, time) = summary.first
+    (one, many) = if summary.level > 0 { ("child", "children") } else { ("entry", "entries") }
+    outline.add("  ".repeat(pages[0].level - summary.level))
+    outline.add("current page {summary.number}: ")
+    outline.add("amendments from burrow {burrow} at {format_time(time)}, ")
+    outline.add("{summary.entries.with_noun(one, many)}\n")
+  }
+
+  outline
+}
+
 pub fn totals(settings: Header, pages: [PageSummary]) -> Text {
   leaves = pages.filter(summary => summary.level == 0)
   copies = leaves.sum(leaf => Int(leaf.copies))
@@ -59,8 +75,23 @@ pub fn totals(settings: Header, pages: [PageSummary]) -> Text {
     """
 }
 
+fn count_added(amendments: [Amendment]) -> Int { amendments.count(each => each.effect == :added) }
+
+pub fn amendment_totals(revisions: [List<Amendment>], page_count: Size) -> Text {
+  if revisions.is_empty() { return "" }
+
+  added = revisions.sum(amendments => count_added(amendments))
+  """
+    revisions: {revisions.size}
+    added updates: {added}
+    withdrawn updates: {revisions.sum(amendments => amendments.size) - added}
+    pages of amendments: {page_count}
+
+    """
+}
+
 pub fn describe_revision(revision: Revision, amendments: [Amendment]) -> Text {
-  added = amendments.count(each => each.effect == :added)
+  added = count_added(amendments)
   "revision {revision}: {added} added, {amendments.size - added} withdrawn"
 }
 
