@@ -534,8 +534,22 @@ fn with_busy_store(scene: fn()) {
   with_store(() => {
     _ = output_of("load colony", lines_of(busy_log()[..12]))
     write_file("more", lines_of(busy_log()[12..]))
+    write_file("corrections", corrections_to(busy_log()[6..12]))
     scene()
   })
+}
+
+// The input for `amend` that withdraws each of these updates, and adds another in its place.
+fn corrections_to(updates: [Update]) -> Text {
+  input_of(updates.flat_map(update => [
+    Line { is_withdrawal: true, update },
+    Line { is_withdrawal: false, update: Update { ..update, status: "corrected".repeat(9) } },
+  ]))
+}
+
+// Makes revision 1 of the busy store, in several pages.
+fn amend_busy_store() {
+  _ = output_of("amend colony", corrections_to(busy_log()[..6]))
 }
 
 const state_queries: List<Text> = [
@@ -543,6 +557,7 @@ const state_queries: List<Text> = [
   "show colony --at 1969-12-31T23:59:59.999985Z",
   "history colony 20",
   "pages colony",
+  "revisions colony",
 ]
 
 // The counts that `check` prints, by name.
@@ -576,6 +591,31 @@ test "whatever fails, a load that splits pages happens whole or not at all" with
 test "whatever fails, a single update happens whole or not at all" with scenarios {
   with_busy_store(() => {
     check_all_or_nothing("set colony 20 egg --at 2025-05-01", reads: state_queries)
+  })
+}
+
+test "whatever fails, an amendment happens whole or not at all" with scenarios {
+  with_busy_store(() => {
+    if each(false, true) { amend_busy_store() }
+    check_all_or_nothing("amend colony corrections", reads: state_queries)
+  })
+}
+
+test "whatever fails, an amendment leaves the sealed pages and the earlier revisions as they were"
+    with scenarios {
+  queries = [show_at(-15, 0), show_at(-15, 1), "history colony 20 --revision 1"]
+  with_busy_store(() => {
+    amend_busy_store()
+    sealed = files_in("colony").sealed
+    published = queries.map(command => output_of(command))
+    is_acknowledged = simulate(() => run_command("amend colony corrections").exit_code == 0)
+    answers = state_queries.map(command => output_of(command))
+    power_loss()
+
+    expect state_queries.map(command => output_of(command)) == answers
+    expect totals().get("revisions") == 2 or not is_acknowledged
+    expect queries.map(command => output_of(command)) == published
+    expect files_in("colony").sealed == sealed
   })
 }
 
@@ -624,13 +664,20 @@ table Concurrent | arguments: Str {
   set_other      | "set colony 21 vacant --at 2025-05-01"
   history        | "history colony 20"
   check          | "check colony"
+  amend          | "amend colony corrections"
+  amend_other    | "amend colony late"
+  revisions      | "revisions colony"
 }
 
 test "two commands at once act as if one ran after the other" (
   first: Concurrent,
   second: Concurrent,
 ) with scenarios {
-  with_busy_store(() => check_concurrent(first.arguments, second.arguments, reads: state_queries))
+  with_busy_store(() => {
+    // This clashes with `set`, and makes `load` late.
+    write_file("late", "2025-05-01 20 chick\n")
+    check_concurrent(first.arguments, second.arguments, reads: state_queries)
+  })
 }
 
 test "of two inits at once, one makes the store" with scenarios {
@@ -700,7 +747,7 @@ fn swap_folders() {
 }
 
 test "whenever its folder is swapped for another, a command keeps to one of them" with scenarios {
-  command = each(Concurrent.load, :set, :history, :check)
+  command = each(Concurrent.load, :set, :history, :check, :amend)
   with_busy_store(() => {
     first = files_in("colony")
     _ = output_of("init other --page-size 256 --share 10")
@@ -748,6 +795,7 @@ test "damage is reported, and never changes an answer" (
   is_cut: Bool,
 ) with scenarios {
   with_busy_store(() => {
+    if each(false, true) { amend_busy_store() }
     answers = state_queries.map(command => output_of(command))
     var contents = read_file_bytes(file.path) else panic("the store has this file")
     at = Int(position) % contents.size
@@ -805,8 +853,10 @@ fn leave_journal(command: Str, input: Str = "") {
 const all_but_init: List<Text> = [
   "set colony 20 egg --at 2025-05-01",
   "load colony more",
+  "amend colony more",
   "show colony",
   "history colony 20",
+  "revisions colony",
   "pages colony",
   "check colony",
 ]
@@ -916,6 +966,18 @@ test "whatever fails, a store in the first format takes a load whole or not at a
     put_first_format_store()
     write_file("more", lines_of(first_format_log()))
     check_all_or_nothing("load colony more", reads: ["check colony", "show colony"])
+  })
+}
+
+test "whatever fails, a store in the first format is amended whole or not at all" with scenarios {
+  with_store(() => {
+    put_first_format_store()
+    write_file("corrections", corrections_to(first_format_log()[16..20]))
+    check_all_or_nothing("amend colony corrections", reads: ["check colony", "show colony"])
+    _ = output_of("amend colony corrections")
+    expect output_of("show colony").count(" corrected") == 3
+    expect output_of("show colony --revision 0")
+      == lines_of(model.colony_at(first_format_log(), first_latest))
   })
 }
 
