@@ -31,7 +31,7 @@ test "amendments are found in order of place, and then as they were made" (
 ) {
   pager.create("store", 256, 50)
   var rng = random.new(seed), all = List<Amendment>()
-  for position, most in [3, 100, 1, 30, 100] {
+  for position, most in [3, 100, 1, 400, 30] {
     made = drawn(edit rng, spread, position + 1, most / 2 + 1 + rng.below(most))
     save(made)
     all = (all + made).sorted_by(each => (each.burrow, each.time))

@@ -6,6 +6,7 @@ import server/scenarios {
   remove_file, run_command, wait, write_file,
 }
 import sim
+import ./page_format
 import ./model { Line, Outcome, Workload }
 
 // Runs a command that has to succeed, and returns what it printed.
@@ -1060,19 +1061,25 @@ fn later_log(workload: Workload?, seed: u32) -> List<Update> {
     .filter(update => update.time > first_latest or update.burrow != 20)
 }
 
-// Some states of one store, each made by a load on top of an earlier one. So of any two, one may
-// be the older, or they may have parted ways.
-fn drawn_states(log: [Update], seed: u32, is_first_format: Bool) -> List<StoreFiles> {
+// Some states of one store, each made by one of the `writers` on top of an earlier one. So of any
+// two, one may be the older, or they may have parted ways.
+fn drawn_states(
+  log: [Update],
+  seed: u32,
+  is_first_format: Bool,
+  writers: [Str],
+) -> List<StoreFiles> {
   if is_first_format {
     put_first_format_store()
     _ = output_of("load colony")  // This drops its uncommitted pages, which are no part of a state.
   }
 
   var rng = random.new(seed), states: List<StoreFiles> = [files_in("colony")], done = 0
-  for most in [2, 20, 1, 20, 4] {
+  for step, most in [2, 20, 1, 20, 4] {
     put_files("colony", states[max(rng.below(states.size), rng.below(states.size))])
     size = 1 + rng.below(most)
-    _ = output_of("load colony", lines_of(log[done..done + size]))
+    writer = writers[(seed >> step) % writers.size]
+    _ = output_of("{writer} colony", lines_of(log[done..done + size]))
     done += size
     states.push(files_in("colony"))
   }
@@ -1108,20 +1115,28 @@ fn has_pages_of(store: StoreFiles, state: StoreFiles, file: StoreFile) -> Bool {
   contents_of(store, file).starts_with(contents_of(state, file))
 }
 
+// Whether a state's pages are followed by amendments, which its header doesn't know of.
+fn hides_amendments(store: StoreFiles, state: StoreFiles) -> Bool {
+  (found, known) = (contents_of(store, :current), contents_of(state, :current))
+  next = found[known.size..].first_items(256)
+  page_format.format_of(next, known.size / 256) == :amendments
+}
+
+fn is_state(store: StoreFiles, state: StoreFiles) -> Bool {
+  StoreFile.all.all(file => has_pages_of(store, state, file)) and not hides_amendments(store, state)
+}
+
 // `check` has to pass just if the colony is one of these states, before and after some updates.
 // A panic fails the test too.
-fn expect_lasting_verdict(states: [StoreFiles]) {
+fn expect_lasting_verdict(states: [StoreFiles], writers: [Str]) {
   before = files_in("colony")
-  exit_code = if states.any(state => StoreFile.all.all(file => has_pages_of(before, state, file))) {
-    0
-  } else {
-    3
-  }
+  exit_code = if states.any(state => is_state(before, state)) { 0 } else { 3 }
 
   expect run_command("check colony").exit_code == exit_code
-  for (delay, burrow) in [(0, 3), (5, 20), (10, 0), (15, 20), (20, 45), (120, 20)] {
+  for at, (delay, burrow) in [(0, 3), (5, 20), (10, 0), (15, 20), (20, 45), (120, 20)] {
     update = Update { time: first_latest + delay, burrow, status: "x" }
-    expect run_command("load colony", lines_of([update])).exit_code is 0 | 1 | 3
+    writer = writers[at % writers.size]
+    expect run_command("{writer} colony", lines_of([update])).exit_code is 0 | 1 | 3
   }
 
   expect run_command("check colony").exit_code == exit_code
@@ -1134,25 +1149,36 @@ fn expect_lasting_verdict(states: [StoreFiles]) {
   }
 }
 
-test "check passes just the mixtures that are one state, whatever updates follow" (
-  workload: Workload,
-  seed: u32,
-) with scenarios {
-  log = later_log(if each(true, false) { workload } else { none }, seed)
-  is_first_format = each(true, false)
+fn try_mixtures(log: [Update], seed: u32, is_first_format: Bool, writers: [Str]) {
   with_store(() => {
-    states = drawn_states(log, seed, is_first_format)
+    states = drawn_states(log, seed, is_first_format, writers)
     source = states[seed % states.size]
     for target in states {
       for file in StoreFile.all {
         for copied in Copied.all {
           put_files("colony", target)
           mix_in(source, file, copied, seed)
-          expect_lasting_verdict(states)
+          expect_lasting_verdict(states, writers)
         }
       }
     }
   })
+}
+
+test "check passes just the mixtures that are one state, whatever updates follow" (
+  workload: Workload,
+  seed: u32,
+) with scenarios {
+  log = later_log(if each(true, false) { workload } else { none }, seed)
+  try_mixtures(log, seed, each(true, false), ["load"])
+}
+
+test "check passes just the mixtures that are one state, with amendments too" (
+  workload: Workload?,
+  seed: u32,
+  is_first_format: Bool,
+) with scenarios {
+  try_mixtures(later_log(workload, seed), seed, is_first_format, ["amend", "load"])
 }
 
 test "a store in the first format doesn't take in a sealed page from a later one" with scenarios {
@@ -1191,6 +1217,23 @@ test "a writer doesn't cut off history on the word of an older header" with scen
   })
 }
 
+// Neither of these amendments changes a page that was there before it, so no digest can show this.
+test "a header from before an amendment is reported, and no writer drops its pages" with scenarios {
+  is_first = each(true, false)
+  input = ["1", "2", "3", "4"].map(burrow => "2025-04-01 {burrow} {"x".repeat(82)}\n")
+  with_store(() => {
+    write_file("more", "2025-05-01 20 egg\n")
+    if not is_first { _ = output_of("amend colony", input[..2].join("")) }
+    backup = files_in("colony")
+    _ = output_of("amend colony", input.join(""))
+    copy_in(backup, :current, 0, 256)
+    mixed = files_in("colony")
+    expect run_command(each("check colony", "load colony more", "amend colony more"))
+      == damage_report("current page {if is_first { 2 } else { 3 }} is newer than the header")
+    expect files_in("colony") == mixed
+  })
+}
+
 fn foreign_journal() -> CommandResult {
   damage_report("the journal doesn't belong to this state of the store")
 }
@@ -1223,14 +1266,9 @@ fn half_written(before: [u8], after: [u8], seed: u32) -> List<u8> {
   contents
 }
 
-test "a journal is used with the state that it was written for, and with no other" (
-  workload: Workload,
-  seed: u32,
-) with scenarios {
-  log = later_log(if each(true, false) { workload } else { none }, seed)
-  is_first_format = each(true, false)
+fn try_journal(log: [Update], seed: u32, is_first_format: Bool, writers: [Str]) {
   with_store(() => {
-    states = drawn_states(log, seed, is_first_format)
+    states = drawn_states(log, seed, is_first_format, writers)
     write_file("more", lines_of(log[47..48 + seed % 8]))
     before = states[seed % states.size]
 
@@ -1240,7 +1278,7 @@ test "a journal is used with the state that it was written for, and with no othe
     expect run_command("load colony", lines_of(others) + "cut").exit_code == 1
     littered = files_in("colony")
 
-    leave_journal("load colony more")
+    leave_journal("{writers[(seed >> 5) % writers.size]} colony more")
     journal = files_in("colony").journal
     _ = output_of("load colony")
     after = files_in("colony")
@@ -1265,6 +1303,38 @@ test "a journal is used with the state that it was written for, and with no othe
         }
       }
     }
+  })
+}
+
+test "a journal is used with the state that it was written for, and with no other" (
+  workload: Workload,
+  seed: u32,
+) with scenarios {
+  log = later_log(if each(true, false) { workload } else { none }, seed)
+  try_journal(log, seed, each(true, false), ["load"])
+}
+
+test "a journal is used with only its own state, with amendments too" (
+  workload: Workload?,
+  seed: u32,
+  is_first_format: Bool,
+) with scenarios {
+  try_journal(later_log(workload, seed), seed, is_first_format, ["amend", "load"])
+}
+
+test "a journal from before the first amendment isn't used, even if the header is garbled"
+    with scenarios {
+  with_store(() => {
+    write_file("more", "")
+    backup = files_in("colony")
+    leave_journal("set colony 7 egg --at 2025-05-01")
+    journal = files_in("colony").journal
+    put_files("colony", backup)
+    _ = output_of("amend colony", "2025-04-01 7 egg\n")
+    var current = contents_of(files_in("colony"), :current)
+    current[200] ^= 1
+    put_files("colony", StoreFiles { ..backup, current, journal })
+    expect_all_to_stop(foreign_journal())
   })
 }
 

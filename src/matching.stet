@@ -26,12 +26,22 @@ fn mismatched(file: Str) -> Damaged {
   Damaged { problem: "the {file} pages aren't the ones that the header was written with" }
 }
 
+// An amendment may add pages and change none, so the digest can't show that a header is from before
+// it. Only the page that comes after the header's own can.
+fn Pager.has_amendments_at(self, offset: Size) -> Bool {
+  image = @current_file.read_exact(offset, @committed.page_size) else return false
+  page_format.format_of(image, offset / @committed.page_size) == :amendments
+}
+
 // A header in the first format has no digests, so it's trusted unless a page is newer than it.
 fn Pager.check_current(self) {
   match @committed.digests {
     some(digests) => if @digest_of_current() != digests.current { fail mismatched(files.current) }
     none => for number in root..@committed.current_end { _ = @read_current(number) }
   }
+
+  end = @committed.current_end
+  if @has_amendments_at(@committed.offset(end)) { fail too_new(files.current, end) }
 }
 
 // Reads both files through, and fails unless they're as the header's commit left them.
@@ -69,6 +79,7 @@ fn Pager.is_whole(self, offset: Size, image: [u8]) -> Bool {
 fn Pager.is_state_for(self, change: Change) -> Bool {
   if @current_file.size() < change.old_size { return false }
   if @sealed_file.size() < @committed.offset(@committed.sealed_end) { return false }
+  if not change.writes.has(change.old_size) and @has_amendments_at(change.old_size) { return false }
 
   // A journal in the first format is taken on trust, unless the store has left that format.
   basis = change.basis else {
