@@ -1,6 +1,6 @@
 #!/bin/sh
-# Has strace kill a real load before each system call that changes a file. large.sh can only aim a
-# kill at a commit as a whole, while these land between any two of its writes.
+# Has strace kill a real load, and then an amendment, before each system call that changes a file.
+# large.sh can only aim a kill at a commit as a whole, while these land between any two writes.
 set -e
 
 if ! strace -o /dev/null true 2> /dev/null; then
@@ -18,49 +18,59 @@ answers() {
   "$PROGRAM" show "$1"
   "$PROGRAM" show "$1" --at 2025-05-01T00:00:15Z
   "$PROGRAM" history "$1" 20
+  "$PROGRAM" revisions "$1"
+}
+
+# Runs the command $1 on the file $2, starting from the store in `before`.
+kill_at_each_call() {
+  rm -rf after
+  cp -R before after
+  "$PROGRAM" "$1" after "$2" > /dev/null
+  answers before > answers_before
+  answers after > answers_after
+
+  unsaved=0
+  half_written=0
+  for call in pwrite64 fsync ftruncate /^rename /^unlink; do
+    for count in $(seq 200); do
+      rm -rf colony
+      cp -R before colony
+      code=0
+      strace -o /dev/null -f -e "inject=$call:signal=KILL:when=$count" \
+        "$PROGRAM" "$1" colony "$2" > /dev/null 2>&1 || code=$?
+      if [ "$code" -eq 0 ]; then break; fi
+      test "$code" -eq 137
+
+      # The command takes effect just when its journal appears.
+      if [ -e colony/journal ]; then
+        answers colony | cmp - answers_after
+        if ! cmp -s colony/current before/current && ! cmp -s colony/current after/current; then
+          half_written=$((half_written + 1))
+        fi
+      else
+        answers colony | cmp - answers_before
+        unsaved=$((unsaved + 1))
+      fi
+
+      "$PROGRAM" "$1" colony "$2" > /dev/null
+      cmp colony/current after/current
+      cmp colony/sealed after/sealed
+      test "$(ls -A colony | wc -l)" -eq 2
+    done
+
+    # The command made this call, and the kills ran past the last one.
+    test "$count" -gt 1
+    test "$code" -eq 0
+  done
+
+  echo "$1: $unsaved kills came before the journal, and $half_written as pages were overwritten"
+  test "$unsaved" -gt 0
+  test "$half_written" -gt 0
 }
 
 "$PROGRAM" init before --page-size 256
 head -n 30 updates | "$PROGRAM" load before > /dev/null
-cp -R before after
-"$PROGRAM" load after updates > /dev/null
-answers before > answers_before
-answers after > answers_after
+kill_at_each_call load updates
 
-unsaved=0
-half_written=0
-for call in pwrite64 fsync ftruncate /^rename /^unlink; do
-  for count in $(seq 200); do
-    rm -rf colony
-    cp -R before colony
-    code=0
-    strace -o /dev/null -f -e "inject=$call:signal=KILL:when=$count" \
-      "$PROGRAM" load colony updates > /dev/null 2>&1 || code=$?
-    if [ "$code" -eq 0 ]; then break; fi
-    test "$code" -eq 137
-
-    # The load takes effect just when its journal appears.
-    if [ -e colony/journal ]; then
-      answers colony | cmp - answers_after
-      if ! cmp -s colony/current before/current && ! cmp -s colony/current after/current; then
-        half_written=$((half_written + 1))
-      fi
-    else
-      answers colony | cmp - answers_before
-      unsaved=$((unsaved + 1))
-    fi
-
-    "$PROGRAM" load colony updates > /dev/null
-    cmp colony/current after/current
-    cmp colony/sealed after/sealed
-    test "$(ls -A colony | wc -l)" -eq 2
-  done
-
-  # The load made this call, and the kills ran past the last one.
-  test "$count" -gt 1
-  test "$code" -eq 0
-done
-
-echo "$unsaved kills came before the journal, and $half_written while pages were being overwritten"
-test "$unsaved" -gt 0
-test "$half_written" -gt 0
+sed -n '10,20s/^/- /p' updates | "$PROGRAM" amend before > /dev/null
+kill_at_each_call amend updates

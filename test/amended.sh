@@ -1,0 +1,83 @@
+#!/bin/sh
+# Loads 40,000 updates for each season, and then makes ten amendments of 1,000 lines for each. They
+# withdraw a long run of each burrow's latest updates, and add late ones all through the past. The
+# answers are compared with awk's, and have to come in the time that's allowed.
+set -e
+export LC_ALL=C
+seasons=${1:-10}
+amendments=$((10 * seasons))
+
+# Recorded updates are at even seconds, and late ones at odd seconds.
+awk -v seasons="$seasons" 'function line(year, second) {
+  return sprintf("%d-05-01T%02d:%02d:%02dZ %d %s", year, second / 3600, second / 60 % 60,
+    second % 60, rand() * 20000, statuses[1 + int(rand() * 6)])
+}
+BEGIN {
+  split("vacant,adult on nest,one egg,chick,fledged,collapsed", statuses, ",")
+  srand(1)
+  for (year = 1975; year < 1975 + seasons; year++)
+    for (second = 0; second < 80000; second += 2) print line(year, second) > "updates"
+  for (at = 0; at < 2000 * seasons; at++)
+    print line(1975 + at % seasons, 1 + 40 * int(at / seasons)) > "late"
+}'
+
+# The first $1 amendments have each withdrawn 800 updates from the end, and added 200 late ones.
+log_at() {
+  { head -n $((40000 * seasons - 800 * $1)) updates; head -n $((200 * $1)) late; } | sort > log
+}
+
+expect_colony_at() {
+  awk -v at="$1" '$1 <= at { last[$2] = $0 } END { for (burrow in last) print last[burrow] }' log |
+    sort -k2,2n > expected
+  "$PROGRAM" show colony --at "$1" --revision "$2" > actual
+  cmp expected actual
+}
+
+"$PROGRAM" init colony
+"$PROGRAM" load colony updates > /dev/null
+cp colony/sealed sealed_before
+
+tail -n $((800 * amendments)) updates | tac | sed 's/^/- /' | split -l 800 -d -a 3 - withdrawn.
+split -l 200 -d -a 3 late added.
+for part in $(seq -f %03g 0 $((amendments - 1))); do
+  cat "withdrawn.$part" "added.$part" | "$PROGRAM" amend colony > summary
+done
+
+test "$(cat summary)" = "revision $amendments: 200 added, 800 withdrawn, 0 passed over"
+test "$("$PROGRAM" revisions colony | grep -c ': 200 added, 800 withdrawn$')" -eq "$amendments"
+"$PROGRAM" check colony > totals
+grep -qx "withdrawn updates: $((800 * amendments))" totals
+cmp sealed_before colony/sealed
+
+for revision in 0 $((amendments / 2)) "$amendments"; do
+  log_at "$revision"
+  expect_colony_at 1980-05-01T03:00:00Z "$revision"
+  expect_colony_at 2025-01-01T00:00:00Z "$revision"
+  awk '$2 == 777' log > expected
+  "$PROGRAM" history colony 777 --revision "$revision" > actual
+  cmp expected actual
+done
+
+test "$(tail -n 100000 updates | "$PROGRAM" load colony)" = '0 recorded, 100000 already there'
+
+# Other scripts run beside this one, so a command has several tries to take under $1 milliseconds.
+expect_within() {
+  for try in $(seq 30); do
+    start=$(date +%s%N)
+    "$2" > /dev/null
+    took=$((($(date +%s%N) - start) / 1000000))
+    if [ "$took" -lt "$1" ]; then echo "$2: $took ms"; return; fi
+    sleep 1
+  done
+
+  echo "$2 took $took ms" >&2
+  exit 1
+}
+
+whole_colony() { "$PROGRAM" show colony; }
+one_history() { "$PROGRAM" history colony 777; }
+one_line() { echo "1974-05-01 $try late" | "$PROGRAM" amend colony; }
+
+expect_within 1000 whole_colony
+expect_within 100 one_history
+expect_within 100 one_line
