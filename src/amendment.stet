@@ -3,8 +3,10 @@
 // The tree of updates only ever has those that `set` and `load` *recorded*. Amendments are kept
 // beside it, and laid over its answers. Nothing is recorded for a moment once that has been
 // amended, so the last amendment to a moment settles it.
+part proofs/amendment
+
 import ./page { Update }
-import ./region { Burrow, Time }
+import ./region { Burrow, Time, unbounded }
 
 pub type Revision = Size
 
@@ -23,6 +25,14 @@ pub data Amendment { burrow: Burrow, time: Time, status: Text, revision: Revisio
 pub type Place = (Burrow, Time)
 
 pub fn Amendment.place(self) -> Place { (@burrow, @time) }
+
+// One revision can do no more at a place than withdraw an update and then add another.
+pub fn Amendment.precedes(self, other: Amendment) -> Bool {
+  if @burrow != other.burrow { return @burrow < other.burrow }
+  if @time != other.time { return @time < other.time }
+  if @revision != other.revision { return @revision < other.revision }
+  @effect != :added and other.effect == :added
+}
 
 pub fn Amendment.update(self) -> Update { Update { time: @time, burrow: @burrow, status: @status } }
 
@@ -44,10 +54,28 @@ pub fn known(recorded: Str?, amendments: [Amendment], status: Str) -> Known {
 
 // Returns the updates that stand at a revision. All three lists are one burrow's, oldest first.
 pub fn history(recorded: [Update], amendments: [Amendment], revision: Revision) -> List<Update> {
+  spec is_in_time_order = is_oldest_first(recorded) and are_one_burrows(amendments)
+  claim if is_in_time_order { is_oldest_first(result) }
+  claim every update: Update {
+    if is_in_time_order {
+      result.has(update) == stands(update, recorded, amendments, revision)
+    }
+  }
+
   var standing = List<Update>(), next = 0
-  for amendment in amendments {
+  for at, amendment in amendments {
+    invariant 0 <= next <= recorded.size
+    invariant if is_in_time_order {
+      has_merged(standing, recorded, next, amendments, at, revision)
+    }
+
     if amendment.revision > revision { continue }
     while next < recorded.size and recorded[next].time <= amendment.time {
+      invariant 0 <= next <= recorded.size
+      invariant if is_in_time_order {
+        has_merged(standing, recorded, next, amendments, at, revision)
+      }
+
       standing.push(recorded[next])
       next += 1
     }
@@ -68,8 +96,25 @@ pub fn last_standing(
   amendments: [Amendment],
   revision: Revision,
 ) -> Standing {
+  claim every updates: List<Update> {
+    if are_one_burrows(amendments)
+        and is_linked_to(amendments, updates)
+        and is_last_before(last_recorded, updates, unbounded) {
+      is_last_standing(result, updates, amendments, revision)
+    }
+  }
+
   var recorded = last_recorded, emptied: Time? = none
-  for amendment in reverse amendments {
+  for at, amendment in reverse amendments {
+    invariant every updates: List<Update> {
+      if are_one_burrows(amendments)
+          and is_linked_to(amendments, updates)
+          and is_last_before(last_recorded, updates, unbounded) {
+        is_empty_from(emptied else unbounded, updates, amendments, at, revision)
+          and is_last_before(recorded, updates, emptied else unbounded)
+      }
+    }
+
     if amendment.revision > revision or amendment.time == emptied { continue }
     if recorded is some(time) and amendment.time < time { break }
     :withdrawn(previous) = amendment.effect else return :added(amendment.update())
