@@ -64,6 +64,23 @@ pub fn judge(update: Update, recorded: Str?, limits: Limits) -> Verdict {
 
 // Judges a line of `amend`, for which no time is too early.
 pub fn judge_request(request: Request, known: Known, now: Time, max_status_size: Int) -> Verdict {
+  spec is_standing = known.standing == request.update.status
+
+  // No moment gets a second status, and a mistyped year can't lock out the updates until then.
+  claim if request.action == :add {
+    (result == :repeat) == is_standing
+      and (result == :accept)
+        == (known.standing is none
+          and request.update.time <= now
+          and request.update.status.size <= max_status_size)
+  }
+
+  // A withdrawal never takes away another status than its own, and a mistyped one is never ignored.
+  claim if request.action == :withdraw {
+    (result == :accept) == is_standing
+      and (result == :repeat) == (known.has_had and not is_standing)
+  }
+
   if request.action == :add {
     return judge(request.update, known.standing, Limits { latest: none, now, max_status_size })
   }

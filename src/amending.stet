@@ -7,6 +7,7 @@ import ./page_format
 import ./pager { Pager }
 import ./query
 import ./region { Time, only }
+import ./snapshot { Snapshot }
 import ./tree
 
 // The lines so far. The store isn't changed until they have all been taken.
@@ -25,6 +26,8 @@ fn previous_time(edit store: Pager, update: Update) -> Time? {
 
 // Takes the next line, or fails with the reason for refusing it. `now` is the time on the clock.
 pub fn Draft.take_line(edit self, edit store: Pager, request: Request, now: Time) {
+  claim store.has_only_read_since(old store)
+
   Request { action, update } = request
   if @asked.get_or_insert(update, action) != action { fail Refusal.contradicted }
 
@@ -59,6 +62,18 @@ pub fn Draft.take_line(edit self, edit store: Pager, request: Request, now: Time
 
 // Adds the draft to the store as its next revision, unless it changes nothing. Returns its changes.
 pub fn Draft.finish(self, edit store: Pager) -> List<Amendment> {
+  // No page of updates changes, whether it's sealed or not, and they still make a sound tree.
+  claim every disk: Snapshot {
+    identical(store.pages(disk), (old store).pages(disk))
+      and (not store.agrees_with(disk) or not (old store).is_sound(disk) or store.is_sound(disk))
+  }
+
+  // The store's latest never goes back, so a moment that was before it stays so.
+  claim snapshot.latest_of(store.header) >= snapshot.latest_of((old store).header)
+  claim if succeeds {
+    every each in result { each.time <= snapshot.latest_of(store.header) }
+  }
+
   amendments = @made.values().join([])
   newest = amendments.map(each => each.time).max() else return []
 
@@ -71,6 +86,14 @@ pub fn Draft.finish(self, edit store: Pager) -> List<Amendment> {
 // Records an update from `set` or `load`, unless its burrow's moment has been amended. Returns
 // false if the store has ever had it.
 pub fn record(edit store: Pager, update: Update, now: Time) -> Bool {
+  claim before tree.record(_, _, _) {
+    update.time > snapshot.latest_of((old store).header)
+      or (old store).header.latest is none
+      or any amendment_tree.at(_, place) returned found {
+        place == (update.burrow, update.time) and found.is_empty()
+      }
+  }
+
   if store.header.latest is some(latest) and update.time <= latest {
     amendments = amendment_tree.at(edit store, (update.burrow, update.time))
 

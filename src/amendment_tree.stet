@@ -10,12 +10,18 @@ import ./region { Interval, all_times }
 
 // Reads the page that an entry of an index page refers to.
 fn read_child(edit store: Pager, parent_level: u8, child: Child) -> Frozen<AmendmentPage> {
+  claim store.has_only_read_since(old store)
+
   found = store.amendment_page(child.number)
   if found.level() != Int(parent_level) - 1 or found.first() != child.first {
     fail Damaged { problem: "current page {child.number} isn't the one that its parent expects" }
   }
 
   found
+}
+
+spec fn are_between(amendments: [Amendment], low: Place, high: Place) -> Bool {
+  amendment.is_in_order(amendments) and every each in amendments { low <= each.place() <= high }
 }
 
 // Adds the amendments under this page whose places are from `low` to `high`.
@@ -26,12 +32,17 @@ fn search(
   high: Place,
   edit found: List<Amendment>,
 ) {
+  claim store.has_only_read_since(old store)
+  claim if are_between(old found, low, high) { are_between(found, low, high) }
+
   match holder {
     :leaf(amendments) => {
       start = amendments.partition_point(each => each.place() < low)
       for next in amendments[start..] {
+        invariant if are_between(old found, low, high) { are_between(found, low, high) }
+
         if next.place() > high { break }
-        if found.last() is some(last) and last.place() > next.place() {
+        if next.place() < low or (found.last() is some(last) and not last.precedes(next)) {
           fail Damaged { problem: "the amendments are out of order" }
         }
 
@@ -42,6 +53,9 @@ fn search(
       // The amendments at one place can run on from the child before.
       start = children[1..].partition_point(child => child.first < low)
       for child in children[start..] {
+        invariant store.has_only_read_since(old store)
+        invariant if are_between(old found, low, high) { are_between(found, low, high) }
+
         if child.first > high { break }
         below = read_child(edit store, level, child)
         search(edit store, below.value, low, high, edit found)
@@ -51,6 +65,9 @@ fn search(
 }
 
 fn between(edit store: Pager, low: Place, high: Place) -> List<Amendment> {
+  claim store.has_only_read_since(old store)
+  claim if succeeds { are_between(result, low, high) }
+
   amended = store.header.amended else return []
   var found = List<Amendment>()
   top = store.amendment_page(amended.root)
@@ -69,6 +86,8 @@ pub fn of_burrows(edit store: Pager, burrows: Interval) -> List<Amendment> {
 // Stores a page under its number, or a new one if it has none. If it has outgrown its block it's
 // divided, and the result has an entry for each part.
 fn put(edit store: Pager, number: PageNumber?, take holder: AmendmentPage) -> List<Child> {
+  claim store.has_only_amended_since(old store)
+
   if holder.fits(store.header.page_size) {
     first = holder.first()
     return [Child { first, number: store.put_amendment_page(number, holder) }]
@@ -80,11 +99,15 @@ fn put(edit store: Pager, number: PageNumber?, take holder: AmendmentPage) -> Li
 
 // Returns a page with these amendments added under it, each after any others at its place.
 fn with_added(edit store: Pager, holder: AmendmentPage, added: [Amendment]) -> AmendmentPage {
+  claim store.has_only_amended_since(old store)
+
   match holder {
     :leaf(amendments) => :leaf((amendments + added).sorted_by(each => each.place()))
     :index(level, children) => {
       var grown = List<Child>(), start = 0
       for position, child in children {
+        invariant store.has_only_amended_since(old store)
+
         end = match children.get(position + 1) {
           some(next) => start + added[start..].partition_point(each => each.place() < next.first)
           none => added.size
@@ -109,6 +132,7 @@ fn with_added(edit store: Pager, holder: AmendmentPage, added: [Amendment]) -> A
 // Makes the next revision from its amendments, which are in the order that they were made.
 pub fn add_revision(edit store: Pager, amendments: [Amendment]) {
   require not amendments.is_empty()
+  claim store.has_only_amended_since(old store)
 
   added = amendments.sorted_by(each => each.place())
   var number = store.header.amended?.root
@@ -120,6 +144,8 @@ pub fn add_revision(edit store: Pager, amendments: [Amendment]) {
   }
 
   loop {
+    invariant store.has_only_amended_since(old store)
+
     level = top.level()
     parts = put(edit store, number, top)
     if parts is [whole] {

@@ -8,14 +8,25 @@ with Fs, Disk, FileInfo, FileControl = FakeDisk.new()
 // With few burrows and times, the amendments at one place fill several pages.
 type Spread = Int where 1 <= it <= 12
 
+// Each place has a withdrawal, an addition or both, as in any revision. Half are within the spread.
 fn drawn(edit rng: random.Rng, spread: Spread, revision: Size, size: Size) -> List<Amendment> {
-  List.filled_by(size, step => Amendment {
-    burrow: rng.below(spread),
-    time: rng.below(spread) - 3,
-    status: "{step}".pad_end(rng.below(83), '.'),
-    revision,
-    effect: if rng.below(2) == 0 { :added } else { :withdrawn(-5) },
-  })
+  var made = List<Amendment>(), places = Set<Place>()
+  for step in 0..size {
+    burrow = rng.below(spread)
+    time = if step % 2 == 0 { rng.below(spread) - 3 } else { -1_000_000_000 * step }
+    if not places.add((burrow, time)) { continue }
+
+    status = "{step}".pad_end(rng.below(83), '.')
+    added = Amendment { burrow, time, status, revision, effect: :added }
+    kind = rng.below(3)
+    if kind != 0 {
+      made.push(Amendment { ..added, effect: :withdrawn(time - 1) })
+    }
+
+    if kind != 1 { made.push(added) }
+  }
+
+  made
 }
 
 fn save(amendments: [Amendment]) {

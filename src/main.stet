@@ -42,6 +42,9 @@ claim never uses pager.Pager.change except [tree.record]
 claim never uses pager.Pager.add_current except [tree.record]
 claim never uses pager.Pager.seal except [tree.record]
 
+// Only a finished draft changes a page of amendments.
+claim never uses pager.Pager.put_amendment_page except [Draft.finish]
+
 // No update goes into the tree until its moment is known not to have been amended.
 claim never uses tree.record except [amending.record]
 
@@ -115,6 +118,7 @@ fn amend(folder: Path, file: Path?) {
   claim before print(_) { pager.Pager.commit returned _ }
   claim if succeeds { pager.Pager.commit returned _ }
   claim before pager.open_to_write(_) { io.Reader.read_all returned _ }
+  claim never uses pager.Pager.seal
 
   input = io.reader_or_stdin(file).read_all()
   var store = pager.open_to_write(folder), draft = Draft()

@@ -97,6 +97,14 @@ pub spec fn Pager.has_only_read_since(self, earlier: Pager) -> Bool {
   }
 }
 
+// Whether every page of updates, current or sealed, is as it was.
+pub spec fn Pager.has_only_amended_since(self, earlier: Pager) -> Bool {
+  @follows(earlier)
+    and @header.sealed_end == earlier.header.sealed_end
+    and @header.current_end >= earlier.header.current_end
+    and every disk: Snapshot { identical(@pages(disk), earlier.pages(disk)) }
+}
+
 pub spec fn Pager.has_only_stored_since(
   self,
   earlier: Pager,
@@ -388,6 +396,8 @@ pub fn Pager.set_latest(edit self, time: Time) { @header.latest = time }
 
 // Reads a current page that's in the tree of amendments.
 pub fn Pager.amendment_page(edit self, number: PageNumber) -> Frozen<AmendmentPage> {
+  claim @has_only_read_since(old self)
+
   if @amendment_pages.get(number) is some(cached) { return cached }
   image = @current_image(number) else fail unreadable(files.current, number)
   found = amendment_page.decode(image, number) else fail unreadable(files.current, number)
@@ -405,6 +415,8 @@ pub fn Pager.put_amendment_page(
   replaced: PageNumber?,
   take holder: AmendmentPage,
 ) -> PageNumber {
+  claim @has_only_amended_since(old self)
+
   number = replaced else @header.current_end
   if replaced is none { @header.current_end += 1 }
   @amendment_pages[number] = Frozen.of(holder)

@@ -7,6 +7,7 @@ import ./page { Update }
 import ./pager { Pager }
 import ./query
 import ./region { Burrow, Interval, Time, all_burrows, only }
+import ./snapshot { Snapshot }
 
 pub data NoSuchRevision { latest: Revision }
 
@@ -28,6 +29,10 @@ pub fn changes(edit store: Pager) -> List<List<Amendment>> {
 
 // Returns each of a burrow's updates that stands, oldest first.
 pub fn history(edit store: Pager, burrow: Burrow, revision: Revision) -> List<Update> {
+  claim every disk: Snapshot {
+    if succeeds and store.is_sound(disk) { amendment.is_oldest_first(result) }
+  }
+
   recorded = query.history(edit store, burrow)
   if revision == 0 { return recorded }
   amendment.history(recorded, amendment_tree.of_burrows(edit store, only(burrow)), revision)

@@ -5,7 +5,7 @@ pub spec fn is_in_order(amendments: [Amendment]) -> Bool {
   every j in 0..amendments.size, i in 0..j { amendments[i].precedes(amendments[j]) }
 }
 
-spec fn is_oldest_first(updates: [Update]) -> Bool {
+pub spec fn is_oldest_first(updates: [Update]) -> Bool {
   every j in 0..updates.size, i in 0..j { updates[i].time < updates[j].time }
 }
 
@@ -26,7 +26,12 @@ spec fn adds(amendment: Amendment, update: Update) -> Bool {
 }
 
 // An update stands if it was recorded or added, and its moment hasn't been amended since.
-spec fn stands(update: Update, recorded: [Update], amendments: [Amendment], revision: Int) -> Bool {
+pub spec fn stands(
+  update: Update,
+  recorded: [Update],
+  amendments: [Amendment],
+  revision: Int,
+) -> Bool {
   (recorded.has(update) and not is_amended(amendments, update.time, -1, revision))
     or any each in amendments {
       adds(each, update)
