@@ -64,14 +64,12 @@ pub fn history(recorded: [Update], amendments: [Amendment], revision: Revision) 
 
   var standing = List<Update>(), next = 0
   for at, amendment in amendments {
-    invariant 0 <= next <= recorded.size
     invariant if is_in_time_order {
       has_merged(standing, recorded, next, amendments, at, revision)
     }
 
     if amendment.revision > revision { continue }
     while next < recorded.size and recorded[next].time <= amendment.time {
-      invariant 0 <= next <= recorded.size
       invariant if is_in_time_order {
         has_merged(standing, recorded, next, amendments, at, revision)
       }

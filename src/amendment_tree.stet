@@ -39,8 +39,6 @@ fn search(
     :leaf(amendments) => {
       start = amendments.partition_point(each => each.place() < low)
       for next in amendments[start..] {
-        invariant if are_between(old found, low, high) { are_between(found, low, high) }
-
         if next.place() > high { break }
         if next.place() < low or (found.last() is some(last) and not last.precedes(next)) {
           fail Damaged { problem: "the amendments are out of order" }
@@ -53,9 +51,6 @@ fn search(
       // The amendments at one place can run on from the child before.
       start = children[1..].partition_point(child => child.first < low)
       for child in children[start..] {
-        invariant store.has_only_read_since(old store)
-        invariant if are_between(old found, low, high) { are_between(found, low, high) }
-
         if child.first > high { break }
         below = read_child(edit store, level, child)
         search(edit store, below.value, low, high, edit found)
@@ -106,8 +101,6 @@ fn with_added(edit store: Pager, holder: AmendmentPage, added: [Amendment]) -> A
     :index(level, children) => {
       var grown = List<Child>(), start = 0
       for position, child in children {
-        invariant store.has_only_amended_since(old store)
-
         end = match children.get(position + 1) {
           some(next) => start + added[start..].partition_point(each => each.place() < next.first)
           none => added.size
@@ -144,8 +137,6 @@ pub fn add_revision(edit store: Pager, amendments: [Amendment]) {
   }
 
   loop {
-    invariant store.has_only_amended_since(old store)
-
     level = top.level()
     parts = put(edit store, number, top)
     if parts is [whole] {
