@@ -74,8 +74,11 @@ None.
   is taken on trust, unless its store's header or a page is newer than it.
 - A whole older `current` beside a longer `sealed` opens as the older store, and the next writer drops
   the rest of `sealed`.
+- If a page of amendments comes just after the last that the header counts, as when an older `current`
+  is copied in without cutting the file short, `check` and every writer exit with 3.
 - The first update to a store in the first format reads all of its pages once, and exits with 3 if one
   is damaged. From then on, the program that wrote that format can't open it.
+- The program from before `amend` can't open a store that this one has made or changed, amended or not.
 - A store is damaged if `current` is there without `sealed`, or is missing beside a journal or a
   `sealed` that isn't empty. `init` won't use such a folder. One with only an empty `sealed` has no
   store.

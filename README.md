@@ -18,21 +18,34 @@ Build it with `stet build -o burrows`, and then:
     $ ./burrows history colony 12
     2025-05-01T00:00:00Z 12 one egg
     2025-07-01T09:30:00Z 12 chick
+    $ printf -- '- 2025-05-01 12 one egg\n2025-05-01 12 two eggs\n' | ./burrows amend colony
+    revision 1: 1 added, 1 withdrawn, 0 passed over
+    $ ./burrows show colony --at 2025-05-01
+    2025-05-01T00:00:00Z 12 two eggs
+    $ ./burrows show colony --at 2025-05-01 --revision 0
+    2025-05-01T00:00:00Z 12 one egg
 
 | Command | What it does |
 |-|-|
 | `init STORE [--share 50] [--page-size 4096]` | Makes an empty store in a folder |
 | `set STORE BURROW STATUS [--at TIME]` | Records a status, as of now unless it's given a time |
 | `load STORE [FILE]` | Records lines of `TIME BURROW STATUS` from a file or standard input, all or none |
-| `show STORE [--at TIME] [--burrows RANGE]` | Prints each burrow's status at a moment, and since when it had held |
-| `history STORE BURROW` | Prints a burrow's updates, oldest first |
+| `amend STORE [FILE]` | Adds such lines however late they are, and withdraws those that begin with `- `, all or none |
+| `show STORE [--at TIME] [--burrows RANGE] [--revision N]` | Prints each burrow's status at a moment, and since when it had held |
+| `history STORE BURROW [--revision N]` | Prints a burrow's updates, oldest first |
+| `revisions STORE` | Prints how many updates each revision added and withdrew |
 | `pages STORE` | Prints the burrows and the time that each page covers |
-| `check STORE` | Verifies every page, and counts the updates, copies and splits |
+| `check STORE` | Verifies every page, and counts the updates, copies, splits and any amendments |
 
 A burrow is a number, and a status is a line of text. A time is RFC 3339, or a date for its midnight
-in UTC. Updates have to arrive in time order, and each one that's loaded needs its line end. The
-exit code is 1 if a command is refused, 2 for a wrong command line, 3 if the store is damaged, and 4
-if a file can't be read or written.
+in UTC. `set` and `load` take updates only in time order, and each line of input needs its line end.
+The exit code is 1 if a command is refused, 2 for a wrong command line, 3 if the store is damaged, and
+4 if a file can't be read or written.
+
+To correct a status, withdraw it and then add the right one. Each `amend` that changes something makes
+the next revision, and `--revision N` leaves out the later ones. So a figure for a moment before the
+store's latest update can be reproduced for good from that moment and its revision. Loading an old
+notebook again undoes no correction.
 
 ## How it works
 
@@ -40,6 +53,11 @@ When a page fills, it splits by time if more than the share of its entries are s
 goes to a sealed page, and the entries that straddle the cut are in both. Otherwise it splits by key,
 at its middle burrow. A low share keeps the present compact, and a high one makes fewer copies. Index
 pages split by the same rule.
+
+Amendments never touch that tree. They're kept in a B+ tree of their own, by burrow and time, and a
+query lays them over what `set` and `load` recorded. Its pages are current ones, so they share the
+journal and the digest. Each withdrawal notes the time of the burrow's recorded update before it, so
+`show` steps over any run of withdrawn ones with one more search.
 
 A store has the files `current` and `sealed`. A command first syncs the pages that it sealed, then
 saves its other changes and splits as one `journal`, and only then overwrites pages in `current`. If
@@ -59,7 +77,9 @@ it was written for, each command exits with 3 and says that it doesn't belong, u
 Run `check` after a restore, since only that notices every copy that was interrupted.
 
 With 20,000 burrows and two million updates, the load takes about 3 s and the store 100 MB. The
-whole colony at any moment prints in 20 ms, and a history in 3 ms.
+whole colony at any moment prints in 20 ms, and a history in 3 ms. After 500 amendments of 1,000
+lines, which add 25 MB, the colony takes about 0.1 s, and a history or a one-line `amend` under 10 ms.
+If all of those lines are for one burrow, its history of half a million updates takes 0.13 s.
 
 ## What's proved
 
@@ -69,15 +89,17 @@ last put there. `src/snapshot.stet` says what sound means. An empty tree is prov
 every update to keep it so. They cover the calls that give an answer, and don't rule out an error or a
 panic in its place.
 
-About the whole tree, of any size:
+About the whole tree of the updates that `set` and `load` recorded, of any size, before amendments are
+laid over it:
 - The search behind `show` lists just the updates that were in force at its moment, in order of burrow.
 - The search behind `history` lists each of a burrow's updates once, oldest first, however often it
   was copied.
 - Splitting a page, linking in its halves and adding a level change no answer and no history.
 - A new update is its burrow's answer from its time on, and joins its history. It changes nothing else,
   so no answer changes for a moment before the store's latest update.
-- An update is added just when it isn't in the future, isn't earlier than the store's latest, fits in
-  a page twice, and is the only one for its burrow and moment. A refusal or a repeat changes nothing.
+- Where its moment hasn't been amended, an update is added just when it isn't in the future, isn't
+  earlier than the store's latest, fits in a page twice, and is the only one for its burrow and moment.
+  A refusal or a repeat changes nothing.
 - A leaf or an index page splits by time just when its superseded entries exceed the store's share, or
   it has only one burrow or current child. A child counts as superseded only if it ended by the start
   of the oldest current one.
@@ -85,19 +107,36 @@ About the whole tree, of any size:
   come to an end. The bound on their number is very loose, and says nothing about speed.
 - No update changes a sealed page, and the pages that are cached in memory are never stale.
 
+About amendments, given the ones that a search finds. That it finds all that were saved is only tested.
+- An update stands at a revision if it was recorded or added, and its moment wasn't amended between then
+  and that revision. Laying a burrow's amendments over its history lists just those, each once, oldest
+  first.
+- The rule that `show` uses for an amended burrow picks the latest update that stands, if each
+  withdrawal's note of the update before it is right. Those notes, and putting the burrows together
+  into a colony, are only tested.
+- Adding later revisions, or recording from the store's latest on, doesn't change which earlier updates
+  stand at a revision. `amend` never moves the latest back, and moves it up to all that it adds.
+- `amend` seals no page and changes no page of updates, so their tree stays sound.
+- A line adds its update just when the moment has no status, and the update isn't in the future or too
+  long. It withdraws one just when that very update stands. Working out what stands and what the store
+  ever had, and refusing input that both adds and withdraws an update, are only tested.
+- `set` and `load` record nothing at or before the store's latest until they have searched for
+  amendments to that burrow and moment, and found none.
+
 About files:
-- A sound page decodes to just what was encoded, and no bytes can crash the decoder.
-- A commit's journal has each current page that changed, at its own offset. The header's place in it,
-  reading it back, and making those writes, are only tested.
+- A sound page of updates decodes to just what was encoded, and no bytes can crash the decoder.
+- A commit's journal has each current page of updates that changed, at its own offset. The place in it
+  of the header and the pages of amendments, reading it back, and making those writes, are only tested.
 - A commit syncs its sealed pages before it saves the journal, saves and syncs the journal before it
   overwrites a page, and syncs those pages before it removes the journal. A command that finds a
   journal syncs its folder before relying on it.
 - A store isn't opened through a journal, and a journal isn't finished, until the test of whether it
   belongs has passed. No sealed page is dropped until the current ones have been checked. That those
   checks give the right verdict is only tested.
-- A page that was sound in any store, and passes the test that it's no newer than the header, is sound
-  in this one as far as its own entries go.
-- `set` and `load` commit once before they succeed, and never after one of their updates has failed.
+- A page of updates that was sound in any store, and passes the test that it's no newer than the header,
+  is sound in this one as far as its own entries go.
+- `set`, `load` and `amend` commit once before they succeed, and never after one of their updates has
+  failed.
 - Only `init`, sealing a page, dropping uncommitted ones and the journal write to a file. A page is
   sealed after all the others, and only what's past the committed ones is dropped.
 
@@ -107,13 +146,16 @@ Each page's checksum, which covers its number, is checked whenever it's read fro
 child's region and level against its parent's entry, and the root's region. The header and the journal
 have checksums too, and a page from the cache of sealed ones is checked to have the right number.
 
+A page of amendments has its level and first entry checked against its parent's, and mustn't have a
+revision after the header's. The amendments that a search finds are checked to be in order.
+
 A current page that's read mustn't have a time after the header's latest update. While there's a
 journal, each command compares it with all of `current` and with the pages that were sealed for it.
 
 Only `check` is sure to notice an intact page or header that's from another state of the store, as an
 interrupted copy can leave. Other commands may answer from it, wrongly and with no warning, or add
 updates to it, but `check` goes on failing until the store is restored. Only `check` and `pages` look
-at the order of a page's entries, and for gaps between its children.
+at the order of a page of updates, and for gaps between its children.
 
 Nothing notices a whole older `current` beside a longer `sealed`, which opens as the older store. The
 digests have 64 bits, and guard against accidents and not against forgery.
@@ -123,20 +165,26 @@ digests have 64 bits, and guard against accidents and not against forgery.
 - That the next command opens the tree that the last one committed, or that `init` made, and so that
   the proofs hold from one command to the next. Whole stores are compared with a plain list of
   updates, on generated workloads in tiny pages and on a million updates.
+- That loads and amendments are accepted, refused and counted as a plain model says, that `show` and
+  `history` agree with it at every revision and moment, and that earlier answers last. `test/amended.sh`
+  compares a large store with awk and times it, and `slow/amended.sh` does so at the full size above.
+- That a page of amendments reads back as it was written.
 - That a kill, a power cut or a failing disk at any file operation leaves all of a command or none,
   keeps what was acknowledged, changes no past answer and takes back none that was given. These are
   simulated. `test/large.sh` also kills a real load as it seals pages and another as it commits, and
-  fails if no kill lands. Where strace can run, `test/kills.sh` kills a small one before each of its
-  writes and syncs.
+  fails if no kill lands. Where strace can run, `test/kills.sh` kills a small one, and an
+  amendment, before each of their writes and syncs.
 - That the tree stays shallow. On generated surveys in the smallest pages, it gains at most two levels
   for each doubling of its updates. A command that needed a 257th level would panic, and save nothing.
 - That lost files, and garbled, missing and misplaced bytes, are reported, and that a healthy store
   never is.
 - That `check` passes a mixture of a store's states only if it's all one of them, that no later update
   changes its verdict, and that none panics. That a journal is finished on its own state, however much
-  of it was written, and refused on others. Both are tried on generated states.
+  of it was written, and refused on others. Both are tried on generated states, with amendments and
+  without.
 - That a store and a journal in the first format, which are kept in `src/first_format`, still open.
 - That commands which run at once act as if they took turns, and that a command keeps to one store if
   its folder is swapped for another.
 - That input which is cut off at any byte never records part of a status.
-- Reading command lines and input, printing answers, and all that `pages` and `check` report.
+- Reading command lines and input, printing answers, and all that `revisions`, `pages` and
+  `check` report.

@@ -97,8 +97,7 @@ pub fn record(edit store: Pager, update: Update, now: Time) -> Bool {
   if store.header.latest is some(latest) and update.time <= latest {
     amendments = amendment_tree.at(edit store, (update.burrow, update.time))
 
-    // The tree needn't be asked. If it has an update for this moment, the first of these withdrew
-    // it.
+    // The tree needn't be asked, since the first of these withdrew any update that it has here.
     if not amendments.is_empty() {
       known = amendment.known(none, amendments, update.status)
       if known.has_had { return false }

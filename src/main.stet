@@ -37,7 +37,7 @@ claim never uses files except [
   journal.commit,
 ]
 
-// Only `tree.record`, which keeps the tree sound, ever changes a page.
+// Only `tree.record`, which keeps the tree sound, ever changes a page of updates.
 claim never uses pager.Pager.change except [tree.record]
 claim never uses pager.Pager.add_current except [tree.record]
 claim never uses pager.Pager.seal except [tree.record]
@@ -74,8 +74,7 @@ data RefusedLine { number: Int, message: Text }
 
 const byte_order_mark = "\u{feff}"
 
-// Passes on each line, and whether it has a line end. A refusal stops it, and gains the line's
-// number.
+// Passes on each line, and whether it has a line end. A refusal gains the line's number.
 fn for_each_line(
   input: [u8],
   handle: fn([u8], Bool) fails Mistake | admission.Refusal | Damaged | io.Error,
