@@ -5,15 +5,16 @@ None.
 
 ## Rules that must always hold
 1. Asking about a past moment gives the same answer before and after any split or kill, and only an
-   amendment changes the answer for a moment before the store's latest update. For such a moment,
-   `show --revision N` gives the same answer for good, whatever is loaded or amended afterwards.
+   amendment or a rollback changes the answer for a moment before the store's latest update. For such a
+   moment, `show --revision N` gives the same answer for good, whatever is loaded, amended or rolled
+   back afterwards.
 2. At any revision, a burrow's history lists each update that stands exactly once, oldest first, however
    often it was copied, and `show` agrees with it at every moment.
 3. A full page splits by time when its superseded entries exceed the chosen share, and otherwise by key.
    One that has no keys to divide (a single burrow, or a single current child) splits by time.
-4. An update or an amendment that was acknowledged is never lost, and a command that is cut off saves
-   all of its changes or none. A withdrawn update still counts in the revisions that had it.
-5. A sealed page never changes, not even for an amendment.
+4. An update, an amendment or a rollback that was acknowledged is never lost, and a command that is cut
+   off saves all of its changes or none. A withdrawn update still counts in the revisions that had it.
+5. A sealed page never changes, not even for an amendment or a rollback.
 6. Garbled or missing bytes are reported, and never give a wrong answer.
 7. Cutting the input of `load` or `amend` short never records or withdraws a status that the whole input
    doesn't have.
@@ -22,6 +23,8 @@ None.
 9. A journal is used only with the state of the store that it was written for. With any other, each
    command but `init` exits with 3, gives no answer and changes no file.
 10. A store that was only killed, or lost power, is never called damaged.
+11. Straight after `rollback STORE N`, `show` at every moment, and every burrow's `history`, print what
+    they printed with `--revision N` just before.
 
 ## Other rules
 - `set` and `load` refuse a late observation, and point to `amend`: an update may not be earlier than the
@@ -38,8 +41,14 @@ None.
   withdrawing one that's withdrawn. It refuses to add a second status for a moment, to withdraw what the
   store never had, and the later of two lines that add and withdraw the same update, even if either
   would be passed over. A withdrawal begins with `-` and a space or a tab.
-- Only an `amend` that changes something makes a revision. `--revision N` leaves out later amendments,
-  but has every update from `set` or `load` that it doesn't withdraw, whenever that was recorded.
+- Only an `amend` or a `rollback` that changes something makes a revision. `--revision N` leaves out
+  later amendments, but has every update from `set` or `load` that it doesn't withdraw, whenever that
+  was recorded.
+- A rollback is one more amendment, and erases none. `revisions` and `check` count what it put back as
+  added, and what it took out as withdrawn. It puts an update back whatever the clock says.
+- An update that a rollback took out is like any withdrawn one: it still counts toward the store's
+  latest, and only `amend` or another rollback can give its moment a status again. One that `amend`
+  added after revision N is taken out even if a `set` or `load` has since passed over it.
 - A revision is written in digits alone. One that doesn't exist yet exits with 1, however large it is.
 - An update may not be later than the machine's clock, as a mistyped year would block all others. One
   that the store already has can be withdrawn whatever the clock says.
