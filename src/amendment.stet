@@ -86,6 +86,22 @@ pub fn history(recorded: [Update], amendments: [Amendment], revision: Revision) 
   standing
 }
 
+// Returns the lines of an `amend` that would take the store's `latest` revision back to an earlier
+// one, with any withdrawal first. The lists have all that there is for one burrow and moment.
+pub fn reversal(
+  recorded: [Update],
+  amendments: [Amendment],
+  latest: Revision,
+  earlier: Revision,
+) -> List<Request> {
+  standing = history(recorded, amendments, latest)
+  wanted = history(recorded, amendments, earlier)
+  taken_out = standing.filter(update => not wanted.has(update))
+  put_back = wanted.filter(update => not standing.has(update))
+  taken_out.map(update => Request { action: :withdraw, update })
+    + put_back.map(update => Request { action: :add, update })
+}
+
 pub type Standing = added(Update) | recorded(Time) | nothing
 
 // Finds the last update of `history`, given only the time of the last one that was recorded.

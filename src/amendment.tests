@@ -44,3 +44,21 @@ test "a late update holds only until the next, and a withdrawal lets the one bef
   expect last_standing(chick.time, amendments[3..], 4) == :recorded(egg.time)
   expect last_standing(none, [], 0) == :nothing
 }
+
+fn add(update: Update) -> Request { Request { action: :add, update } }
+
+fn withdraw(update: Update) -> Request { Request { action: :withdraw, update } }
+
+test "a correction is reversed by withdrawing the new status and then adding the old" {
+  expect reversal([egg], amendments[..2], 2, 1) == [withdraw(two_eggs), add(egg)]
+  expect reversal([egg], amendments[..3], 6, 1) == [add(egg)]
+  expect reversal([egg], amendments[..3], 6, 2) == [add(two_eggs)]
+  expect reversal([egg], amendments[..3], 6, 5).is_empty()
+}
+
+test "changes that cancel out need no reversal" {
+  expect reversal([], amendments[3..4], 1, 0) == [withdraw(hatching)]
+  expect reversal([], amendments[3..5], 6, 0).is_empty()
+  expect reversal([chick], amendments[5..], 6, 2).is_empty()
+  expect reversal([chick], amendments[5..], 6, 3) == [withdraw(chick)]
+}
