@@ -1,12 +1,12 @@
-// Makes a revision from the lines of an `amend`, and keeps `set` and `load` from undoing one.
+// Makes a revision for `amend` or `rollback`, and keeps `set` and `load` from undoing one.
 import ./admission { Refusal }
-import ./amendment { Action, Amendment, Effect, Place, Request }
+import ./amendment { Action, Amendment, Effect, Place, Request, Revision }
 import ./amendment_tree
 import ./page { Update }
 import ./page_format
 import ./pager { Pager }
 import ./query
-import ./region { Time, only }
+import ./region { Time, all_burrows, only }
 import ./snapshot { Snapshot }
 import ./tree
 
@@ -24,6 +24,23 @@ fn previous_time(edit store: Pager, update: Update) -> Time? {
   query.colony_at(edit store, only(update.burrow), update.time - 1).pop()?.time
 }
 
+// Drafts a change that's known to be allowed.
+fn Draft.push(edit self, edit store: Pager, request: Request) {
+  Request { action, update } = request
+  effect: Effect = match action {
+    :add => :added
+    :withdraw => :withdrawn(previous_time(edit store, update))
+  }
+
+  @made.get_or_insert((update.burrow, update.time), []).push(Amendment {
+    burrow: update.burrow,
+    time: update.time,
+    status: update.status,
+    revision: store.header.revision() + 1,
+    effect,
+  })
+}
+
 // Takes the next line, or fails with the reason for refusing it. `now` is the time on the clock.
 pub fn Draft.take_line(edit self, edit store: Pager, request: Request, now: Time) {
   claim store.has_only_read_since(old store)
@@ -38,26 +55,31 @@ pub fn Draft.take_line(edit self, edit store: Pager, request: Request, now: Time
   known = amendment.known(tree.recorded_status(edit store, update), earlier, update.status)
   max_status_size = page_format.max_status_size(store.header.page_size)
   match admission.judge_request(request, known, now, max_status_size) {
-    :accept => {}
-    :repeat => {
-      @passed_over += 1
-      return
-    }
+    :accept => @push(edit store, request)
+    :repeat => @passed_over += 1
     :refuse(reason) => fail reason
   }
+}
 
-  effect: Effect = match action {
-    :add => :added
-    :withdraw => :withdrawn(previous_time(edit store, update))
+// Returns the update that `set` or `load` recorded for this burrow and moment, if there's one.
+fn recorded_at(edit store: Pager, place: Place) -> List<Update> {
+  (burrow, time) = place
+  query.colony_at(edit store, only(burrow), time).filter(update => update.time == time)
+}
+
+// Drafts what takes back every amendment after a revision. Its lines aren't judged, since the store
+// has had each of their updates, even if the clock has been set back before them.
+pub fn rollback(edit store: Pager, revision: Revision) -> Draft {
+  var draft = Draft()
+  for own in amendment_tree.of_burrows(edit store, all_burrows).chunks_by(each => each.place()) {
+    if own.all(each => each.revision <= revision) { continue }
+    recorded = recorded_at(edit store, own[0].place())
+    for request in amendment.reversal(recorded, own, store.header.revision(), revision) {
+      draft.push(edit store, request)
+    }
   }
 
-  @made.get_or_insert(place, []).push(Amendment {
-    burrow: update.burrow,
-    time: update.time,
-    status: update.status,
-    revision: store.header.revision() + 1,
-    effect,
-  })
+  draft
 }
 
 // Adds the draft to the store as its next revision, unless it changes nothing. Returns its changes.

@@ -11,6 +11,7 @@ pub type Command =
   | set(store: cli.File, burrow: Burrow, status: Text, SetOptions)  // record a burrow's status
   | load(store: cli.File, file: cli.FileOrDash?)  // record lines of TIME BURROW STATUS, all or none
   | amend(store: cli.File, file: cli.FileOrDash?)  // add late lines, and withdraw those after a -
+  | rollback(store: cli.File, n: RevisionOption)  // take back every amendment after revision N
   | show(store: cli.File, ShowOptions)  // print the colony as it is, or as it was
   | history(store: cli.File, burrow: Burrow, HistoryOptions)  // print each of a burrow's updates
   | revisions(store: cli.File)  // print what each amendment added and withdrew

@@ -54,6 +54,7 @@ claim before pager.Pager.commit(_) {
     and tree.record never failed
     and amending.record never failed
     and Draft.take_line never failed
+    and amending.rollback never failed
     and Draft.finish never failed
 }
 
@@ -134,6 +135,19 @@ fn amend(folder: Path, file: Path?) {
   print("{summary}, {draft.passed_over} passed over\n")
 }
 
+// A rollback is one more revision, so that the figures from those that it takes back still last.
+fn rollback(folder: Path, asked: Int) {
+  claim before print(_) { pager.Pager.commit returned _ }
+  claim if succeeds { pager.Pager.commit returned _ }
+  claim never uses pager.Pager.seal
+
+  var store = pager.open_to_write(folder)
+  draft = amending.rollback(edit store, revisions.choose(store.header, asked))
+  changes = draft.finish(edit store)
+  store.commit()
+  print("{reports.describe_rollback(changes)}\n")
+}
+
 // Queries return their answers, so that the store is unlocked before a slow reader gets them.
 fn show(folder: Path, options: ShowOptions) -> List<Update> {
   var store = pager.open_to_read(folder)
@@ -180,6 +194,7 @@ fn run(command: Command) {
     :set(store, burrow, status, options) => set(store.path(), burrow, status, options.at?.time)
     :load(store, file) => load(store.path(), file?.path())
     :amend(store, file) => amend(store.path(), file?.path())
+    :rollback(store, revision) => rollback(store.path(), revision.number)
     :show(store, options) => print_updates(show(store.path(), options))
     :history(store, burrow, options) => print_updates(history(store.path(), burrow, options))
     :revisions(store) => print(list_revisions(store.path()))

@@ -95,6 +95,11 @@ pub fn describe_revision(revision: Revision, amendments: [Amendment]) -> Text {
   "revision {revision}: {added} added, {amendments.size - added} withdrawn"
 }
 
+pub fn describe_rollback(amendments: [Amendment]) -> Text {
+  put_back = count_added(amendments)
+  "{put_back} put back, {amendments.size - put_back} taken out"
+}
+
 pub fn revision_list(revisions: [List<Amendment>]) -> Text {
   var list = ""
   for before, amendments in revisions { list.add("{describe_revision(before + 1, amendments)}\n") }
