@@ -546,9 +546,18 @@ fn show_at(time: Int, revision: Int) -> Text {
   "show colony --at {notation.format_time(time)} --revision {revision}"
 }
 
+// What `show` prints at each moment up to `end`, and `history` for each of the model's burrows.
+fn every_answer(end: Int, options: Str) -> List<Text> {
+  List
+      .filled_by(end + 1, time => "show colony --at {notation.format_time(time)}")
+      .map(command => output_of("{command} {options}"))
+    + List.filled_by(3, burrow => output_of("history colony {burrow} {options}"))
+}
+
 test "loads and amendments answer as a plain list does, and published figures last" (seed: u32)
     with scenarios {
   rounds = 10
+  has_rollbacks = each(false, true)
   with_store(() => {
     var rng = random.new(seed), plain = model.Store {}, published = Map<Text, Text>()
     for round in 0..rounds {
@@ -564,6 +573,13 @@ test "loads and amendments answer as a plain list does, and published figures la
       expect_outcome("load colony", lines_of(updates), plain.load(updates))
       lines = plain.random_lines(edit rng, 2 * round + 3)
       expect_outcome("amend colony", input_of(lines), plain.amend(lines))
+
+      if has_rollbacks and rng.below(2) == 0 {
+        revision = rng.below(plain.revisions.size + 1)
+        wanted = every_answer(2 * round + 3, "--revision {revision}")
+        expect output_of("rollback colony {revision}") == plain.rollback(revision)
+        expect every_answer(2 * round + 3, "") == wanted
+      }
 
       latest = plain.ever_had().map(update => update.time).max() else continue
       expect output_of("show colony")

@@ -121,6 +121,23 @@ pub fn Store.amend(edit self, lines: [Line]) -> Outcome {
   :printed("{describe(@revisions.size, changes)}, {lines.size - changes.size} passed over\n")
 }
 
+// Returns what the command prints.
+pub fn Store.rollback(edit self, revision: Size) -> Text {
+  (before, after) = (@log(@revisions.size), @log(revision))
+  var changes = List<Line>()
+  for update in before {
+    if not after.has(update) { changes.push(Line { is_withdrawal: true, update }) }
+  }
+
+  taken_out = changes.size
+  for update in after {
+    if not before.has(update) { changes.push(Line { is_withdrawal: false, update }) }
+  }
+
+  if not changes.is_empty() { @revisions.push(changes) }
+  "{changes.size - taken_out} put back, {taken_out} taken out\n"
+}
+
 // Makes lines for three burrows at times before `end`. Most of them are for a moment that has had
 // an update, and some would be refused.
 pub fn Store.random_lines(self, edit rng: random.Rng, end: Int) -> List<Line> {
