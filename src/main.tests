@@ -753,6 +753,33 @@ test "whatever fails, an amendment leaves the sealed pages and the earlier revis
   })
 }
 
+test "whatever fails, a rollback happens whole or not at all" with scenarios {
+  with_busy_store(() => {
+    amend_busy_store()
+    _ = output_of("amend colony corrections")
+    check_all_or_nothing("rollback colony {each(0, 1)}", reads: state_queries)
+  })
+}
+
+test "whatever fails, a rollback that printed its counts lasts, and so do the earlier revisions"
+    with scenarios {
+  queries = [show_at(-15, 0), show_at(-15, 1), "history colony 20 --revision 1"]
+  with_busy_store(() => {
+    original = output_of("history colony 20")
+    amend_busy_store()
+    sealed = files_in("colony").sealed
+    published = queries.map(command => output_of(command))
+    has_printed = simulate(() => run_command("rollback colony 0").stdout != "")
+    power_loss()
+
+    expect output_of("history colony 20") == original or not has_printed
+    expect output_of("rollback colony 0") == "0 put back, 0 taken out\n" or not has_printed
+    expect output_of("history colony 20") == original and totals().get("revisions") == 2
+    expect queries.map(command => output_of(command)) == published
+    expect files_in("colony").sealed == sealed
+  })
+}
+
 test "whatever fails, init makes a whole store or none" with scenarios {
   scenarios.run(main, autostart: false, () => {
     check_all_or_nothing("init colony", reads: ["check colony"])
@@ -800,6 +827,7 @@ table Concurrent | arguments: Str {
   check          | "check colony"
   amend          | "amend colony corrections"
   amend_other    | "amend colony late"
+  rollback       | "rollback colony 0"
   revisions      | "revisions colony"
 }
 
@@ -811,6 +839,18 @@ test "two commands at once act as if one ran after the other" (
     // This clashes with `set`, and makes `load` late.
     write_file("late", "2025-05-01 20 chick\n")
     check_concurrent(first.arguments, second.arguments, reads: state_queries)
+  })
+}
+
+test "a rollback and any other command act as if one ran after the other" with scenarios {
+  with_busy_store(() => {
+    amend_busy_store()
+    write_file("late", "2025-05-01 20 chick\n")
+    check_concurrent(
+      "rollback colony {each(0, 2)}",
+      each(Concurrent.all).arguments,
+      reads: state_queries,
+    )
   })
 }
 
@@ -881,8 +921,9 @@ fn swap_folders() {
 }
 
 test "whenever its folder is swapped for another, a command keeps to one of them" with scenarios {
-  command = each(Concurrent.load, :set, :history, :check, :amend)
+  command = each(Concurrent.load, :set, :history, :check, :amend, :rollback)
   with_busy_store(() => {
+    if command == :rollback { amend_busy_store() }
     first = files_in("colony")
     _ = output_of("init other --page-size 256 --share 10")
     _ = output_of("load other", lines_of(busy_log()[..18]))
@@ -939,6 +980,34 @@ test "damage is reported, and never changes an answer" (
   })
 }
 
+test "a rollback reports any garbled page that it needs, and then changes no file" with scenarios {
+  file = each(StoreFile.all)
+  with_busy_store(() => {
+    original = output_of("history colony 20")
+    amend_busy_store()
+    whole = files_in("colony")
+    var reports = 0
+    for at in 0..contents_of(whole, file).size by 256 {
+      var contents = contents_of(whole, file)
+      contents[at + 100] ^= 0x10
+      put_files("colony", whole)
+      write_file(file.path, contents)
+      garbled = files_in("colony")
+      result = run_command("rollback colony 0")
+      if result.exit_code == 3 {
+        expect result.stdout == "" and files_in("colony") == garbled
+        reports += 1
+      } else {
+        expect result == CommandResult { exit_code: 0, stdout: "6 put back, 6 taken out\n" }
+        copy_in(whole, file, at, at + 256)
+        expect output_of("history colony 20") == original and totals().get("revisions") == 2
+      }
+    }
+
+    expect reports > 0
+  })
+}
+
 // Both files count their pages from 0, so such a page has the right checksum.
 test "a page that lands at its own place in the other file is reported" with scenarios {
   (from, to) = each((StoreFile.sealed, StoreFile.current), (StoreFile.current, StoreFile.sealed))
@@ -988,6 +1057,7 @@ const all_but_init: List<Text> = [
   "set colony 20 egg --at 2025-05-01",
   "load colony more",
   "amend colony more",
+  "rollback colony 0",
   "show colony",
   "history colony 20",
   "revisions colony",
@@ -1361,8 +1431,9 @@ test "a header from before an amendment is reported, and no writer drops its pag
     _ = output_of("amend colony", input.join(""))
     copy_in(backup, :current, 0, 256)
     mixed = files_in("colony")
-    expect run_command(each("check colony", "load colony more", "amend colony more"))
-      == damage_report("current page {if is_first { 2 } else { 3 }} is newer than the header")
+    expect run_command(
+      each("check colony", "load colony more", "amend colony more", "rollback colony 0")
+    ) == damage_report("current page {if is_first { 2 } else { 3 }} is newer than the header")
     expect files_in("colony") == mixed
   })
 }

@@ -1,7 +1,7 @@
 #!/bin/sh
 # Loads 40,000 updates for each season, and then makes ten amendments of 1,000 lines for each. They
 # withdraw a long run of each burrow's latest updates, and add late ones all through the past. The
-# answers are compared with awk's, and have to come in the time that's allowed.
+# answers are compared with awk's, and have to come in the time that's allowed. Then it rolls back.
 set -e
 export LC_ALL=C
 seasons=${1:-10}
@@ -81,3 +81,24 @@ one_line() { echo "1974-05-01 $try late" | "$PROGRAM" amend colony; }
 expect_within 1000 whole_colony
 expect_within 100 one_history
 expect_within 100 one_line
+
+# Rolls back to revision $1, which has to print $2 and then give that revision's answers.
+expect_rollback() {
+  start=$(date +%s%N)
+  test "$("$PROGRAM" rollback colony "$1")" = "$2"
+  echo "rollback to $1: $((($(date +%s%N) - start) / 1000000)) ms"
+  log_at "$1"
+  latest=$("$PROGRAM" revisions colony | wc -l)
+  expect_colony_at 1980-05-01T03:00:00Z "$latest"
+  expect_colony_at 2025-01-01T00:00:00Z "$latest"
+  awk '$2 == 777' log > expected
+  "$PROGRAM" history colony 777 > actual
+  cmp expected actual
+}
+
+# Each try of one_line added an update. The last of these takes back the rollback before it.
+expect_rollback $((amendments - 1)) "800 put back, $((200 + try)) taken out"
+expect_rollback 0 "$((800 * (amendments - 1))) put back, $((200 * (amendments - 1))) taken out"
+expect_rollback "$amendments" "$((200 * amendments)) put back, $((800 * amendments)) taken out"
+"$PROGRAM" check colony > /dev/null
+cmp sealed_before colony/sealed

@@ -1,6 +1,6 @@
 #!/bin/sh
-# Has strace kill a real load, and then an amendment, before each system call that changes a file.
-# large.sh can only aim a kill at a commit as a whole, while these land between any two writes.
+# Has strace kill a real load, an amendment and a rollback before each system call that changes a
+# file. large.sh can only aim a kill at a commit as a whole, while these land between any two writes.
 set -e
 
 if ! strace -o /dev/null true 2> /dev/null; then
@@ -21,7 +21,7 @@ answers() {
   "$PROGRAM" revisions "$1"
 }
 
-# Runs the command $1 on the file $2, starting from the store in `before`.
+# Runs the command $1 with the operand $2, starting from the store in `before`.
 kill_at_each_call() {
   rm -rf after
   cp -R before after
@@ -74,3 +74,6 @@ kill_at_each_call load updates
 
 sed -n '10,20s/^/- /p' updates | "$PROGRAM" amend before > /dev/null
 kill_at_each_call amend updates
+
+"$PROGRAM" amend before updates > /dev/null
+kill_at_each_call rollback 1
