@@ -105,6 +105,13 @@ pub fn Draft.finish(self, edit store: Pager) -> List<Amendment> {
   amendments
 }
 
+// Whether a search has found that this burrow and moment have been amended.
+pub spec fn was_found_amended(burrow: Int, time: Int) -> Bool {
+  any amendment_tree.at(_, _) returned found {
+    any each in found { each.burrow == burrow and each.time == time }
+  }
+}
+
 // Records an update from `set` or `load`, unless its burrow's moment has been amended. Returns
 // false if the store has ever had it.
 pub fn record(edit store: Pager, update: Update, now: Time) -> Bool {
@@ -114,6 +121,21 @@ pub fn record(edit store: Pager, update: Update, now: Time) -> Bool {
       or any amendment_tree.at(_, place) returned found {
         place == (update.burrow, update.time) and found.is_empty()
       }
+  }
+
+  // Any other update is judged by the tree, which stores it or has it already.
+  claim if succeeds {
+    was_found_amended(update.burrow, update.time)
+      or any tree.record(_, judged, clock) returned is_new {
+        judged == update and clock == now and is_new == result
+      }
+  }
+
+  claim every disk: Snapshot {
+    if succeeds and store.agrees_with(disk) and (old store).is_sound(disk) {
+      was_found_amended(update.burrow, update.time)
+        or (store.is_sound(disk) and store.pages(disk).holds(update, update.time))
+    }
   }
 
   if store.header.latest is some(latest) and update.time <= latest {

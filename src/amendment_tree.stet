@@ -24,6 +24,15 @@ spec fn are_between(amendments: [Amendment], low: Place, high: Place) -> Bool {
   amendment.is_in_order(amendments) and every each in amendments { low <= each.place() <= high }
 }
 
+spec fn is_in(sought: Amendment, holder: AmendmentPage) -> Bool {
+  holder is :leaf(amendments) and amendments.has(sought)
+}
+
+// Whether one of the store's pages that have been read has this amendment.
+pub spec fn was_read(sought: Amendment) -> Bool {
+  any Pager.amendment_page(_, _) returned holder { is_in(sought, holder.value) }
+}
+
 // Adds the amendments under this page whose places are from `low` to `high`.
 fn search(
   edit store: Pager,
@@ -34,6 +43,9 @@ fn search(
 ) {
   claim store.has_only_read_since(old store)
   claim if are_between(old found, low, high) { are_between(found, low, high) }
+  claim every each in found {
+    (old found).has(each) or is_in(each, holder) or was_read(each)
+  }
 
   match holder {
     :leaf(amendments) => {
@@ -62,6 +74,9 @@ fn search(
 fn between(edit store: Pager, low: Place, high: Place) -> List<Amendment> {
   claim store.has_only_read_since(old store)
   claim if succeeds { are_between(result, low, high) }
+  claim if succeeds {
+    every each in result { was_read(each) }
+  }
 
   amended = store.header.amended else return []
   var found = List<Amendment>()
@@ -71,7 +86,13 @@ fn between(edit store: Pager, low: Place, high: Place) -> List<Amendment> {
 }
 
 // Returns the amendments to one burrow at one moment, in the order that they were made.
-pub fn at(edit store: Pager, place: Place) -> List<Amendment> { between(edit store, place, place) }
+pub fn at(edit store: Pager, place: Place) -> List<Amendment> {
+  claim if succeeds {
+    every each in result { each.place() == place and was_read(each) }
+  }
+
+  between(edit store, place, place)
+}
 
 // Returns all the amendments to these burrows, in order.
 pub fn of_burrows(edit store: Pager, burrows: Interval) -> List<Amendment> {

@@ -61,6 +61,16 @@ claim before pager.Pager.commit(_) {
 fn set(folder: Path, burrow: Burrow, status_text: Str, at: Time?) {
   claim if succeeds { amending.record returned _ and pager.Pager.commit returned _ }
 
+  // Unless its moment has been amended, this very update has been judged by the tree.
+  claim if succeeds {
+    last Clock.now returned clock
+      and last notation.parse_status(status_text) returned parsed
+      and (amending.was_found_amended(burrow, at else clock.micros())
+        or any tree.record(_, update, _) returned _ {
+          update == Update { time: at else clock.micros(), burrow, status: parsed }
+        })
+  }
+
   // The clock is read under the lock, so that commands which waited for each other are in order.
   claim before Clock.now() { pager.open_to_write returned _ }
 
