@@ -26,6 +26,13 @@ fn previous_time(edit store: Pager, update: Update) -> Time? {
 
 // Drafts a change that's known to be allowed.
 fn Draft.push(edit self, edit store: Pager, request: Request) {
+  claim store.has_only_read_since(old store)
+  claim if succeeds {
+    @made.get((request.update.burrow, request.update.time))?.last() is some(made)
+      and amendment.carries_out(made, request)
+      and made.revision == store.header.revision() + 1
+  }
+
   Request { action, update } = request
   effect: Effect = match action {
     :add => :added
@@ -70,6 +77,8 @@ fn recorded_at(edit store: Pager, place: Place) -> List<Update> {
 // Drafts what takes back every amendment after a revision. Its lines aren't judged, since the store
 // has had each of their updates, even if the clock has been set back before them.
 pub fn rollback(edit store: Pager, revision: Revision) -> Draft {
+  claim store.has_only_read_since(old store)
+
   var draft = Draft()
   for own in amendment_tree.of_burrows(edit store, all_burrows).chunks_by(each => each.place()) {
     if own.all(each => each.revision <= revision) { continue }

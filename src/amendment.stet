@@ -94,6 +94,26 @@ pub fn reversal(
   latest: Revision,
   earlier: Revision,
 ) -> List<Request> {
+  spec is_in_time_order = is_oldest_first(recorded) and are_one_burrows(amendments)
+
+  // It adds just what stood then and doesn't now, and withdraws just the opposite, each once.
+  claim if is_in_time_order { is_reversal(result, recorded, amendments, latest, earlier) }
+  claim if is_in_time_order {
+    every j in 0..result.size, i in 0..j {
+      result[i].update != result[j].update
+        and (result[i].action == :withdraw or result[j].action == :add)
+    }
+  }
+
+  // Once its lines are the next revision, the same updates stand as did at the earlier one.
+  claim every amended: List<Amendment>, update: Update {
+    if is_in_time_order and has_carried_out(amended, amendments, result, latest) {
+      stands(update, recorded, amended, latest + 1) == stands(update, recorded, amendments, earlier)
+    }
+  } by {
+    reversal_restores(recorded, amendments, amended, result, latest, earlier, update)
+  }
+
   standing = history(recorded, amendments, latest)
   wanted = history(recorded, amendments, earlier)
   taken_out = standing.filter(update => not wanted.has(update))

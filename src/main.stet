@@ -149,6 +149,10 @@ fn amend(folder: Path, file: Path?) {
 fn rollback(folder: Path, asked: Int) {
   claim before print(_) { pager.Pager.commit returned _ }
   claim if succeeds { pager.Pager.commit returned _ }
+  claim if succeeds {
+    amending.rollback(revision: asked) returned _ and Draft.finish returned _
+  }
+
   claim never uses pager.Pager.seal
 
   var store = pager.open_to_write(folder)

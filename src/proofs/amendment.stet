@@ -147,3 +147,86 @@ pub proof fn published_figures_last(
     }
   }
 }
+
+// Whether these lines ask for just the differences between two revisions.
+spec fn is_reversal(
+  requests: [Request],
+  recorded: [Update],
+  amendments: [Amendment],
+  latest: Int,
+  earlier: Int,
+) -> Bool {
+  every request: Request {
+    spec stands_now = stands(request.update, recorded, amendments, latest)
+    spec stood = stands(request.update, recorded, amendments, earlier)
+    requests.has(request) == (stood != stands_now and stood == (request.action == :add))
+  }
+}
+
+pub spec fn carries_out(amendment: Amendment, request: Request) -> Bool {
+  (amendment.effect == :added) == (request.action == :add)
+    and amendment.burrow == request.update.burrow
+    and amendment.time == request.update.time
+    and amendment.status == request.update.status
+}
+
+// Whether `amended` has the amendments up to `latest`, and these lines as the revision after it.
+spec fn has_carried_out(
+  amended: [Amendment],
+  amendments: [Amendment],
+  requests: [Request],
+  latest: Int,
+) -> Bool {
+  (every each in amendments { each.revision <= latest and amended.has(each) })
+    and (every request in requests {
+      any each in amended { each.revision == latest + 1 and carries_out(each, request) }
+    })
+    and every each in amended {
+      amendments.has(each)
+        or (each.revision == latest + 1 and any request in requests { carries_out(each, request) })
+    }
+}
+
+proof fn one_stands_at_a_time(recorded: [Update], amendments: [Amendment], revision: Int) {
+  require is_oldest_first(recorded) and are_one_burrows(amendments)
+  claim every one: Update, other: Update {
+    if one.time == other.time
+        and stands(one, recorded, amendments, revision)
+        and stands(other, recorded, amendments, revision) {
+      one == other
+    }
+  }
+}
+
+proof fn reversal_restores(
+  recorded: [Update],
+  amendments: [Amendment],
+  amended: [Amendment],
+  requests: [Request],
+  latest: Int,
+  earlier: Int,
+  update: Update,
+) {
+  require is_oldest_first(recorded) and are_one_burrows(amendments) and latest >= 0
+  require is_reversal(requests, recorded, amendments, latest, earlier)
+  require has_carried_out(amended, amendments, requests, latest)
+
+  spec will_stand = stands(update, recorded, amended, latest + 1)
+  spec stands_now = stands(update, recorded, amendments, latest)
+  spec stood = stands(update, recorded, amendments, earlier)
+  claim will_stand == stood
+
+  spec addition = Request { action: :add, update }
+  spec withdrawal = Request { action: :withdraw, update }
+  prove requests.has(addition) == (stood and not stands_now)
+  prove requests.has(withdrawal) == (stands_now and not stood)
+  if any request in requests { request.update.time == update.time } {
+    // The new revision settles this moment, and no update that stood there is still standing.
+    prove will_stand == requests.has(addition)
+    one_stands_at_a_time(recorded, amendments, latest)
+    one_stands_at_a_time(recorded, amendments, earlier)
+    prove not (stood and stands_now)
+  } else {
+    prove will_stand == stands_now
+  }
+}
