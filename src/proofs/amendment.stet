@@ -221,12 +221,9 @@ proof fn reversal_restores(
   prove requests.has(addition) == (stood and not stands_now)
   prove requests.has(withdrawal) == (stands_now and not stood)
   if any request in requests { request.update.time == update.time } {
-    // The new revision settles this moment, and no update that stood there is still standing.
+    // The new revision settles this moment. It has no line there if an update stands at both.
     prove will_stand == requests.has(addition)
-    one_stands_at_a_time(recorded, amendments, latest)
     one_stands_at_a_time(recorded, amendments, earlier)
     prove not (stood and stands_now)
-  } else {
-    prove will_stand == stands_now
   }
 }
