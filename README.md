@@ -24,6 +24,8 @@ Build it with `stet build -o burrows`, and then:
     2025-05-01T00:00:00Z 12 two eggs
     $ ./burrows show colony --at 2025-05-01 --revision 0
     2025-05-01T00:00:00Z 12 one egg
+    $ ./burrows rollback colony 0
+    1 put back, 1 taken out
 
 | Command | What it does |
 |-|-|
@@ -31,6 +33,7 @@ Build it with `stet build -o burrows`, and then:
 | `set STORE BURROW STATUS [--at TIME]` | Records a status, as of now unless it's given a time |
 | `load STORE [FILE]` | Records lines of `TIME BURROW STATUS` from a file or standard input, all or none |
 | `amend STORE [FILE]` | Adds such lines however late they are, and withdraws those that begin with `- `, all or none |
+| `rollback STORE N` | Takes back every amendment after revision N, all or none |
 | `show STORE [--at TIME] [--burrows RANGE] [--revision N]` | Prints each burrow's status at a moment, and since when it had held |
 | `history STORE BURROW [--revision N]` | Prints a burrow's updates, oldest first |
 | `revisions STORE` | Prints how many updates each revision added and withdrew |
@@ -46,6 +49,11 @@ To correct a status, withdraw it and then add the right one. Each `amend` that c
 the next revision, and `--revision N` leaves out the later ones. So a figure for a moment before the
 store's latest update can be reproduced for good from that moment and its revision. Loading an old
 notebook again undoes no correction.
+
+After `rollback STORE N`, plain `show` and `history` answer as they did with `--revision N`, so updates
+from `set` and `load` stay unless revision N has them withdrawn. It prints how many updates it put back
+and took out, and a corrected status counts once in each. If it changes anything, that's the next
+revision. So the revisions that it took back can still be asked for, and it can be rolled back too.
 
 ## How it works
 
@@ -80,6 +88,7 @@ With 20,000 burrows and two million updates, the load takes about 3 s and the st
 whole colony at any moment prints in 20 ms, and a history in 3 ms. After 500 amendments of 1,000
 lines, which add 25 MB, the colony takes about 0.1 s, and a history or a one-line `amend` under 10 ms.
 If all of those lines are for one burrow, its history of half a million updates takes 0.13 s.
+A rollback reads every amendment. On that store it takes 0.2 s for the last one, and 2 s for all 500.
 
 ## What's proved
 
@@ -100,6 +109,9 @@ laid over it:
 - Where its moment hasn't been amended, an update is added just when it isn't in the future, isn't
   earlier than the store's latest, fits in a page twice, and is the only one for its burrow and moment.
   A refusal or a repeat changes nothing.
+- A `set` that succeeds has had its very update judged and stored by the tree, or found there already,
+  and has committed. The only exception is a burrow and moment for which it found an amendment in one
+  of the store's pages.
 - A leaf or an index page splits by time just when its superseded entries exceed the store's share, or
   it has only one burrow or current child. A child counts as superseded only if it ended by the start
   of the oldest current one.
@@ -116,10 +128,14 @@ About amendments, given the ones that a search finds. That it finds all that wer
   into a colony, are only tested.
 - Adding later revisions, or recording from the store's latest on, doesn't change which earlier updates
   stand at a revision. `amend` never moves the latest back, and moves it up to all that it adds.
-- `amend` seals no page and changes no page of updates, so their tree stays sound.
+- `amend` and `rollback` seal no page and change no page of updates, so their tree stays sound.
 - A line adds its update just when the moment has no status, and the update isn't in the future or too
   long. It withdraws one just when that very update stands. Working out what stands and what the store
   ever had, and refusing input that both adds and withdraws an update, are only tested.
+- For one burrow and moment, a rollback's lines put back just what stood at revision N and no longer
+  does, and take out just the opposite, each once. With those as the next revision, the same update
+  stands there as did at N, or none if none did. Going through all the amended moments, finding what
+  was recorded for each, saving the lines and printing their counts are only tested.
 - `set` and `load` record nothing at or before the store's latest until they have searched for
   amendments to that burrow and moment, and found none.
 
@@ -135,8 +151,8 @@ About files:
   checks give the right verdict is only tested.
 - A page of updates that was sound in any store, and passes the test that it's no newer than the header,
   is sound in this one as far as its own entries go.
-- `set`, `load` and `amend` commit once before they succeed, and never after one of their updates has
-  failed.
+- `set`, `load`, `amend` and `rollback` commit once before they succeed or print their counts, and never
+  after one of their updates has failed.
 - Only `init`, sealing a page, dropping uncommitted ones and the journal write to a file. A page is
   sealed after all the others, and only what's past the committed ones is dropped.
 
@@ -166,14 +182,15 @@ digests have 64 bits, and guard against accidents and not against forgery.
   the proofs hold from one command to the next. Whole stores are compared with a plain list of
   updates, on generated workloads in tiny pages and on a million updates.
 - That loads and amendments are accepted, refused and counted as a plain model says, that `show` and
-  `history` agree with it at every revision and moment, and that earlier answers last. `test/amended.sh`
+  `history` agree with it at every revision and moment, and that earlier answers last. That a rollback's
+  counts match the model's, and its answers are those of `--revision N` just before. `test/amended.sh`
   compares a large store with awk and times it, and `slow/amended.sh` does so at the full size above.
 - That a page of amendments reads back as it was written.
 - That a kill, a power cut or a failing disk at any file operation leaves all of a command or none,
   keeps what was acknowledged, changes no past answer and takes back none that was given. These are
   simulated. `test/large.sh` also kills a real load as it seals pages and another as it commits, and
-  fails if no kill lands. Where strace can run, `test/kills.sh` kills a small one, and an
-  amendment, before each of their writes and syncs.
+  fails if no kill lands. Where strace can run, `test/kills.sh` kills a small one, an amendment
+  and a rollback before each of their writes and syncs.
 - That the tree stays shallow. On generated surveys in the smallest pages, it gains at most two levels
   for each doubling of its updates. A command that needed a 257th level would panic, and save nothing.
 - That lost files, and garbled, missing and misplaced bytes, are reported, and that a healthy store
