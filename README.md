@@ -92,11 +92,15 @@ A rollback reads every amendment. On that store it takes 0.2 s for the last one,
 
 ## What's proved
 
-The proofs of the tree follow one command at a time, on pages as they are in memory. They suppose that
-the store was a sound tree when it was opened, and that each read of a file gives the page that was
-last put there. `src/snapshot.stet` says what sound means. An empty tree is proved to be sound, and
-every update to keep it so. They cover the calls that give an answer, and don't rule out an error or a
-panic in its place.
+The proofs follow one command at a time, on pages as they are in memory. They suppose that the tree of
+updates was sound when the store was opened, and that each read of a file gives the page that was last
+put there. Sound means well formed, as `src/snapshot.stet` spells out. An empty tree is proved to be
+sound, and every update to keep it so. The proofs don't rule out an error or a panic in place of an
+answer.
+
+Most of them are about the rules that the commands call, and not about whole commands. It's only tested
+that a command hands those rules each line of its input, the right clock time, and the burrows, moment
+and revision that were asked for, and that it refuses nothing that they allow.
 
 About the whole tree of the updates that `set` and `load` recorded, of any size, before amendments are
 laid over it:
@@ -106,41 +110,43 @@ laid over it:
 - Splitting a page, linking in its halves and adding a level change no answer and no history.
 - A new update is its burrow's answer from its time on, and joins its history. It changes nothing else,
   so no answer changes for a moment before the store's latest update.
-- Where its moment hasn't been amended, an update is added just when it isn't in the future, isn't
-  earlier than the store's latest, fits in a page twice, and is the only one for its burrow and moment.
-  A refusal or a repeat changes nothing.
-- A `set` that succeeds has had its very update judged and stored by the tree, or found there already,
-  and has committed. The only exception is a burrow and moment for which it found an amendment in one
-  of the store's pages.
+- The tree accepts an update just when it isn't in the future, isn't earlier than the store's latest,
+  fits in a page twice, and is the only one for its burrow and moment. A refusal or a repeat changes
+  nothing.
+- If `set` succeeds, the tree has accepted its update or had it already, unless `set` found an amendment
+  for that burrow and moment. For each line of `load`, that's only tested.
 - A leaf or an index page splits by time just when its superseded entries exceed the store's share, or
   it has only one burrow or current child. A child counts as superseded only if it ended by the start
   of the oldest current one.
 - Each cut is inside its page and frees room, no page is overfilled, and the splits for one update
   come to an end. The bound on their number is very loose, and says nothing about speed.
-- No update changes a sealed page, and the pages that are cached in memory are never stale.
+- No update changes a sealed page, and a page of updates that's cached in memory is never stale.
 
-About amendments, given the ones that a search finds. That it finds all that were saved is only tested.
-- An update stands at a revision if it was recorded or added, and its moment wasn't amended between then
-  and that revision. Laying a burrow's amendments over its history lists just those, each once, oldest
+About the rules for amendments. Storing and finding amendments is only tested: that each `amend` or
+`rollback` is saved whole as the next revision, that it keeps the earlier ones, and that a search finds
+them all. An update *stands* at a revision if it was recorded or added, and its burrow and moment weren't
+amended between then and that revision.
+- Laying a burrow's amendments over its history lists just the updates that stand, each once, oldest
   first.
 - The rule that `show` uses for an amended burrow picks the latest update that stands, if each
   withdrawal's note of the update before it is right. Those notes, and putting the burrows together
   into a colony, are only tested.
-- Adding later revisions, or recording from the store's latest on, doesn't change which earlier updates
-  stand at a revision. `amend` never moves the latest back, and moves it up to all that it adds.
-- `amend` and `rollback` seal no page and change no page of updates, so their tree stays sound.
-- A line adds its update just when the moment has no status, and the update isn't in the future or too
-  long. It withdraws one just when that very update stands. Working out what stands and what the store
-  ever had, and refusing input that both adds and withdraws an update, are only tested.
-- For one burrow and moment, a rollback's lines put back just what stood at revision N and no longer
-  does, and take out just the opposite, each once. With those as the next revision, the same update
-  stands there as did at N, or none if none did. Going through all the amended moments, finding what
-  was recorded for each, saving the lines and printing their counts are only tested.
+- For moments before the store's latest update, later revisions and new updates don't change what
+  stands at a revision. `amend` never moves that latest time back, and moves it up to cover all it adds.
+- `amend` and `rollback` seal no page, and change no page of updates in memory. That they never save a
+  page of amendments over one of updates is only tested.
+- The rule for a line of `amend` allows an addition just when the burrow has no status for that moment,
+  and the update isn't in the future or too long. It allows a withdrawal just when that very update
+  stands. Working out what stands and what the store ever had, acting on the rule's verdict, and refusing
+  input that both adds and withdraws an update, are only tested.
+- For one burrow and moment, the rule for a rollback gives back the update that stood at revision N, or
+  none if none did. It puts back or takes out only what differs, and each update once. Going through all
+  the amended moments, finding what was recorded for each, and printing the counts are only tested.
 - `set` and `load` record nothing at or before the store's latest until they have searched for
   amendments to that burrow and moment, and found none.
 
 About files:
-- A sound page of updates decodes to just what was encoded, and no bytes can crash the decoder.
+- A sound page of updates decodes to just what was encoded, and no bytes can crash its decoder.
 - A commit's journal has each current page of updates that changed, at its own offset. The place in it
   of the header and the pages of amendments, reading it back, and making those writes, are only tested.
 - A commit syncs its sealed pages before it saves the journal, saves and syncs the journal before it
@@ -149,12 +155,12 @@ About files:
 - A store isn't opened through a journal, and a journal isn't finished, until the test of whether it
   belongs has passed. No sealed page is dropped until the current ones have been checked. That those
   checks give the right verdict is only tested.
-- A page of updates that was sound in any store, and passes the test that it's no newer than the header,
-  is sound in this one as far as its own entries go.
+- A sound page of updates from another state of the store still has well-formed entries, if it passes the
+  test that it's no newer than the header. They may be out of date.
 - `set`, `load`, `amend` and `rollback` commit once before they succeed or print their counts, and never
   after one of their updates has failed.
-- Only `init`, sealing a page, dropping uncommitted ones and the journal write to a file. A page is
-  sealed after all the others, and only what's past the committed ones is dropped.
+- Only `init`, sealing a page, dropping uncommitted ones and the journal write to a file. A newly sealed
+  page goes after all the others in its file, and none that the header counts is ever dropped.
 
 ## What's checked as it runs
 
