@@ -1,10 +1,12 @@
 // Reads every page of a store, and checks that together they make a sound tree.
+import ./amendment { Amendment }
 import ./amendment_tree
 import ./files { Damaged }
 import ./header { root }
 import ./page { Entry, Page, PageNumber }
 import ./pager { Pager }
 import ./region { Interval, Region }
+import ./revisions
 
 pub data PageSummary {
   number: PageNumber,
@@ -78,4 +80,18 @@ pub fn survey(edit store: Pager) -> List<PageSummary> {
   }
 
   walk.summaries
+}
+
+pub data Findings {
+  summaries: List<PageSummary>,
+  changes: List<List<Amendment>>,  // of each revision
+  amendment_pages: Size,
+}
+
+// Verifies all that there is in a store. Fails if it's damaged.
+pub fn check(edit store: Pager) -> Findings {
+  summaries = survey(edit store)
+  store.check_digests()
+  changes = revisions.changes(edit store)
+  Findings { summaries, changes, amendment_pages: amendment_tree.pages(edit store).size }
 }

@@ -17,6 +17,7 @@ pub type Command =
   | revisions(store: cli.File)  // print what each amendment added and withdrew
   | pages(store: cli.File)  // print the burrows and the time that each page covers
   | check(store: cli.File)  // verify every page, and print totals
+  | backup(store: cli.File, BackupOptions)  // replace the backup with a checked copy of the store
 
 pub data Settings {
   share: Share = 50,           // split a page by time if over this much of it is superseded
@@ -37,6 +38,10 @@ pub data HistoryOptions {
   revision: RevisionOption?,  // leave out the amendments after this revision
 }
 
+pub data BackupOptions {
+  to: cli.File,  // the backup's folder
+}
+
 pub Command is cli.Cli
 Settings is cli.Cli { share as "--share PERCENT", page_size as "--page-size BYTES" }
 SetOptions is cli.Cli { at as "--at TIME" }
@@ -46,6 +51,7 @@ ShowOptions is cli.Cli {
 }
 
 HistoryOptions is cli.Cli { revision as "--revision N" }
+BackupOptions is cli.Cli { to as "--to BACKUP" }
 
 pub data TimeOption { time: Time }
 

@@ -7,6 +7,7 @@ import ./amending { Draft }
 import ./amendment_tree
 import ./audit
 import ./command_line { Command, HistoryOptions, ShowOptions }
+import ./copying
 import ./files { Damaged }
 import ./journal { NotApplied }
 import ./notation { Mistake }
@@ -14,6 +15,7 @@ import ./page { Update }
 import ./pager
 import ./query
 import ./region { Burrow, Time }
+import ./replacement { NotMoved }
 import ./reports
 import ./revisions { NoSuchRevision }
 import ./tree
@@ -23,7 +25,7 @@ const refused: u8 = 1
 const damaged: u8 = 3
 const io_failed: u8 = 4
 
-// Only `init`, sealing, dropping uncommitted pages and the journal ever change a file.
+// Only `init`, sealing, dropping uncommitted pages, the journal and a copy ever change a file.
 claim never uses files except [
   files.read,
   io.Folder.open_to_edit,
@@ -35,6 +37,8 @@ claim never uses files except [
   pager.Pager.seal,
   pager.Pager.drop_uncommitted_pages,
   journal.commit,
+  copying.copy_store,
+  replacement.finish,
 ]
 
 // Only `tree.record`, which keeps the tree sound, ever changes a page of updates.
@@ -189,11 +193,9 @@ fn pages(folder: Path) -> Text {
 
 fn check(folder: Path) -> Text {
   var store = pager.open_to_read(folder)
-  summaries = audit.survey(edit store)
-  store.check_digests()
-  changes = revisions.changes(edit store)
-  page_count = amendment_tree.pages(edit store).size
-  reports.totals(store.header, summaries) + reports.amendment_totals(changes, page_count)
+  found = audit.check(edit store)
+  reports.totals(store.header, found.summaries)
+    + reports.amendment_totals(found.changes, found.amendment_pages)
 }
 
 fn print(text: Str) { io.with_stdout(add => add(text)) }
@@ -214,6 +216,7 @@ fn run(command: Command) {
     :revisions(store) => print(list_revisions(store.path()))
     :pages(store) => print(pages(store.path()))
     :check(store) => print(check(store.path()))
+    :backup(store, options) => copying.copy_store(store.path(), options.to.path())
   }
 }
 
@@ -234,6 +237,8 @@ fn main() -> u8 {
       Damaged(damage) => report(damaged, "the store is damaged: {damage.problem}")
       NotApplied(unfinished) =>
         report(io_failed, "saved, but only in the journal: {unfinished.cause}")
+      // It has succeeded, since every command reads the copy from where it is.
+      NotMoved(unfinished) => report(0, "copied, but not yet tidied up: {unfinished.cause}")
       io.Error(cause) => report(io_failed, "{cause}")
     }
   }

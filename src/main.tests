@@ -1063,6 +1063,7 @@ const all_but_init: List<Text> = [
   "revisions colony",
   "pages colony",
   "check colony",
+  "backup colony --to backup",
 ]
 
 // Each command but `init` has to end this way, and change no file.
@@ -1579,5 +1580,89 @@ test "a garbled page isn't blamed on the journal, which mustn't be removed" with
     current[2 * 4096 + 100] ^= 1
     write_file("colony/current", current)
     expect_all_to_stop(damage_report("current page 2 can't be read"))
+  })
+}
+
+const backup_command = "backup colony --to backup"
+
+fn queries_of(folder: Str) -> List<Text> {
+  (state_queries + ["check colony"]).map(query => query.replace("colony", folder))
+}
+
+fn answers_of(folder: Str) -> List<Text> { queries_of(folder).map(query => output_of(query)) }
+
+fn names_in(folder: Str) -> List<Text> {
+  main_host().run_function(() => io.list_names("./{folder}") catch _ { panic("it's there") })
+}
+
+test "a backup is the store's two files, with the updates of its journal" with scenarios {
+  with_busy_store(() => {
+    _ = output_of(backup_command)
+    leave_journal("load colony more")
+    before = files_in("colony")
+    expect output_of(backup_command) == ""
+    expect files_in("colony") == before and names_in("backup") == ["current", "sealed"]
+
+    _ = output_of("load colony")
+    expect files_in("backup") == files_in("colony")
+  })
+}
+
+test "a store isn't its own backup, under any name" with scenarios {
+  with_busy_store(() => {
+    main_host().run_function(() => {
+      file_details.make_symlink("colony", "link") catch _ { panic("the name is free") }
+    })
+
+    expect_refusal(
+      "backup colony --to {each("colony", "./colony/", "link")}",
+      "the store and the backup are one folder, or one is a link to the other",
+    )
+  })
+}
+
+test "whatever fails, a backup replaces the earlier one whole or not at all" with scenarios {
+  with_busy_store(() => {
+    if each(true, false) { _ = output_of(backup_command) }
+    leave_journal("load colony more")
+    check_all_or_nothing(backup_command, reads: ["check backup", "history backup 20"])
+  })
+}
+
+test "a backup and a writer act as if one ran after the other" with scenarios {
+  writer = each(Concurrent.load, :amend).arguments
+  (first, second) = each((backup_command, writer), (writer, backup_command))
+  with_busy_store(() => {
+    check_concurrent(first, second, reads: ["check backup", "check colony"])
+  })
+}
+
+test "a store that's damaged as it's copied doesn't replace the earlier backup" with scenarios {
+  with_busy_store(() => {
+    _ = output_of(backup_command)
+    earlier = files_in("backup")
+    _ = output_of("load colony more")
+    later = files_in("colony")
+    var garbled = contents_of(later, :sealed), operation = 1, refusals = 0
+    garbled[100] ^= 0x10
+    loop {
+      put_files("colony", later)
+      put_files("backup", earlier)
+      (result, interference) = sim.pause_at_file_operation(
+        operation,
+        1m,
+        () => run_command(backup_command),
+        _ => write_file("colony/sealed", garbled),
+      )
+
+      if interference is none { break }
+      expect (result.exit_code, files_in("backup")) == (3, earlier)
+        or (result.exit_code, files_in("backup")) == (0, later)
+      expect names_in("backup") == ["current", "sealed"]
+      refusals += Int(result.exit_code == 3)
+      operation += 1
+    }
+
+    expect refusals > 5
   })
 }

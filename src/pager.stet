@@ -12,6 +12,7 @@ import ./journal { Basis, Change }
 import ./page { Entry, Page, PageNumber }
 import ./page_format { PageSize }
 import ./region { Time }
+import ./replacement
 import ./snapshot { Address, Snapshot, Trace }
 import ./split { Share }
 
@@ -21,6 +22,7 @@ const sealed_cache_pages = 256
 pub table Refusal | message: Str {
   no_store        | "there's no store here"
   occupied        | "there's already a store here"
+  same_folder     | "the store and the backup are one folder, or one is a link to the other"
 }
 
 pub program_only type Pager {
@@ -133,6 +135,7 @@ pub spec fn Pager.has(self, address: Address, holder: Page) -> Bool {
 fn has_store(folder: io.Folder) -> Bool {
   folder.exists(files.current)
     or folder.exists(files.journal)
+    or replacement.is_pending(folder)
     or (folder.stat(files.sealed) is some(found) and found.size > 0)
 }
 
@@ -161,22 +164,24 @@ fn lock_store(path: Path, shared: Bool) -> (io.Folder, io.Lock) {
   }
 
   lock = folder.lock(shared: shared)
-  if not has_store(folder) { fail Refusal.no_store }
-  for name in [files.current, files.sealed] {
-    if not folder.exists(name) {
-      fail Damaged { problem: "the file of {name} pages is missing" }
-    }
-  }
-
   (folder, lock)
 }
 
-// Reads through any journal, and changes no file.
+fn check_files_exist(folder: io.Folder) {
+  if not has_store(folder) { fail Refusal.no_store }
+  for name in [files.current, files.sealed] {
+    if not folder.exists(replacement.path_of(folder, name)) {
+      fail Damaged { problem: "the file of {name} pages is missing" }
+    }
+  }
+}
+
+// Reads through any journal or unfinished copy, and changes no file.
 fn open(take folder: io.Folder, take lock: io.Lock, take sealed_file: io.File) -> Pager {
   claim if succeeds and result.pending is not none { Pager.is_state_for returned true }
 
-  pending = journal.pending(folder)
-  current_file = folder.open(files.current)
+  pending = if replacement.is_pending(folder) { none } else { journal.pending(folder) }
+  current_file = folder.open(replacement.path_of(folder, files.current))
   image = pending?.writes.get(0) else current_file.read_exact(0, header_bytes) else []
   committed = header.decode(image) else fail Damaged { problem: "the header can't be read" }
   pager = Pager {
@@ -200,7 +205,13 @@ fn open(take folder: io.Folder, take lock: io.Lock, take sealed_file: io.File) -
 // Waits for any writer. A commit that was cut off is read from the journal, and not repaired.
 pub fn open_to_read(path: Path) -> Pager {
   (folder, lock) = lock_store(path, shared: true)
-  sealed_file = folder.open(files.sealed)
+  open_locked(folder, lock)
+}
+
+// The same, for a folder whose lock is held already.
+pub fn open_locked(take folder: io.Folder, take lock: io.Lock) -> Pager {
+  check_files_exist(folder)
+  sealed_file = folder.open(replacement.path_of(folder, files.sealed))
   open(folder, lock, sealed_file)
 }
 
@@ -209,6 +220,8 @@ pub fn open_to_write(path: Path) -> Pager {
   claim before journal.commit(_, _) { Pager.is_state_for returned true }
 
   (folder, lock) = lock_store(path, shared: false)
+  check_files_exist(folder)
+  replacement.finish(folder)
   sealed_file = folder.open_to_write(files.sealed, create: false)
   var pager = open(folder, lock, sealed_file)
   if pager.pending.take() is some(change) {
@@ -236,6 +249,15 @@ fn Pager.drop_uncommitted_pages(self) {
   }
 
   if size > committed_size { @sealed_file.resize(committed_size) }
+}
+
+// Fills two empty files with what's committed. They need no journal, as they get its writes.
+pub fn Pager.copy_to(self, current: io.File, sealed: io.File) {
+  @sealed_file.read_with(chunk => sealed.add(chunk))
+  @current_file.read_with(chunk => current.add(chunk))
+  if @pending is some(change) {
+    for offset, image in change.writes { current.write_at(offset, image) }
+  }
 }
 
 fn Pager.current_image(self, number: PageNumber) -> List<u8>? {

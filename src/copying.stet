@@ -1,0 +1,76 @@
+// Copies the store in one folder over any in another, for a backup or a restore.
+import file_details
+import io
+import ./audit
+import ./files
+import ./pager { Pager }
+import ./replacement
+
+fn check(take store: Pager) { _ = audit.check(edit store) }
+
+// What's new is no more open to others than what it's a copy of, but its owner can always edit it.
+fn mode_for_copy(original: any file_details.Opened, owner_bits: Int) -> Int {
+  (file_details.metadata_of(original).mode | owner_bits) & 0o777
+}
+
+fn open_target(path: Path, source: io.Folder) -> io.Folder {
+  mode = mode_for_copy(source, 0o700)
+  file_details.make_folder(path, mode, durable: false) catch io.Error { reason: :exists, .. } {}
+  io.Folder.open_or_create(path)
+}
+
+fn identity(folder: io.Folder) -> (Int, Int) {
+  found = file_details.metadata_of(folder)
+  (found.device, found.inode)
+}
+
+// Every copy takes its two locks in the same order, or a backup and a restore could each wait for
+// the other for good.
+fn lock_both(source: io.Folder, target: io.Folder) -> (io.Lock, io.Lock) {
+  (source_id, target_id) = (identity(source), identity(target))
+  if source_id == target_id { fail pager.Refusal.same_folder }
+  if source_id < target_id { return (source.lock(shared: true), target.lock()) }
+  target_lock = target.lock()
+  (source.lock(shared: true), target_lock)
+}
+
+// If the target has such a file already, the new one keeps its permissions.
+fn create_file(draft: io.Folder, name: Str, source: io.Folder, target: io.Folder) -> io.File {
+  mode = mode_for_copy(source.open(replacement.path_of(source, name)), 0o600)
+  draft.create_new(name, replacing: name, mode: mode, replacing_in: target)
+}
+
+// Drafts the copy, and fails unless that passes `check`.
+fn draft_copy(take source: io.Folder, take source_lock: io.Lock, target: io.Folder) {
+  claim if succeeds { audit.check returned _ }
+  claim before audit.check(_) { Pager.copy_to returned _ }
+
+  draft = replacement.new_draft(target)
+  current = create_file(draft, files.current, source, target)
+  sealed = create_file(draft, files.sealed, source, target)
+  pager.open_locked(source, source_lock).copy_to(current, sealed)
+  lock = draft.lock(shared: true)
+  check(pager.open_locked(draft, lock))
+}
+
+pub fn copy_store(from: Path, to: Path) {
+  claim before open_target(_, _) { audit.check returned _ }
+  claim before replacement.new_draft(_) { lock_both returned _ }
+  claim before replacement.commit(_) { draft_copy returned _ }
+  claim if succeeds { replacement.commit returned _ }
+
+  // Without a sound store to copy, not even a folder is made.
+  check(pager.open_to_read(from))
+
+  source = io.Folder.open_to_read(from)
+  target = open_target(to, source)
+  (source_lock, _target_lock) = lock_both(source, target)
+  {
+    draft_copy(source, source_lock, target)
+    replacement.commit(target)
+  } catch failure {
+    // A draft may have filled the disk. If it can't be removed now, the next copy does that.
+    replacement.discard_draft(target) catch _ {}
+    fail failure
+  }
+}
