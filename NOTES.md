@@ -14,6 +14,7 @@ None.
    One that has no keys to divide (a single burrow, or a single current child) splits by time.
 4. An update, an amendment or a rollback that was acknowledged is never lost, and a command that is cut
    off saves all of its changes or none. A withdrawn update still counts in the revisions that had it.
+   Only a restore drops what was acknowledged, by replacing the whole store, sealed pages and all.
 5. A sealed page never changes, not even for an amendment or a rollback.
 6. Garbled or missing bytes are reported, and never give a wrong answer.
 7. Cutting the input of `load` or `amend` short never records or withdraws a status that the whole input
@@ -21,10 +22,12 @@ None.
 8. If `check` passes a store, it holds just what it held after some one command. Only one in the first
    format is taken on trust, until its next update.
 9. A journal is used only with the state of the store that it was written for. With any other, each
-   command but `init` exits with 3, gives no answer and changes no file.
+   command but `init` and `restore` exits with 3, gives no answer and changes no file.
 10. A store that was only killed, or lost power, is never called damaged.
 11. Straight after `rollback STORE N`, `show` at every moment, and every burrow's `history`, print what
     they printed with `--revision N` just before.
+12. A restore gives the store just as it was at the last backup that succeeded, or else fails and changes
+    nothing in it. A backup or a restore that's cut off leaves all of the old state or all of the new.
 
 ## Other rules
 - `set` and `load` refuse a late observation, and point to `amend`: an update may not be earlier than the
@@ -69,8 +72,17 @@ None.
   since only those can move to a sealed page.
 - A writer waits for all other commands on its store, and a query waits only for a writer. A waiting
   writer doesn't go before new queries, so it waits for as long as they keep overlapping.
-- A writer doesn't look out for programs that ignore the lock. If a backup is copied over the files
-  during a `load`, the load succeeds and the store is left damaged.
+- A writer doesn't look out for programs that ignore the lock. If files are copied in by hand during a
+  `load`, the load succeeds and the store is left damaged.
+- `backup` and `restore` lock the folder that they copy as a query does, and the other as a writer does.
+  They replace any store there without asking, and leave other files alone. They make that folder if it's
+  missing, but not those above it. They exit with 1 if both are one folder, as through a link.
+- A file that they replace keeps its permissions. A new file or folder gets those of its original, less
+  the umask, and its owner can always write to it.
+- They need room for the copy beside what it replaces. One that's killed may leave `copy.unchecked`
+  behind, which nothing reads and the next one removes.
+- Once their copy has taken effect they exit with 0, with a warning if its files couldn't be moved into
+  place. One that exits with an error hasn't taken effect, unless the disk also refused to take it back.
 - A command keeps to the folder that it opened, even if that is renamed or a link to it is changed.
   The folder may be reached through a link, but the files in it can't be links.
 - If a commit fails after its journal is saved, the command exits with 4 and says that its updates

@@ -39,11 +39,13 @@ Build it with `stet build -o burrows`, and then:
 | `revisions STORE` | Prints how many updates each revision added and withdrew |
 | `pages STORE` | Prints the burrows and the time that each page covers |
 | `check STORE` | Verifies every page, and counts the updates, copies, splits and any amendments |
+| `backup STORE --to BACKUP` | Replaces the backup in a folder with a checked copy of the store, all or none |
+| `restore STORE --from BACKUP` | Replaces the store with a checked copy of the backup, all or none |
 
 A burrow is a number, and a status is a line of text. A time is RFC 3339, or a date for its midnight
 in UTC. `set` and `load` take updates only in time order, and each line of input needs its line end.
-The exit code is 1 if a command is refused, 2 for a wrong command line, 3 if the store is damaged, and
-4 if a file can't be read or written.
+The exit code is 1 if a command is refused, 2 for a wrong command line, 3 if the store or backup
+is damaged, and 4 if a file can't be read or written.
 
 To correct a status, withdraw it and then add the right one. Each `amend` that changes something makes
 the next revision, and `--revision N` leaves out the later ones. So a figure for a moment before the
@@ -54,6 +56,17 @@ After `rollback STORE N`, plain `show` and `history` answer as they did with `--
 from `set` and `load` stay unless revision N has them withdrawn. It prints how many updates it put back
 and took out, and a corrected status counts once in each. If it changes anything, that's the next
 revision. So the revisions that it took back can still be asked for, and it can be rolled back too.
+
+## Backing up and restoring
+
+    $ ./burrows backup colony --to backup
+    $ ./burrows restore colony --from backup
+
+Both wait for the store's lock. A backup is a separate store, with any updates that were still in a
+journal, and you can query it like any other. If there's no store, or the copy fails `check`, `backup`
+fails and the earlier backup stays. `restore` gives the store just as it was at the last backup that
+succeeded, even if it has since been damaged or lost, and drops every update since. If the backup is
+missing or fails `check`, it fails and changes nothing in the store.
 
 ## How it works
 
@@ -75,14 +88,14 @@ The header has a digest of each file's pages, which every commit brings up to da
 digests of what it replaces, and of the pages that were sealed for it. Stores and journals in the first
 format, which had no digests, still open. They're taken on trust until their next update.
 
-Back up and restore the folder as a whole, and not while a command is using it. To wait for its lock:
+If a journal is left beside another state of the store than it was written for, as when files are
+copied in by hand, commands exit with 3 and say that it doesn't belong, until it's removed or the store
+is restored.
 
-    $ flock -s colony cp -R colony backup
-    $ flock colony sh -c 'rm -f colony/journal && cp backup/* colony'
-
-A restore is the exception about the journal. If one is left beside another state of the store than
-it was written for, each command exits with 3 and says that it doesn't belong, until it's removed.
-Run `check` after a restore, since only that notices every copy that was interrupted.
+A backup or a restore makes its copy in the subfolder `copy.unchecked`, and checks it there. It takes
+effect when that's renamed to `copy.checked`, and then its files are moved out over the old ones. If
+that's cut off, queries read them where they are and the next writer finishes it, so never delete that
+subfolder either.
 
 With 20,000 burrows and two million updates, the load takes about 3 s and the store 100 MB. The
 whole colony at any moment prints in 20 ms, and a history in 3 ms. After 500 amendments of 1,000

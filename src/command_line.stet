@@ -18,6 +18,7 @@ pub type Command =
   | pages(store: cli.File)  // print the burrows and the time that each page covers
   | check(store: cli.File)  // verify every page, and print totals
   | backup(store: cli.File, BackupOptions)  // replace the backup with a checked copy of the store
+  | restore(store: cli.File, RestoreOptions)  // replace the store with a checked copy of the backup
 
 pub data Settings {
   share: Share = 50,           // split a page by time if over this much of it is superseded
@@ -42,6 +43,10 @@ pub data BackupOptions {
   to: cli.File,  // the backup's folder
 }
 
+pub data RestoreOptions {
+  from: cli.File,  // the backup's folder
+}
+
 pub Command is cli.Cli
 Settings is cli.Cli { share as "--share PERCENT", page_size as "--page-size BYTES" }
 SetOptions is cli.Cli { at as "--at TIME" }
@@ -52,6 +57,7 @@ ShowOptions is cli.Cli {
 
 HistoryOptions is cli.Cli { revision as "--revision N" }
 BackupOptions is cli.Cli { to as "--to BACKUP" }
+RestoreOptions is cli.Cli { from as "--from BACKUP" }
 
 pub data TimeOption { time: Time }
 

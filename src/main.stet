@@ -198,6 +198,17 @@ fn check(folder: Path) -> Text {
     + reports.amendment_totals(found.changes, found.amendment_pages)
 }
 
+data DamagedBackup { problem: Text }
+
+// The store isn't read, so whatever is missing or damaged is the backup.
+fn restore(folder: Path, backup: Path) {
+  {
+    copying.copy_store(backup, folder) catch pager.Refusal.no_store { fail pager.Refusal.no_backup }
+  } catch Damaged(damage) {
+    fail DamagedBackup { problem: damage.problem }
+  }
+}
+
 fn print(text: Str) { io.with_stdout(add => add(text)) }
 
 fn print_updates(updates: [Update]) {
@@ -217,6 +228,7 @@ fn run(command: Command) {
     :pages(store) => print(pages(store.path()))
     :check(store) => print(check(store.path()))
     :backup(store, options) => copying.copy_store(store.path(), options.to.path())
+    :restore(store, options) => restore(store.path(), options.from.path())
   }
 }
 
@@ -235,6 +247,7 @@ fn main() -> u8 {
       NoSuchRevision(missing) =>
         report(refused, "there's no such revision yet: the store is at revision {missing.latest}")
       Damaged(damage) => report(damaged, "the store is damaged: {damage.problem}")
+      DamagedBackup(damage) => report(damaged, "the backup is damaged: {damage.problem}")
       NotApplied(unfinished) =>
         report(io_failed, "saved, but only in the journal: {unfinished.cause}")
       // It has succeeded, since every command reads the copy from where it is.

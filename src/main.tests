@@ -1053,7 +1053,7 @@ fn leave_journal(command: Str, input: Str = "") {
   set_mode_of_current(read_write)
 }
 
-const all_but_init: List<Text> = [
+const all_but_init_and_restore: List<Text> = [
   "set colony 20 egg --at 2025-05-01",
   "load colony more",
   "amend colony more",
@@ -1066,10 +1066,10 @@ const all_but_init: List<Text> = [
   "backup colony --to backup",
 ]
 
-// Each command but `init` has to end this way, and change no file.
+// Each command but `init` and `restore` has to end this way, and change no file.
 fn expect_all_to_stop(expected: CommandResult) {
   before = files_in("colony")
-  for command in all_but_init {
+  for command in all_but_init_and_restore {
     expect run_command(command) == expected
     expect files_in("colony") == before
   }
@@ -1665,4 +1665,66 @@ test "a store that's damaged as it's copied doesn't replace the earlier backup" 
 
     expect refusals > 5
   })
+}
+
+const restore_command = "restore colony --from backup"
+
+// Backs up the busy store, which then has more updates, and an amendment that's in a journal.
+fn with_older_backup(scene: fn()) {
+  with_busy_store(() => {
+    _ = output_of(backup_command)
+    _ = output_of("load colony more")
+    leave_journal("amend colony corrections")
+    scene()
+  })
+}
+
+test "a restore from a backup that's missing or damaged says so, and changes nothing"
+    with scenarios {
+  with_older_backup(() => {
+    before = files_in("colony")
+    expect_refusal("restore colony --from {each("missing", ".")}", "there's no backup here")
+    remove_file("backup/sealed")
+    expect run_command(restore_command) == CommandResult {
+      exit_code: 3,
+      stderr: "burrows: the backup is damaged: the file of sealed pages is missing\n",
+    }
+
+    expect files_in("colony") == before
+  })
+}
+
+test "whatever fails, a restore happens whole or not at all" with scenarios {
+  with_older_backup(() => {
+    if each(false, true) {
+      put_files("colony", StoreFiles { current: none, sealed: none, journal: none })
+    }
+
+    check_all_or_nothing(restore_command, reads: ["check colony", "history colony 20"])
+  })
+}
+
+test "whatever fails in a restore, the store it leaves lasts, and can be updated and backed up"
+    with scenarios {
+  next = each("set colony 21 egg", "backup colony --to other", "init colony")
+  with_older_backup(() => {
+    (restored, replaced) = (output_of("history backup 20"), output_of("history colony 20"))
+    is_acknowledged = simulate(() => run_command(restore_command).exit_code == 0)
+    history = output_of("history colony 20")
+    expect history == restored or (history == replaced and not is_acknowledged)
+
+    expect run_command(next).exit_code == Int(next == "init colony")
+    answers = answers_of("colony")
+    power_loss()
+    expect answers_of("colony") == answers and output_of("history colony 20") == history
+    if next.starts_with("set") { expect output_of("history colony 21").ends_with(" 21 egg\n") }
+    if next.starts_with("backup") { expect answers_of("other") == answers }
+  })
+}
+
+test "a restore and any other command act as if one ran after the other" with scenarios {
+  other =
+    each("set colony 20 egg --at 2025-05-01", "history colony 20", backup_command, restore_command)
+  (first, second) = each((restore_command, other), (other, restore_command))
+  with_older_backup(() => check_concurrent(first, second, reads: ["check colony", "check backup"]))
 }
