@@ -82,6 +82,15 @@ it_waits_for_the_lock() {
   cmp colony/current backup/current
 }
 
+a_private_store_stays_private() {
+  (umask 077; ./burrows init colony)
+  backup
+  test "$(stat -c %a backup backup/* | paste -sd " ")" = '700 600 600'
+  chmod 660 colony/*
+  restore
+  test "$(stat -c %a colony colony/* | paste -sd " ")" = '700 660 660'
+}
+
 sound_states='healthy killed'
 states="$sound_states missing empty garbled shortened lost_file mixed foreign_journal"
 
@@ -151,6 +160,7 @@ try a_second_backup_is_restored
 try a_linked_store_is_copied
 try no_store_makes_no_backup
 try no_backup_leaves_the_journal
+try a_private_store_stays_private
 try it_waits_for_the_lock backup --exclusive
 try it_waits_for_the_lock restore --shared
 
