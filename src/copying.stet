@@ -14,8 +14,11 @@ fn mode_for_copy(original: any file_details.Opened, owner_bits: Int) -> Int {
 }
 
 fn open_target(path: Path, source: io.Folder) -> io.Folder {
-  mode = mode_for_copy(source, 0o700)
-  file_details.make_folder(path, mode, durable: false) catch io.Error { reason: :exists, .. } {}
+  if not io.exists(path) {
+    mode = mode_for_copy(source, 0o700)
+    file_details.make_folder(path, mode, durable: false) catch io.Error { reason: :exists, .. } {}
+  }
+
   io.Folder.open_or_create(path)
 }
 

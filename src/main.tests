@@ -1621,6 +1621,14 @@ test "a store isn't its own backup, under any name" with scenarios {
   })
 }
 
+test "a backup can go in the working folder, in the store's, or in a new one" with scenarios {
+  folder = each(".", "colony/inner", "new/")
+  with_busy_store(() => {
+    _ = output_of("backup colony --to {folder}")
+    expect answers_of(folder) == answers_of("colony") and read_file_bytes("more") is not none
+  })
+}
+
 test "whatever fails, a backup replaces the earlier one whole or not at all" with scenarios {
   with_busy_store(() => {
     if each(true, false) { _ = output_of(backup_command) }
