@@ -511,6 +511,42 @@ test "set and load undo no rollback, and what it took out is still the latest" w
   })
 }
 
+const was_withdrawn = "that update was withdrawn, so use amend to put it back"
+
+test "load counts apart the updates that were taken out, and set refuses them" with scenarios {
+  with_store(() => {
+    _ = output_of("amend colony", "2025-05-01 1 egg\n2025-05-01 2 vacant\n2025-05-02 3 adult\n")
+    expect output_of("rollback colony 0") == "0 put back, 3 taken out\n"
+    expect output_of("amend colony", "2025-05-01 2 vacant\n2025-05-02 3 chick\n")
+      == "revision 3: 2 added, 0 withdrawn, 0 passed over\n"
+
+    notebook = "# first round\r\n2025-05-01 1 egg\r\n2025-05-01 2 vacant\r\n2025-05-02 3 adult\r\n"
+      + "2025-05-01 1 egg\r\n2025-06-01 4 egg\r\n2025-06-01 4 egg\r\n# end\r"
+    expect output_of("load colony", notebook) == "1 recorded, 2 already there, 3 still withdrawn\n"
+
+    before = files_in("colony")
+    expect_refusal("set colony 1 egg --at 2025-05-01", was_withdrawn)
+    expect_refusal("set colony 3 adult --at 2025-05-02", was_withdrawn)
+    expect output_of("set colony 2 vacant --at 2025-05-01") == ""
+    expect files_in("colony") == before
+    expect output_of("show colony") == """
+      2025-05-01T00:00:00Z 2 vacant
+      2025-05-02T00:00:00Z 3 chick
+      2025-06-01T00:00:00Z 4 egg
+
+      """
+  })
+}
+
+test "a rollback takes out what amend added first, though a load has repeated it" with scenarios {
+  with_store(() => {
+    _ = output_of("amend colony", "2025-05-01 1 egg\n")
+    expect output_of("load colony", "2025-05-01 1 egg\n") == "0 recorded, 1 already there\n"
+    expect output_of("rollback colony 0") == "0 put back, 1 taken out\n"
+    expect output_of("show colony") == ""
+  })
+}
+
 test "an update can be put back though the clock has been set back before it" with scenarios {
   with_store(() => {
     _ = output_of("set colony 1 egg --at 2027-03-01")
