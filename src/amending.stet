@@ -121,6 +121,17 @@ pub spec fn was_found_amended(burrow: Int, time: Int) -> Bool {
   }
 }
 
+// Whether a search has found that the last amendment to this update's burrow and moment added it.
+pub spec fn was_found_standing(burrow: Int, time: Int, status: Str) -> Bool {
+  any amendment_tree.at(_, _) returned found {
+    found.last() is some(settled)
+      and settled.burrow == burrow
+      and settled.time == time
+      and settled.status == status
+      and settled.effect == :added
+  }
+}
+
 // Records an update from `set` or `load`, unless its burrow's moment has been amended. Returns
 // false if the store has ever had it.
 pub fn record(edit store: Pager, update: Update, now: Time) -> Bool {

@@ -65,11 +65,11 @@ claim before pager.Pager.commit(_) {
 fn set(folder: Path, burrow: Burrow, status_text: Str, at: Time?) {
   claim if succeeds { amending.record returned _ and pager.Pager.commit returned _ }
 
-  // Unless its moment has been amended, this very update has been judged by the tree.
+  // This very update stands: an amendment has the last word for it, or the tree has judged it.
   claim if succeeds {
     last Clock.now returned clock
       and last notation.parse_status(status_text) returned parsed
-      and (amending.was_found_amended(burrow, at else clock.micros())
+      and (amending.was_found_standing(burrow, at else clock.micros(), parsed)
         or any tree.record(_, update, _) returned _ {
           update == Update { time: at else clock.micros(), burrow, status: parsed }
         })

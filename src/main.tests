@@ -648,6 +648,38 @@ test "loads and amendments answer as a plain list does, and published figures la
   })
 }
 
+// This asks `history` what stands, and so owes nothing to the model's idea of it.
+test "whatever was amended, set succeeds and load says it's there just if an update stands" (
+  seed: u32,
+) with scenarios {
+  with_store(() => {
+    var rng = random.new(seed), plain = model.Store {}
+    for round in 0..6 {
+      fresh = Update { time: round, burrow: round % 3, status: "egg" }
+      expect_outcome("load colony", lines_of([fresh]), plain.load([fresh]))
+      lines = plain.random_lines(edit rng, round + 1)
+      expect_outcome("amend colony", input_of(lines), plain.amend(lines))
+      if rng.below(3) == 0 {
+        revision = rng.below(plain.revisions.size + 1)
+        expect output_of("rollback colony {revision}") == plain.rollback(revision)
+      }
+    }
+
+    before = files_in("colony")
+    for update in Set.of(plain.ever_had()) {
+      line = notation.format_update(update)
+      stands = output_of("history colony {update.burrow}").lines().has(line)
+      time = notation.format_time(update.time)
+      result = run_command("set colony {update.burrow} {update.status} --at {time}")
+      expect result.exit_code == Int(not stands)
+      counts = if stands { "1 already there" } else { "0 already there, 1 still withdrawn" }
+      expect output_of("load colony", "{line}\n") == "0 recorded, {counts}\n"
+    }
+
+    expect files_in("colony") == before
+  })
+}
+
 test "pages and check show a key split and then a time split" with scenarios {
   // Four of these updates fill a page.
   status = "x".repeat(28)

@@ -77,9 +77,14 @@ fn has_moment(log: [Update], update: Update) -> Bool {
 }
 
 pub fn Store.load(edit self, updates: [Update]) -> Outcome {
-  var had = @ever_had(), recorded = List<Update>()
+  standing = @log(@revisions.size)
+  var had = @ever_had(), recorded = List<Update>(), there = 0, withdrawn = 0
   for at, update in updates {
-    if had.has(update) { continue }
+    if had.has(update) {
+      if standing.has(update) or recorded.has(update) { there += 1 } else { withdrawn += 1 }
+      continue
+    }
+
     if has_moment(had, update) or had.any(each => each.time > update.time) {
       return :refused(at + 1)
     }
@@ -89,7 +94,8 @@ pub fn Store.load(edit self, updates: [Update]) -> Outcome {
   }
 
   @loaded.extend(recorded)
-  :printed("{recorded.size} recorded, {updates.size - recorded.size} already there\n")
+  third = if withdrawn == 0 { "" } else { ", {withdrawn} still withdrawn" }
+  :printed("{recorded.size} recorded, {there} already there{third}\n")
 }
 
 pub fn describe(revision: Int, changes: [Line]) -> Text {
