@@ -28,6 +28,9 @@ None.
     they printed with `--revision N` just before.
 12. A restore gives the store just as it was at the last backup that succeeded, or else fails and changes
     nothing in it. A backup or a restore that's cut off leaves all of the old state or all of the new.
+13. If `set` succeeds, its update stands. So does each one that `load` counts as recorded or already
+    there.
+14. Loading an old notebook again undoes no correction.
 
 ## Other rules
 - `set` and `load` refuse a late observation, and point to `amend`: an update may not be earlier than the
@@ -38,8 +41,11 @@ None.
 - Several burrows may be updated at the same moment, but one burrow has one status for each moment. To
   correct a status, withdraw it with `amend` and then add the right one. `set` and `load` refuse any
   other status for a burrow and moment that has ever had one.
-- `set` and `load` pass over an update that the store has ever had, with the same time, burrow and
-  status. So a `load`, or a `set` with `--at`, can safely be run again, and undoes no correction.
+- `set` and `load` pass over an update that stands, with the same time, burrow and status, even one that
+  was put back. So a `load`, or a `set` with `--at`, can safely be run again.
+- An update that the store has had, and that doesn't stand, is "still withdrawn" to `load` even if its
+  moment has another status now, and `set` refuses it. `load` counts each line once, repeats included,
+  and leaves that third count off when it's 0.
 - `amend` takes its lines in turn, at any times. It passes over adding an update that stands and
   withdrawing one that's withdrawn. It refuses to add a second status for a moment, to withdraw what the
   store never had, and the later of two lines that add and withdraw the same update, even if either
@@ -50,8 +56,7 @@ None.
 - A rollback is one more amendment, and erases none. `revisions` and `check` count what it put back as
   added, and what it took out as withdrawn. It puts an update back whatever the clock says.
 - An update that a rollback took out is like any withdrawn one: it still counts toward the store's
-  latest, and only `amend` or another rollback can give its moment a status again. One that `amend`
-  added after revision N is taken out even if a `set` or `load` has since passed over it.
+  latest, and only `amend` or another rollback can give its moment a status again.
 - A revision is written in digits alone. One that doesn't exist yet exits with 1, however large it is.
 - An update may not be later than the machine's clock, as a mistyped year would block all others. One
   that the store already has can be withdrawn whatever the clock says.

@@ -50,12 +50,16 @@ is damaged, and 4 if a file can't be read or written.
 To correct a status, withdraw it and then add the right one. Each `amend` that changes something makes
 the next revision, and `--revision N` leaves out the later ones. So a figure for a moment before the
 store's latest update can be reproduced for good from that moment and its revision. Loading an old
-notebook again undoes no correction.
+notebook again undoes no correction: `load` passes over an update that was withdrawn or taken out, and
+counts it apart, as in `0 recorded, 2 already there, 1 still withdrawn`. `set` refuses one. Only `amend`
+or a rollback can put it back.
 
 After `rollback STORE N`, plain `show` and `history` answer as they did with `--revision N`, so updates
-from `set` and `load` stay unless revision N has them withdrawn. It prints how many updates it put back
-and took out, and a corrected status counts once in each. If it changes anything, that's the next
-revision. So the revisions that it took back can still be asked for, and it can be rolled back too.
+that `set` and `load` recorded stay unless revision N has them withdrawn. One that `amend` added first,
+after revision N, goes even if a `set` or `load` has since repeated it. A rollback prints how many
+updates it put back and took out, and a corrected status counts once in each. If it changes anything,
+that's the next revision. So the revisions that it took back can still be asked for, and it can be
+rolled back too.
 
 ## Backing up and restoring
 

@@ -7,6 +7,7 @@ import ./region { Time }
 pub type Refusal =
   | conflict(recorded: Text)
   | emptied
+  | withdrawn
   | backdated(latest: Time)
   | in_future
   | too_long(max_size: Int)
@@ -17,6 +18,7 @@ pub fn Refusal.message(self) -> Text {
   match self {
     :conflict(recorded) => "the burrow already has another status for that moment: {recorded}"
     :emptied => "the burrow's status for that moment was withdrawn, so use amend to give it another"
+    :withdrawn => "that update was withdrawn, so use amend to put it back"
     :backdated(latest) =>
       "the store already has a later update, at {notation.format_time(latest)}, so use amend"
     :in_future => "that time is in the future"

@@ -115,7 +115,7 @@ pub fn Draft.finish(self, edit store: Pager) -> List<Amendment> {
 }
 
 // Whether a search has found that this burrow and moment have been amended.
-pub spec fn was_found_amended(burrow: Int, time: Int) -> Bool {
+spec fn was_found_amended(burrow: Int, time: Int) -> Bool {
   any amendment_tree.at(_, _) returned found {
     any each in found { each.burrow == burrow and each.time == time }
   }
@@ -132,9 +132,10 @@ pub spec fn was_found_standing(burrow: Int, time: Int, status: Str) -> Bool {
   }
 }
 
-// Records an update from `set` or `load`, unless its burrow's moment has been amended. Returns
-// false if the store has ever had it.
-pub fn record(edit store: Pager, update: Update, now: Time) -> Bool {
+pub type Outcome = recorded | already_there | still_withdrawn
+
+// Records an update from `set` or `load`, unless its burrow's moment has been amended.
+pub fn record(edit store: Pager, update: Update, now: Time) -> Outcome {
   claim before tree.record(_, _, _) {
     update.time > snapshot.latest_of((old store).header)
       or (old store).header.latest is none
@@ -143,12 +144,19 @@ pub fn record(edit store: Pager, update: Update, now: Time) -> Bool {
       }
   }
 
-  // Any other update is judged by the tree, which stores it or has it already.
-  claim if succeeds {
-    was_found_amended(update.burrow, update.time)
+  // Unless it's called withdrawn, an amendment has left the update standing, or else the tree has
+  // judged it, and stored it or had it already.
+  claim if succeeds and result != :still_withdrawn {
+    (result == :already_there and was_found_standing(update.burrow, update.time, update.status))
       or any tree.record(_, judged, clock) returned is_new {
-        judged == update and clock == now and is_new == result
+        judged == update and clock == now and is_new == (result == :recorded)
       }
+  }
+
+  claim if succeeds and result == :still_withdrawn {
+    was_found_amended(update.burrow, update.time)
+      and not was_found_standing(update.burrow, update.time, update.status)
+      and tree.record never called
   }
 
   claim every disk: Snapshot {
@@ -164,10 +172,11 @@ pub fn record(edit store: Pager, update: Update, now: Time) -> Bool {
     // The tree needn't be asked, since the first of these withdrew any update that it has here.
     if not amendments.is_empty() {
       known = amendment.known(none, amendments, update.status)
-      if known.has_had { return false }
+      if known.standing == update.status { return :already_there }
+      if known.has_had { return :still_withdrawn }
       fail if known.standing is some(status) { Refusal.conflict(status) } else { Refusal.emptied }
     }
   }
 
-  tree.record(edit store, update, now)
+  if tree.record(edit store, update, now) { :recorded } else { :already_there }
 }

@@ -81,7 +81,8 @@ fn set(folder: Path, burrow: Burrow, status_text: Str, at: Time?) {
   status = notation.parse_status(status_text)
   var store = pager.open_to_write(folder)
   now = Clock.now().micros()
-  _ = amending.record(edit store, Update { time: at else now, burrow, status }, now)
+  outcome = amending.record(edit store, Update { time: at else now, burrow, status }, now)
+  if outcome == :still_withdrawn { fail admission.Refusal.withdrawn }
   store.commit()
 }
 
@@ -116,16 +117,21 @@ fn load(folder: Path, file: Path?) {
   claim before pager.open_to_write(_) { io.Reader.read_all returned _ }
 
   input = io.reader_or_stdin(file).read_all()
-  var store = pager.open_to_write(folder), recorded = 0, repeated = 0
+  var store = pager.open_to_write(folder), recorded = 0, there = 0, withdrawn = 0
   now = Clock.now().micros()
   for_each_line(input, (line, has_line_end) => {
     if notation.parse_line(line, has_line_end) is some(update) {
-      if amending.record(edit store, update, now) { recorded += 1 } else { repeated += 1 }
+      match amending.record(edit store, update, now) {
+        :recorded => recorded += 1
+        :already_there => there += 1
+        :still_withdrawn => withdrawn += 1
+      }
     }
   })
 
   store.commit()
-  print("{recorded} recorded, {repeated} already there\n")
+  apart = if withdrawn > 0 { ", {withdrawn} still withdrawn" } else { "" }
+  print("{recorded} recorded, {there} already there{apart}\n")
 }
 
 fn amend(folder: Path, file: Path?) {

@@ -306,7 +306,7 @@ test "late notes and corrections change the answers, but not those of revision 0
     expect output_of("amend colony late.txt") == "revision 1: 4 added, 2 withdrawn, 1 passed over\n"
     expect output_of("amend colony late.txt") == "revision 1: 0 added, 0 withdrawn, 7 passed over\n"
     expect output_of("load colony", notebook + "2025-07-02 7 chick\n2025-08-01 12 fledged\n")
-      == "1 recorded, 5 already there\n"
+      == "1 recorded, 3 already there, 2 still withdrawn\n"
     expect_refusal(
       "amend colony",
       "line 3: the store never had that update, so it can't be withdrawn",
@@ -384,8 +384,8 @@ test "set and load undo no correction, and count a withdrawn update as the lates
     before = files_in("colony")
 
     expect output_of("load colony", "2025-06-01 2 egg\n2025-05-01 1 egg\n2025-05-01 1 chick\n")
-      == "0 recorded, 3 already there\n"
-    expect output_of("set colony 2 egg --at 2025-06-01") == ""
+      == "0 recorded, 1 already there, 2 still withdrawn\n"
+    expect_refusal("set colony 2 egg --at 2025-06-01", was_withdrawn)
     expect_refusal(
       "set colony 1 vacant --at 2025-05-01",
       "the burrow already has another status for that moment: chick",
@@ -502,7 +502,8 @@ test "set and load undo no rollback, and what it took out is still the latest" w
   with_store(() => {
     _ = output_of("amend colony", "2025-06-01 1 egg\n")
     expect output_of("rollback colony 0") == "0 put back, 1 taken out\n"
-    expect output_of("load colony", "2025-06-01 1 egg\n") == "0 recorded, 1 already there\n"
+    expect output_of("load colony", "2025-06-01 1 egg\n")
+      == "0 recorded, 0 already there, 1 still withdrawn\n"
     expect_refusal(
       "set colony 2 egg --at 2025-05-01",
       "the store already has a later update, at 2025-06-01T00:00:00Z, so use amend",

@@ -58,7 +58,10 @@ for revision in 0 $((amendments / 2)) "$amendments"; do
   cmp expected actual
 done
 
-test "$(tail -n 100000 updates | "$PROGRAM" load colony)" = '0 recorded, 100000 already there'
+# These are all the updates that were withdrawn, and the 20,000 before them.
+withdrawn=$((800 * amendments))
+test "$(tail -n $((withdrawn + 20000)) updates | "$PROGRAM" load colony)" = \
+  "0 recorded, 20000 already there, $withdrawn still withdrawn"
 
 # Other scripts run beside this one, so a command has several tries to take under $1 milliseconds.
 expect_within() {
