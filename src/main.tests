@@ -219,6 +219,23 @@ test "a load that's cut off in a status is refused, and the whole file then load
   })
 }
 
+fn lone_cr_at(line: Int) -> Text {
+  "line {line}: the comment goes on after a CR, but lines must end with LF or CR LF"
+}
+
+test "a notebook whose lines end in CR alone isn't taken for one comment" with scenarios {
+  command = "{each("load", "amend")} colony"
+  with_store(() => {
+    expect_refusal(command, lone_cr_at(1), "# notebook\r2025-05-01 12 one egg\r")
+    write_file(
+      "notebook.txt",
+      "2025-07-01 5 chick\n# second round\r2025-07-02 6 egg\r2025-07-02 7 egg\r",
+    )
+    expect_refusal("{command} notebook.txt", lone_cr_at(2))
+    expect output_of("show colony") == ""
+  })
+}
+
 table InputLine | text: Str                 | is_update: Bool {
   update        | "2025-05-01 12 two æg"    | true
   spaced        | " 2025-05-01\t3 one egg " | true
