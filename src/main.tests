@@ -284,6 +284,41 @@ test "wherever its input is cut, a load records whole lines or nothing" (
   })
 }
 
+table LineEnd | text: Str {
+  lf          | "\n"
+  cr_lf       | "\r\n"
+  cr          | "\r"
+  cr_cr_lf    | "\r \r\n"
+  lf_cr       | "\n\r"
+  missing     | ""
+}
+
+type Notebook = List<(InputLine, LineEnd)> where it.size <= 5
+
+test "however its lines end, input is refused or has every update taken" (notebook: Notebook)
+    with scenarios {
+  command = each("load", "amend")
+  var input = "", dates = List<Text>(), has_bad_end = false
+  for at, (line, end) in notebook {
+    // Only the last line can do without an end.
+    if end == :missing and at < notebook.size - 1 { continue }
+    text = line.text.replace("05-01", "05-0{at + 1}")
+    input.add(text + end.text)
+    if line.is_update { dates.push(copy text.trim()[..10]) }
+    if end == :cr or end == :missing { has_bad_end = true }
+  }
+
+  with_store(() => {
+    result = run_command("{command} colony", input)
+    saved = output_of("history colony 3") + output_of("history colony 12")
+    if result.exit_code == 0 {
+      expect dates.all(date => saved.contains(date))
+    } else {
+      expect has_bad_end and result.exit_code == 1 and saved == ""
+    }
+  })
+}
+
 fn lines_of(updates: [Update]) -> Text {
   updates.map(update => "{notation.format_update(update)}\n").join("")
 }

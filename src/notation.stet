@@ -58,8 +58,20 @@ fn cut_word(text: Str) -> (Str, Str) {
   (text[..end], text[end..].trim_start())
 }
 
+// Whether something comes after a CR that ends some text, which an editor may show as another line.
+spec fn hides_a_line(line: [u8]) -> Bool {
+  any cr in 0..line.size {
+    line[cr] == '\r'
+      and (any at in 0..cr { not line[at].is_space() })
+      and any at in cr..line.size { not line[at].is_space() }
+  }
+}
+
 // Returns none for a blank line or a comment.
 fn text_of(line: [u8], has_line_end: Bool) -> Str? {
+  // No update is ever skipped along with a comment.
+  claim if succeeds and result is none { not hides_a_line(line) }
+
   trimmed = line.trim()
   is_skipped = trimmed.is_empty() or trimmed.starts_with("#")
   if not is_skipped and not has_line_end { fail Mistake.cut_off }
