@@ -70,6 +70,8 @@ None.
   allows 2,002 bytes in the default pages, and 82 in the smallest.
 - `load` and `amend` skip blank lines and those that start with `#`. They hold their whole input in
   memory. A line ends with LF or CR LF, and not with CR alone.
+- They refuse a comment in which a CR after the `#` is followed by anything but spaces, tabs, form feeds
+  and CRs, even if it's the last line. Lines are counted by LF.
 - They refuse input whose last line has no line end, even a repeat, unless that line is blank or a
   comment. An earlier bad line is reported first. A cut just after a line end can't be noticed.
 - The share counts entries, not bytes. It and the page size are fixed by `init`.

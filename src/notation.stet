@@ -40,6 +40,7 @@ pub table Mistake    | message: Str {
   blank_status       | "the status is blank"
   unprintable_status | "the status has a control character"
   cut_off            | "there's no line end, so the input may be cut off"
+  lone_cr            | "the comment goes on after a CR, but lines must end with LF or CR LF"
 }
 
 // A status is printed on its update's line, so it mustn't be able to pass for a second one.
@@ -74,6 +75,7 @@ fn text_of(line: [u8], has_line_end: Bool) -> Str? {
 
   trimmed = line.trim()
   is_skipped = trimmed.is_empty() or trimmed.starts_with("#")
+  if is_skipped and trimmed.has('\r') { fail Mistake.lone_cr }
   if not is_skipped and not has_line_end { fail Mistake.cut_off }
   text = trimmed.utf8() else fail Mistake.not_utf8
   if is_skipped { none } else { text }

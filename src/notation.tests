@@ -49,6 +49,16 @@ test "a line is a time, a burrow and a status" {
   expect parse_line([0xff]) fails Mistake.not_utf8
 }
 
+test "a comment can have a CR only in the white space around it" {
+  has_line_end = each(true, false)
+  expect parse_line(each("#\r", "# north\r\r", "# north\r \t\u{c}", "\r# north"), has_line_end)
+    is none
+  expect parse_line(
+    each("#\r#", " # north\r\r 7", "#\r\u{a0}", "\r#\r1970-01-01 7 egg\r"),
+    has_line_end,
+  ) fails Mistake.lone_cr
+}
+
 test "a minus sign and a blank make a line of amend a withdrawal" {
   update = Update { time: 0, burrow: 7, status: "- egg" }
   expect parse_request("1970-01-01 7 - egg") == Request { action: :add, update }
