@@ -236,6 +236,17 @@ test "a notebook whose lines end in CR alone isn't taken for one comment" with s
   })
 }
 
+test "a comment needn't be UTF-8, but other lines must" with scenarios {
+  with_store(() => {
+    expect run_command("load colony", concat(["# Sk", [0xf3], "mer\n2025-05-01 3 egg\n"]))
+      == CommandResult { stdout: "1 recorded, 0 already there\n" }
+    expect run_command("amend colony", concat(["2025-05-01 4 egg\n# Sk", [0xc3]]))
+      == CommandResult { stdout: "revision 1: 1 added, 0 withdrawn, 0 passed over\n" }
+    expect run_command("{each("load", "amend")} colony", concat(["2025-05-01 5 # ", [0xf3], "\n"]))
+      == CommandResult { exit_code: 1, stderr: "burrows: line 1: the line isn't UTF-8\n" }
+  })
+}
+
 table InputLine | text: Str                 | is_update: Bool {
   update        | "2025-05-01 12 two æg"    | true
   spaced        | " 2025-05-01\t3 one egg " | true
