@@ -68,10 +68,22 @@ spec fn hides_a_line(line: [u8]) -> Bool {
   }
 }
 
+spec fn is_comment(line: [u8]) -> Bool {
+  any start in 0..line.size {
+    line[start] == '#' and every at in 0..start { line[at].is_space() }
+  }
+}
+
 // Returns none for a blank line or a comment.
 fn text_of(line: [u8], has_line_end: Bool) -> Str? {
   // No update is ever skipped along with a comment.
   claim if succeeds and result is none { not hides_a_line(line) }
+
+  // Any other comment is skipped whatever its bytes, and nothing else is but a blank line.
+  claim if is_comment(line) and not hides_a_line(line) { succeeds and result is none }
+  claim if succeeds and result is none {
+    is_comment(line) or every byte in line { byte.is_space() }
+  }
 
   trimmed = line.trim()
   is_skipped = trimmed.is_empty() or trimmed.starts_with("#")
