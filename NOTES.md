@@ -68,8 +68,8 @@ None.
   have all been withdrawn.
 - A status is trimmed, can't be blank or have control characters, and has to fit in a page twice. That
   allows 2,002 bytes in the default pages, and 82 in the smallest.
-- `load` and `amend` skip blank lines and those that start with `#`. They hold their whole input in
-  memory. A line ends with LF or CR LF, and not with CR alone.
+- `load` and `amend` skip blank lines and those that start with `#`, which needn't be UTF-8 as the others
+  must. They hold their whole input in memory. A line ends with LF or CR LF, and not with CR alone.
 - They refuse a comment in which a CR after the `#` is followed by anything but spaces, tabs, form feeds
   and CRs, even if it's the last line. Lines are counted by LF.
 - They refuse input whose last line has no line end, even a repeat, unless that line is blank or a

@@ -250,7 +250,7 @@ test "a comment needn't be UTF-8, but other lines must" with scenarios {
 table InputLine | text: Str                 | is_update: Bool {
   update        | "2025-05-01 12 two æg"    | true
   spaced        | " 2025-05-01\t3 one egg " | true
-  comment       | " # north"                | false
+  comment       | " # nørth"                | false
   blank         | " \t"                     | false
 }
 

@@ -86,11 +86,13 @@ fn text_of(line: [u8], has_line_end: Bool) -> Str? {
   }
 
   trimmed = line.trim()
-  is_skipped = trimmed.is_empty() or trimmed.starts_with("#")
-  if is_skipped and trimmed.has('\r') { fail Mistake.lone_cr }
-  if not is_skipped and not has_line_end { fail Mistake.cut_off }
-  text = trimmed.utf8() else fail Mistake.not_utf8
-  if is_skipped { none } else { text }
+  if trimmed.is_empty() or trimmed.starts_with("#") {
+    if trimmed.has('\r') { fail Mistake.lone_cr }
+    return none
+  }
+
+  if not has_line_end { fail Mistake.cut_off }
+  trimmed.utf8() else fail Mistake.not_utf8
 }
 
 fn parse_update(text: Str) -> Update {
