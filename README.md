@@ -61,6 +61,9 @@ updates it put back and took out, and a corrected status counts once in each. If
 that's the next revision. So the revisions that it took back can still be asked for, and it can be
 rolled back too.
 
+A wrong late date, as from a fast clock, goes on blocking earlier updates by `set` and `load` even after
+it's withdrawn. Until that date they need `amend`.
+
 ## Backing up and restoring
 
     $ ./burrows backup colony --to backup
@@ -77,7 +80,8 @@ missing or fails `check`, it fails and changes nothing in the store.
 When a page fills, it splits by time if more than the share of its entries are superseded. Its past
 goes to a sealed page, and the entries that straddle the cut are in both. Otherwise it splits by key,
 at its middle burrow. A low share keeps the present compact, and a high one makes fewer copies. Index
-pages split by the same rule.
+pages split by the same rule. A share of 0 can take many times the space: 158 MB against 4 MB at the
+default, for 80,000 updates going round 125 burrows.
 
 Amendments never touch that tree. They're kept in a B+ tree of their own, by burrow and time, and a
 query lays them over what `set` and `load` recorded. Its pages are current ones, so they share the
@@ -106,6 +110,7 @@ whole colony at any moment prints in 20 ms, and a history in 3 ms. After 500 ame
 lines, which add 25 MB, the colony takes about 0.1 s, and a history or a one-line `amend` under 10 ms.
 If all of those lines are for one burrow, its history of half a million updates takes 0.13 s.
 A rollback reads every amendment. On that store it takes 0.2 s for the last one, and 2 s for all 500.
+A backup or a restore of it takes about 1 s, most of which is checking the original and then the copy.
 
 ## What's proved
 
@@ -130,8 +135,9 @@ laid over it:
 - The tree accepts an update just when it isn't in the future, isn't earlier than the store's latest,
   fits in a page twice, and is the only one for its burrow and moment. A refusal or a repeat changes
   nothing.
-- If `set` succeeds, the tree has accepted its update or had it already, unless `set` found an amendment
-  for that burrow and moment. For each line of `load`, that's only tested.
+- If `set` succeeds, the tree has accepted its update or had it already, or else the last amendment
+  that `set` found for that burrow and moment added that very update. The rule that `load` calls says
+  "recorded" or "already there" only in those same cases. Adding up its verdicts is only tested.
 - A leaf or an index page splits by time just when its superseded entries exceed the store's share, or
   it has only one burrow or current child. A child counts as superseded only if it ended by the start
   of the oldest current one.
@@ -162,6 +168,10 @@ amended between then and that revision.
 - `set` and `load` record nothing at or before the store's latest until they have searched for
   amendments to that burrow and moment, and found none.
 
+About input:
+- The rule for reading a line skips just blank lines and comments. It skips a comment whatever its bytes,
+  unless more than white space follows a CR in it, and then it never does.
+
 About files:
 - A sound page of updates decodes to just what was encoded, and no bytes can crash its decoder.
 - A commit's journal has each current page of updates that changed, at its own offset. The place in it
@@ -176,8 +186,12 @@ About files:
   test that it's no newer than the header. They may be out of date.
 - `set`, `load`, `amend` and `rollback` commit once before they succeed or print their counts, and never
   after one of their updates has failed.
-- Only `init`, sealing a page, dropping uncommitted ones and the journal write to a file. A newly sealed
-  page goes after all the others in its file, and none that the header counts is ever dropped.
+- Only `init`, sealing a page, dropping uncommitted ones, the journal, and making or finishing a backup
+  or a restore write to a file. A newly sealed page goes after all the others in its file, and none that
+  the header counts is ever dropped, unless a backup or a restore replaces the whole store.
+- A backup or a restore makes no folder until a `check` has passed. Its copy takes effect only after it
+  has been written, another `check` has passed and it has been synced. That those checks are of the
+  original and the copy, and what the copy holds, are only tested.
 
 ## What's checked as it runs
 
@@ -208,6 +222,13 @@ digests have 64 bits, and guard against accidents and not against forgery.
   `history` agree with it at every revision and moment, and that earlier answers last. That a rollback's
   counts match the model's, and its answers are those of `--revision N` just before. `test/amended.sh`
   compares a large store with awk and times it, and `slow/amended.sh` does so at the full size above.
+- That `set` succeeds, and `load` says "already there", for just those of a store's old updates that
+  `history` lists.
+- That a backup or a restore gives a separate store with the same answers, or else changes nothing.
+  `test/backup.sh` reads the two commands from this file, and runs them with each folder healthy, killed,
+  missing, empty, damaged or behind a link, and while the lock is held. That they happen whole or not at
+  all is simulated with kills, power cuts and failing disks. `test/kills.sh` also kills real ones, and
+  fails each of their writes and syncs, where strace can run.
 - That a page of amendments reads back as it was written.
 - That a kill, a power cut or a failing disk at any file operation leaves all of a command or none,
   keeps what was acknowledged, changes no past answer and takes back none that was given. These are
@@ -225,6 +246,7 @@ digests have 64 bits, and guard against accidents and not against forgery.
 - That a store and a journal in the first format, which are kept in `src/first_format`, still open.
 - That commands which run at once act as if they took turns, and that a command keeps to one store if
   its folder is swapped for another.
-- That input which is cut off at any byte never records part of a status.
+- That input which is cut off at any byte never records part of a status, and that whatever ends its
+  lines, it's refused or has every update taken.
 - Reading command lines and input, printing answers, and all that `revisions`, `pages` and
   `check` report.
