@@ -1603,6 +1603,17 @@ fn half_written(before: [u8], after: [u8], seed: u32) -> List<u8> {
   contents
 }
 
+// Whether a commit from `before` to `after` could leave these pages, were its header's write torn.
+fn has_pages_between(found: [u8], before: [u8], after: [u8]) -> Bool {
+  if not before.size <= found.size <= after.size { return false }
+  for at in 256..found.size by 256 {
+    image = found[at..].first_items(256)
+    if before.slice(at, at + 256) != image and after[at..at + 256] != image { return false }
+  }
+
+  true
+}
+
 fn try_journal(log: [Update], seed: u32, is_first_format: Bool, writers: [Str]) {
   with_store(() => {
     states = drawn_states(log, seed, is_first_format, writers)
@@ -1625,10 +1636,16 @@ fn try_journal(log: [Update], seed: u32, is_first_format: Bool, writers: [Str]) 
 
     torn = half_written(contents_of(before, :current), contents_of(after, :current), seed)
     for found in states + [littered, after, later, StoreFiles { ..after, current: torn }] {
-      belongs = [before.current, after.current, torn].has(found.current)
-        and has_pages_of(found, after, :sealed)
+      is_own = [before.current, after.current, torn].has(found.current)
       for is_header_whole in [true, false] {
         var current = contents_of(found, :current)
+        looks_torn = not is_header_whole
+          and has_pages_between(
+            current,
+            contents_of(before, :current),
+            contents_of(after, :current),
+          )
+        belongs = (is_own or looks_torn) and has_pages_of(found, after, :sealed)
         if not is_header_whole { current[200] ^= 1 }
         put_files("colony", StoreFiles { ..found, current, journal })
         if belongs {
@@ -1657,6 +1674,12 @@ test "a journal is used with only its own state, with amendments too" (
   is_first_format: Bool,
 ) with scenarios {
   try_journal(later_log(workload, seed), seed, is_first_format, ["amend", "load"])
+}
+
+// This journal splits a page, whose first half is then just what the page was a revision earlier.
+test "a journal is finished on an older state that a torn commit could also have left"
+    with scenarios {
+  try_journal(later_log(:one_burrow, 64), 64, false, ["amend", "load"])
 }
 
 test "a journal from before the first amendment isn't used, even if the header is garbled"
