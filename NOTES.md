@@ -87,8 +87,8 @@ None.
 - A file that they replace keeps its permissions. A new file or folder gets those of its original, less
   the umask, and its owner can always write to it.
 - They need room for the copy beside what it replaces. One that's killed may leave `copy.unchecked`
-  behind, which nothing reads and the next one removes. That name and `copy.checked` are the program's own
-  in any folder with a store or a backup.
+  behind, which nothing reads and the next one removes. That name and `copy.checked` are the program's
+  own in any folder with a store or a backup.
 - Once their copy has taken effect they exit with 0, with a warning if its files couldn't be moved into
   place. One that exits with an error hasn't taken effect, unless the disk also refused to take it back.
 - A command keeps to the folder that it opened, even if that is renamed or a link to it is changed.
