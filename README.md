@@ -69,7 +69,8 @@ it's withdrawn. Until that date they need `amend`.
     $ ./burrows backup colony --to backup
     $ ./burrows restore colony --from backup
 
-Both wait for the store's lock. A backup is a separate store, with any updates that were still in a
+Both replace any store in the folder that they copy to, without asking. Both wait for the store's
+lock. A backup is a separate store, with any updates that were still in a
 journal, and you can query it like any other. If there's no store, or the copy fails `check`, `backup`
 fails and the earlier backup stays. `restore` gives the store just as it was at the last backup that
 succeeded, even if it has since been damaged or lost, and drops every update since. If the backup is
