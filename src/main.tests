@@ -1,28 +1,26 @@
 // These tests run the real main on a simulated machine, whose clock starts in March 2027.
 import file_details
 import random
+import sim
 import server/scenarios {
   CommandResult, check_all_or_nothing, check_concurrent, main_host, power_loss, read_file_bytes,
   remove_file, run_command, wait, write_file,
 }
-import sim
+import ./model { Outcome, Workload }
 import ./page_format
-import ./model { Line, Outcome, Workload }
-
-// Runs a command that has to succeed, and returns what it printed.
-fn output_of(command: Str, input: Str = "") -> Text {
-  result = run_command(command, input)
-  expect result.exit_code == 0 and result.stderr == ""
-  result.stdout
+import ./tests/helpers/by_hand {
+  StoreFile, StoreFiles, contents_of, copy_in, expect_all_to_stop, files_in, has_pages_of,
+  leave_journal, put_files, read_only, set_mode_of_current,
+}
+import ./tests/helpers/commands {
+  answers_of, corrections_to, cut_off_at, damage_report, expect_answers_of, expect_refusal,
+  input_of, lines_of, output_of, show_at, state_queries, totals, was_withdrawn,
 }
 
-fn expect_refusal(command: Str, message: Str, input: Str = "") {
-  expect run_command(command, input)
-    == CommandResult { exit_code: 1, stderr: "burrows: {message}\n" }
-}
+pub fn with_empty_machine(scene: fn()) { scenarios.run(main, autostart: false, scene) }
 
 fn with_store(scene: fn()) {
-  scenarios.run(main, autostart: false, () => {
+  with_empty_machine(() => {
     expect output_of("init colony --page-size 256") == ""
     scene()
   })
@@ -84,18 +82,9 @@ test "a refused command says why, and changes nothing" with scenarios {
 }
 
 test "a store has a share of 50 and pages of 4096 bytes, unless it's given others" with scenarios {
-  scenarios.run(main, autostart: false, () => {
+  with_empty_machine(() => {
     _ = output_of("init colony")
     expect output_of("check colony").starts_with("page size: 4096\nshare: 50%\n")
-  })
-}
-
-const read_only = 0x124
-const read_write = 0x1a4
-
-fn set_mode_of_current(mode: Int) {
-  main_host().run_function(() => {
-    file_details.chmod("colony/current", mode) catch _ { panic("the store has this file") }
   })
 }
 
@@ -194,10 +183,6 @@ test "one bad line refuses the whole load" with scenarios {
     expect output_of("show colony") == ""
     expect run_command("load colony missing").exit_code == 4
   })
-}
-
-fn cut_off_at(line: Int) -> Text {
-  "line {line}: there's no line end, so the input may be cut off"
 }
 
 test "a load that's cut off in a status is refused, and the whole file then loads" with scenarios {
@@ -328,10 +313,6 @@ test "however its lines end, input is refused or has every update taken" (notebo
       expect has_bad_end and result.exit_code == 1 and saved == ""
     }
   })
-}
-
-fn lines_of(updates: [Update]) -> Text {
-  updates.map(update => "{notation.format_update(update)}\n").join("")
 }
 
 test "the commands answer as a plain list does" (workload: Workload, seed: u32) with scenarios {
@@ -575,8 +556,6 @@ test "set and load undo no rollback, and what it took out is still the latest" w
   })
 }
 
-const was_withdrawn = "that update was withdrawn, so use amend to put it back"
-
 test "load counts apart the updates that were taken out, and set refuses them" with scenarios {
   with_store(() => {
     _ = output_of("amend colony", "2025-05-01 1 egg\n2025-05-01 2 vacant\n2025-05-02 3 adult\n")
@@ -625,12 +604,6 @@ test "the help lists rollback" with scenarios {
   with_store(() => { expect output_of("--help").contains("rollback STORE N ") })
 }
 
-fn input_of(lines: [Line]) -> Text {
-  lines
-    .map(line => "{if line.is_withdrawal { "- " } else { "" }}{lines_of([line.update])}")
-    .join("")
-}
-
 fn expect_outcome(command: Str, input: Str, expected: Outcome) {
   match expected {
     :printed(text) => expect output_of(command, input) == text
@@ -640,10 +613,6 @@ fn expect_outcome(command: Str, input: Str, expected: Outcome) {
       expect result.stderr.starts_with("burrows: line {number}: ")
     }
   }
-}
-
-fn show_at(time: Int, revision: Int) -> Text {
-  "show colony --at {notation.format_time(time)} --revision {revision}"
 }
 
 // What `show` prints at each moment up to `end`, and `history` for each of the model's burrows.
@@ -805,36 +774,9 @@ fn with_busy_store(scene: fn()) {
   })
 }
 
-// The input for `amend` that withdraws each of these updates, and adds another in its place.
-fn corrections_to(updates: [Update]) -> Text {
-  input_of(updates.flat_map(update => [
-    Line { is_withdrawal: true, update },
-    Line { is_withdrawal: false, update: Update { ..update, status: "corrected".repeat(9) } },
-  ]))
-}
-
 // Makes revision 1 of the busy store, in several pages.
 fn amend_busy_store() {
   _ = output_of("amend colony", corrections_to(busy_log()[..6]))
-}
-
-const state_queries: List<Text> = [
-  "show colony",
-  "show colony --at 1969-12-31T23:59:59.999985Z",
-  "history colony 20",
-  "pages colony",
-  "revisions colony",
-]
-
-// The counts that `check` prints, by name.
-fn totals() -> Map<Text, Int> {
-  var counts = Map<Text, Int>()
-  for line in output_of("check colony").lines() {
-    (name, value) = line.cut_text(": ")
-    if value?.to_int() is some(count) { counts[name] = count }
-  }
-
-  counts
 }
 
 test "the load in the tests below splits pages both ways, and adds a level" with scenarios {
@@ -913,9 +855,7 @@ test "whatever fails, a rollback that printed its counts lasts, and so do the ea
 }
 
 test "whatever fails, init makes a whole store or none" with scenarios {
-  scenarios.run(main, autostart: false, () => {
-    check_all_or_nothing("init colony", reads: ["check colony"])
-  })
+  with_empty_machine(() => { check_all_or_nothing("init colony", reads: ["check colony"]) })
 }
 
 test "whatever fails, the past stays as it was, and later updates last" with scenarios {
@@ -987,33 +927,9 @@ test "a rollback and any other command act as if one ran after the other" with s
 }
 
 test "of two inits at once, one makes the store" with scenarios {
-  scenarios.run(main, autostart: false, () => {
+  with_empty_machine(() => {
     check_concurrent("init colony --share 10", "init colony --share 90", reads: ["check colony"])
   })
-}
-
-data StoreFiles { current: List<u8>?, sealed: List<u8>?, journal: List<u8>? }
-
-fn files_in(folder: Str) -> StoreFiles {
-  StoreFiles {
-    current: read_file_bytes("{folder}/current"),
-    sealed: read_file_bytes("{folder}/sealed"),
-    journal: read_file_bytes("{folder}/journal"),
-  }
-}
-
-fn put_file(path: Str, contents: List<u8>?) {
-  if contents is some(bytes) {
-    write_file(path, bytes)
-  } else if read_file_bytes(path) is not none {
-    remove_file(path)
-  }
-}
-
-fn put_files(folder: Str, store: StoreFiles) {
-  put_file("{folder}/current", store.current)
-  put_file("{folder}/sealed", store.sealed)
-  put_file("{folder}/journal", store.journal)
 }
 
 // What a command prints and leaves behind if it has this store to itself.
@@ -1076,11 +992,6 @@ test "whenever its folder is swapped for another, a command keeps to one of them
 
     expect operation > 5
   })
-}
-
-table StoreFile | path: Str {
-  current       | "colony/current"
-  sealed        | "colony/sealed"
 }
 
 // Each query has to give its answer from before the damage, or else report it.
@@ -1166,45 +1077,12 @@ test "a writer doesn't build on a sealed page in the root's place" with scenario
   })
 }
 
-fn damage_report(problem: Str) -> CommandResult {
-  CommandResult { exit_code: 3, stderr: "burrows: the store is damaged: {problem}\n" }
-}
-
 test "a lost file is reported as damage" with scenarios {
   file = each(StoreFile.all)
   with_busy_store(() => {
     remove_file(file.path)
     expect run_command("check colony") == damage_report("the file of {file.name} pages is missing")
   })
-}
-
-// Runs a command whose commit fails once its journal is saved.
-fn leave_journal(command: Str, input: Str = "") {
-  set_mode_of_current(read_only)
-  expect run_command(command, input).stderr.starts_with("burrows: saved, but only in the journal")
-  set_mode_of_current(read_write)
-}
-
-const all_but_init_and_restore: List<Text> = [
-  "set colony 20 egg --at 2025-05-01",
-  "load colony more",
-  "amend colony more",
-  "rollback colony 0",
-  "show colony",
-  "history colony 20",
-  "revisions colony",
-  "pages colony",
-  "check colony",
-  "backup colony --to backup",
-]
-
-// Each command but `init` and `restore` has to end this way, and change no file.
-fn expect_all_to_stop(expected: CommandResult) {
-  before = files_in("colony")
-  for command in all_but_init_and_restore {
-    expect run_command(command) == expected
-    expect files_in("colony") == before
-  }
 }
 
 test "whichever files are lost, the commands agree on whether a store is left" with scenarios {
@@ -1230,7 +1108,7 @@ test "whichever files are lost, the commands agree on whether a store is left" w
 }
 
 test "the extremes of burrow, time and status, in the largest pages" with scenarios {
-  scenarios.run(main, autostart: false, () => {
+  with_empty_machine(() => {
     _ = output_of("init colony --page-size 65536")
     longest = "x".repeat(32_722)
     lines = ["0000", "0001", "1969", "2026"].map(year => {
@@ -1249,7 +1127,7 @@ test "the extremes of burrow, time and status, in the largest pages" with scenar
 
 test "a survey that visits each burrow twice loads, in the smallest pages" with scenarios {
   survey = List.filled_by(1200, time => Update { time, burrow: time / 2, status: "x".repeat(82) })
-  scenarios.run(main, autostart: false, () => {
+  with_empty_machine(() => {
     _ = output_of("init colony --page-size 256 --share 10")
     expect output_of("load colony", lines_of(survey)) == "1200 recorded, 0 already there\n"
     expect output_of("show colony") == lines_of(model.colony_at(survey, 1200))
@@ -1273,15 +1151,6 @@ fn first_format_log() -> List<Update> {
 
 fn put_first_format_store() {
   put_files("colony", StoreFiles { current: first_current, sealed: first_sealed, journal: none })
-}
-
-fn expect_answers_of(log: [Update]) {
-  expect totals().get("updates") == log.size
-  expect output_of("history colony 20") == lines_of(model.history(log, 20))
-  for update in [log[log.size / 4], log[log.size - 1]] {
-    expect output_of("show colony --at {notation.format_time(update.time)}")
-      == lines_of(model.colony_at(log, update.time))
-  }
 }
 
 test "a store or a journal in the first format answers as it did, and takes updates"
@@ -1321,7 +1190,7 @@ test "whatever fails, a store in the first format is amended whole or not at all
 // Loads 1,000 vacant burrows and then sets two eggs. The scene is given the files from before the
 // eggs.
 fn with_two_eggs(scene: fn(StoreFiles)) {
-  scenarios.run(main, autostart: false, () => {
+  with_empty_machine(() => {
     _ = output_of("init colony")
     _ = output_of(
       "load colony",
@@ -1332,21 +1201,6 @@ fn with_two_eggs(scene: fn(StoreFiles)) {
     _ = output_of("set colony 900 'one egg' --at 2025-06-02")
     scene(backup)
   })
-}
-
-fn contents_of(store: StoreFiles, file: StoreFile) -> List<u8> {
-  contents = if file == :current { store.current } else { store.sealed }
-  contents else panic("a store has this file")
-}
-
-// Overwrites part of one of the colony's files with the same part of another store's.
-fn copy_in(source: StoreFiles, file: StoreFile, start: Size, end: Size) {
-  target = contents_of(files_in("colony"), file)
-  write_file(file.path, concat([
-    target[..start],
-    contents_of(source, file)[start..end],
-    target[end..],
-  ]))
 }
 
 test "check notices a page from a backup, even after the lost egg is set again" with scenarios {
@@ -1444,11 +1298,6 @@ fn mix_in(source: StoreFiles, file: StoreFile, copied: Copied, seed: u32) {
 
     if is_copied { copy_in(source, file, at, at + 256) }
   }
-}
-
-// Whether a store's file has all of a state's pages, with perhaps some unused ones after them.
-fn has_pages_of(store: StoreFiles, state: StoreFiles, file: StoreFile) -> Bool {
-  contents_of(store, file).starts_with(contents_of(state, file))
 }
 
 // Whether a state's pages are followed by amendments, which its header doesn't know of.
@@ -1739,12 +1588,6 @@ test "a garbled page isn't blamed on the journal, which mustn't be removed" with
 }
 
 const backup_command = "backup colony --to backup"
-
-fn queries_of(folder: Str) -> List<Text> {
-  (state_queries + ["check colony"]).map(query => query.replace("colony", folder))
-}
-
-fn answers_of(folder: Str) -> List<Text> { queries_of(folder).map(query => output_of(query)) }
 
 fn names_in(folder: Str) -> List<Text> {
   main_host().run_function(() => io.list_names("./{folder}") catch _ { panic("it's there") })
