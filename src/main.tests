@@ -16,15 +16,12 @@ import ./tests/helpers/commands {
   answers_of, corrections_to, cut_off_at, damage_report, expect_answers_of, expect_refusal,
   input_of, lines_of, output_of, show_at, state_queries, totals, was_withdrawn,
 }
+import ./tests/helpers/stores {
+  amend_busy_store, busy_log, first_format_log, first_journal, first_latest, put_first_format_store,
+  with_busy_store, with_store, with_two_eggs,
+}
 
 pub fn with_empty_machine(scene: fn()) { scenarios.run(main, autostart: false, scene) }
-
-fn with_store(scene: fn()) {
-  with_empty_machine(() => {
-    expect output_of("init colony --page-size 256") == ""
-    scene()
-  })
-}
 
 test "the present, a past moment and a history" with scenarios {
   with_store(() => {
@@ -762,23 +759,6 @@ test "pages and check tell of amendments after all else" with scenarios {
   })
 }
 
-// In the smallest pages, its first 12 updates already leave sealed pages behind.
-fn busy_log() -> List<Update> { model.random_log(:one_busy_burrow, 1, 36) }
-
-fn with_busy_store(scene: fn()) {
-  with_store(() => {
-    _ = output_of("load colony", lines_of(busy_log()[..12]))
-    write_file("more", lines_of(busy_log()[12..]))
-    write_file("corrections", corrections_to(busy_log()[6..12]))
-    scene()
-  })
-}
-
-// Makes revision 1 of the busy store, in several pages.
-fn amend_busy_store() {
-  _ = output_of("amend colony", corrections_to(busy_log()[..6]))
-}
-
 test "the load in the tests below splits pages both ways, and adds a level" with scenarios {
   with_busy_store(() => {
     before = totals()
@@ -1134,25 +1114,6 @@ test "a survey that visits each burrow twice loads, in the smallest pages" with 
   })
 }
 
-// The program wrote these before its header had digests. It loaded half of `first_format_log` into
-// the smallest pages, and was killed as it loaded the rest, once its journal was saved.
-const first_current: [u8] = embed "first_format/current"
-const first_sealed: [u8] = embed "first_format/sealed"
-const first_journal: [u8] = embed "first_format/journal"
-const first_latest = 19_000_000
-
-fn first_format_log() -> List<Update> {
-  List.filled_by(40, second => Update {
-    time: second * 1_000_000,
-    burrow: if second % 2 == 1 { 20 } else { second % 14 },
-    status: second.zero_pad(40),
-  })
-}
-
-fn put_first_format_store() {
-  put_files("colony", StoreFiles { current: first_current, sealed: first_sealed, journal: none })
-}
-
 test "a store or a journal in the first format answers as it did, and takes updates"
     with scenarios {
   has_journal = each(false, true)
@@ -1184,22 +1145,6 @@ test "whatever fails, a store in the first format is amended whole or not at all
     expect output_of("show colony").count(" corrected") == 3
     expect output_of("show colony --revision 0")
       == lines_of(model.colony_at(first_format_log(), first_latest))
-  })
-}
-
-// Loads 1,000 vacant burrows and then sets two eggs. The scene is given the files from before the
-// eggs.
-fn with_two_eggs(scene: fn(StoreFiles)) {
-  with_empty_machine(() => {
-    _ = output_of("init colony")
-    _ = output_of(
-      "load colony",
-      List.filled_by(1000, at => "2025-05-01 {at + 1} vacant\n").join(""),
-    )
-    backup = files_in("colony")
-    _ = output_of("set colony 7 'one egg' --at 2025-06-01")
-    _ = output_of("set colony 900 'one egg' --at 2025-06-02")
-    scene(backup)
   })
 }
 
