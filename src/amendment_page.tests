@@ -1,4 +1,5 @@
 import ./region { unbounded }
+import ./sizes { smallest_page }
 
 const late_egg = Amendment { burrow: 7, time: 10, status: "egg", revision: 1, effect: :added }
 
@@ -25,7 +26,7 @@ test "any one amendment fits in a page, and so do four children" {
 }
 
 test "a page with any byte changed, cut short or in the wrong place is refused" {
-  image = AmendmentPage.leaf([late_egg]).encode(2, 256)
+  image = AmendmentPage.leaf([late_egg]).encode(2, smallest_page)
   expect decode(image, 2) is not none and decode(image, 3) is none
   for at in 0..image.size {
     var damaged = copy image
@@ -35,10 +36,10 @@ test "a page with any byte changed, cut short or in the wrong place is refused" 
 }
 
 test "neither tree takes the other's page for its own" {
-  expect decode(page_format.encode(page.empty_root(), 2, 256), 2) is none
+  expect decode(page_format.encode(page.empty_root(), 2, smallest_page), 2) is none
 
   // Not even if the rest of it could be read.
-  body = copy page_format.encode(page.empty_root(), 2, 256)[checksum_bytes..]
+  body = copy page_format.encode(page.empty_root(), 2, smallest_page)[checksum_bytes..]
   disguised = concat([page_format.amendments_checksum(2, body).le_bytes(), body])
   expect page_format.decode(disguised, 2) is none
 }

@@ -8,13 +8,14 @@ import server/scenarios {
 }
 import ./model { Outcome, Workload }
 import ./page_format
+import ./sizes { default_page, longest_status, smallest_page }
 import ./tests/helpers/by_hand {
   StoreFile, StoreFiles, contents_of, copy_in, expect_all_to_stop, files_in, has_pages_of,
   leave_journal, put_files, read_only, set_mode_of_current,
 }
 import ./tests/helpers/commands {
   answers_of, corrections_to, cut_off_at, damage_report, expect_answers_of, expect_refusal,
-  input_of, lines_of, output_of, show_at, state_queries, totals, was_withdrawn,
+  input_of, lines_of, output_of, show_at, state_queries, too_long, totals, was_withdrawn,
 }
 import ./tests/helpers/stores {
   amend_busy_store, busy_log, first_format_log, first_journal, first_latest, put_first_format_store,
@@ -70,10 +71,7 @@ test "a refused command says why, and changes nothing" with scenarios {
       "set colony 1 chick --at 2025-05-01",
       "the burrow already has another status for that moment: egg",
     )
-    expect_refusal(
-      "set colony 2 {"x".repeat(83)}",
-      "the status is longer than the 82 bytes that this store's pages allow",
-    )
+    expect_refusal("set colony 2 {longest_status}x", too_long)
     expect output_of("show colony") == "2025-05-01T00:00:00Z 1 egg\n"
   })
 }
@@ -403,10 +401,7 @@ test "one bad line refuses the whole amendment, and changes no file" with scenar
       ("- 2025-04-01T01:00:00+01:00 09 late ", "line 2: {both}"),
       ("2025-05-01 1 egg\n\n- 2025-05-01 1 egg", "line 4: {both}"),
       ("- 2025-05-02 2 egg\n2025-05-02 2 egg", "line 3: {both}"),
-      (
-        "2025-05-01 3 {"x".repeat(83)}",
-        "line 2: the status is longer than the 82 bytes that this store's pages allow",
-      ),
+      ("2025-05-01 3 {longest_status}x", "line 2: {too_long}"),
     ] {
       expect_refusal("amend colony", message, "2025-04-01 9 late\n{lines}\nnonsense\n")
     }
@@ -629,7 +624,7 @@ test "loads and amendments answer as a plain list does, and published figures la
     for round in 0..rounds {
       // These are new updates in time order, and then perhaps one from any time.
       var updates = List.filled_by(rng.below(5), at => {
-        Update { time: 2 * round + at / 2, burrow: (round + at) % 3, status: "x".repeat(82) }
+        Update { time: 2 * round + at / 2, burrow: (round + at) % 3, status: longest_status }
       })
 
       if rng.below(2) == 0 {
@@ -717,7 +712,7 @@ test "pages and check show a key split and then a time split" with scenarios {
   for day, burrow in [1, 2, 3, 4, 1, 1, 1] { input.add("2025-05-0{day + 1} {burrow} {status}\n") }
 
   with_store(() => {
-    expect output_of("init eager --page-size 256 --share 40") == ""
+    expect output_of("init eager --page-size {smallest_page} --share 40") == ""
     expect output_of("load eager", input) == "7 recorded, 0 already there\n"
     expect output_of("pages eager") == """
       current page 1: burrows 0 and up, the start to now, 3 children
@@ -727,7 +722,7 @@ test "pages and check show a key split and then a time split" with scenarios {
 
       """
     expect output_of("check eager") == """
-      page size: 256
+      page size: {smallest_page}
       share: 40%
       updates: 7
       copied entries: 1
@@ -742,12 +737,11 @@ test "pages and check show a key split and then a time split" with scenarios {
 }
 
 test "pages and check tell of amendments after all else" with scenarios {
-  status = "x".repeat(82)
   with_store(() => {
-    _ = output_of("load colony", "2025-05-01 1 {status}\n")
+    _ = output_of("load colony", "2025-05-01 1 {longest_status}\n")
     (outline, counts) = (output_of("pages colony"), output_of("check colony"))
-    _ = output_of("amend colony", "2025-04-01 2 {status}\n2025-04-02 2 {status}\n")
-    _ = output_of("amend colony", "- 2025-05-01 1 {status}\n")
+    _ = output_of("amend colony", "2025-04-01 2 {longest_status}\n2025-04-02 2 {longest_status}\n")
+    _ = output_of("amend colony", "- 2025-05-01 1 {longest_status}\n")
     expect output_of("pages colony") == outline + """
       current page 4: amendments from burrow 1 at 2025-05-01T00:00:00Z, 2 children
         current page 2: amendments from burrow 1 at 2025-05-01T00:00:00Z, 1 entry
@@ -953,7 +947,7 @@ test "whenever its folder is swapped for another, a command keeps to one of them
   with_busy_store(() => {
     if command == :rollback { amend_busy_store() }
     first = files_in("colony")
-    _ = output_of("init other --page-size 256 --share 10")
+    _ = output_of("init other --page-size {smallest_page} --share 10")
     _ = output_of("load other", lines_of(busy_log()[..18]))
     second = files_in("other")
     (first_result, first_after) = run_alone(command, first)
@@ -1010,7 +1004,7 @@ test "a rollback reports any garbled page that it needs, and then changes no fil
     amend_busy_store()
     whole = files_in("colony")
     var reports = 0
-    for at in 0..contents_of(whole, file).size by 256 {
+    for at in 0..contents_of(whole, file).size by smallest_page {
       var contents = contents_of(whole, file)
       contents[at + 100] ^= 0x10
       put_files("colony", whole)
@@ -1022,7 +1016,7 @@ test "a rollback reports any garbled page that it needs, and then changes no fil
         reports += 1
       } else {
         expect result == CommandResult { exit_code: 0, stdout: "6 put back, 6 taken out\n" }
-        copy_in(whole, file, at, at + 256)
+        copy_in(whole, file, at, at + smallest_page)
         expect output_of("history colony 20") == original and totals().get("revisions") == 2
       }
     }
@@ -1034,13 +1028,17 @@ test "a rollback reports any garbled page that it needs, and then changes no fil
 // Both files count their pages from 0, so such a page has the right checksum.
 test "a page that lands at its own place in the other file is reported" with scenarios {
   (from, to) = each((StoreFile.sealed, StoreFile.current), (StoreFile.current, StoreFile.sealed))
-  at = 256 * each(0..4)
+  at = smallest_page * each(0..4)
   with_busy_store(() => {
     _ = output_of("load colony more")
     answers = state_queries.map(command => output_of(command))
     source = read_file_bytes(from.path) else panic("the store has this file")
     target = read_file_bytes(to.path) else panic("the store has this file")
-    write_file(to.path, concat([target[..at], source[at..at + 256], target[at + 256..]]))
+    write_file(to.path, concat([
+      target[..at],
+      source[at..at + smallest_page],
+      target[at + smallest_page..],
+    ]))
     expect_no_wrong_answer(answers)
   })
 }
@@ -1049,7 +1047,11 @@ test "a writer doesn't build on a sealed page in the root's place" with scenario
   with_busy_store(() => {
     sealed = read_file_bytes("colony/sealed") else panic("the store has this file")
     current = read_file_bytes("colony/current") else panic("the store has this file")
-    write_file("colony/current", concat([current[..256], sealed[256..512], current[512..]]))
+    write_file("colony/current", concat([
+      current[..smallest_page],
+      sealed[smallest_page..2 * smallest_page],
+      current[2 * smallest_page..],
+    ]))
     expect run_command("set colony 20 egg") == CommandResult {
       exit_code: 3,
       stderr: "burrows: the store is damaged: current page 1 isn't the root\n",
@@ -1106,9 +1108,9 @@ test "the extremes of burrow, time and status, in the largest pages" with scenar
 }
 
 test "a survey that visits each burrow twice loads, in the smallest pages" with scenarios {
-  survey = List.filled_by(1200, time => Update { time, burrow: time / 2, status: "x".repeat(82) })
+  survey = List.filled_by(1200, time => Update { time, burrow: time / 2, status: longest_status })
   with_empty_machine(() => {
-    _ = output_of("init colony --page-size 256 --share 10")
+    _ = output_of("init colony --page-size {smallest_page} --share 10")
     expect output_of("load colony", lines_of(survey)) == "1200 recorded, 0 already there\n"
     expect output_of("show colony") == lines_of(model.colony_at(survey, 1200))
   })
@@ -1150,7 +1152,7 @@ test "whatever fails, a store in the first format is amended whole or not at all
 
 test "check notices a page from a backup, even after the lost egg is set again" with scenarios {
   with_two_eggs(backup => {
-    copy_in(backup, :current, 2 * 4096, 3 * 4096)
+    copy_in(backup, :current, 2 * default_page, 3 * default_page)
     expect output_of("history colony 900") == "2025-05-01T00:00:00Z 900 vacant\n"
     mismatch = damage_report("the current pages aren't the ones that the header was written with")
     expect run_command("check colony") == mismatch
@@ -1176,7 +1178,7 @@ test "check notices sealed pages that differ only in a past status" with scenari
 test "a header from a backup is reported, by check and by an update that it lets in"
     with scenarios {
   with_two_eggs(backup => {
-    copy_in(backup, :current, 0, 4096)
+    copy_in(backup, :current, 0, default_page)
     expect run_command(each("set colony 7 chick --at 2025-05-15", "check colony"))
       == damage_report("current page 3 is newer than the header")
   })
@@ -1231,8 +1233,8 @@ fn mix_in(source: StoreFiles, file: StoreFile, copied: Copied, seed: u32) {
 
   var rng = random.new(seed)
   offsets = List
-    .filled_by(min(from.size, to.size) / 256, number => 256 * number)
-    .filter(at => from[at..at + 256] != to[at..at + 256])
+    .filled_by(min(from.size, to.size) / smallest_page, number => smallest_page * number)
+    .filter(at => from[at..at + smallest_page] != to[at..at + smallest_page])
   chosen = rng.choice(offsets) else return
   for at in offsets {
     is_copied = match copied {
@@ -1241,15 +1243,15 @@ fn mix_in(source: StoreFiles, file: StoreFile, copied: Copied, seed: u32) {
       else => rng.below(2) == 0
     }
 
-    if is_copied { copy_in(source, file, at, at + 256) }
+    if is_copied { copy_in(source, file, at, at + smallest_page) }
   }
 }
 
 // Whether a state's pages are followed by amendments, which its header doesn't know of.
 fn hides_amendments(store: StoreFiles, state: StoreFiles) -> Bool {
   (found, known) = (contents_of(store, :current), contents_of(state, :current))
-  next = found[known.size..].first_items(256)
-  page_format.format_of(next, known.size / 256) == :amendments
+  next = found[known.size..].first_items(smallest_page)
+  page_format.format_of(next, known.size / smallest_page) == :amendments
 }
 
 fn is_state(store: StoreFiles, state: StoreFiles) -> Bool {
@@ -1316,7 +1318,7 @@ test "a store in the first format doesn't take in a sealed page from a later one
     _ = output_of("load colony", lines_of(first_format_log()))
     later = files_in("colony")
     put_first_format_store()
-    copy_in(later, :sealed, 256, 512)
+    copy_in(later, :sealed, smallest_page, 2 * smallest_page)
     expect run_command(each("check colony", "set colony 0 egg"))
       == damage_report("sealed page 1 is newer than the header")
   })
@@ -1330,7 +1332,7 @@ test "check notices a header in the first format that's put back after an update
     // These are at the store's latest time, so neither page is newer than the old header.
     _ = output_of("set colony 0 egg --at 1970-01-01T00:00:19Z")
     _ = output_of("set colony 6 egg --at 1970-01-01T00:00:19Z")
-    copy_in(backup, :current, 0, 4 * 256)
+    copy_in(backup, :current, 0, 4 * smallest_page)
     expect run_command("check colony") == damage_report("current page 9 is newer than the header")
   })
 }
@@ -1340,9 +1342,9 @@ test "a writer doesn't cut off history on the word of an older header" with scen
     backup = files_in("colony")
     _ = output_of("load colony more")
     newest = files_in("colony")
-    copy_in(backup, :current, 0, 256)
+    copy_in(backup, :current, 0, smallest_page)
     expect run_command("set colony 20 egg").exit_code == 3
-    copy_in(newest, :current, 0, 256)
+    copy_in(newest, :current, 0, smallest_page)
     expect output_of("history colony 20") == lines_of(model.history(busy_log(), 20))
   })
 }
@@ -1350,13 +1352,13 @@ test "a writer doesn't cut off history on the word of an older header" with scen
 // Neither of these amendments changes a page that was there before it, so no digest can show this.
 test "a header from before an amendment is reported, and no writer drops its pages" with scenarios {
   is_first = each(true, false)
-  input = ["1", "2", "3", "4"].map(burrow => "2025-04-01 {burrow} {"x".repeat(82)}\n")
+  input = ["1", "2", "3", "4"].map(burrow => "2025-04-01 {burrow} {longest_status}\n")
   with_store(() => {
     write_file("more", "2025-05-01 20 egg\n")
     if not is_first { _ = output_of("amend colony", input[..2].join("")) }
     backup = files_in("colony")
     _ = output_of("amend colony", input.join(""))
-    copy_in(backup, :current, 0, 256)
+    copy_in(backup, :current, 0, smallest_page)
     mixed = files_in("colony")
     expect run_command(
       each("check colony", "load colony more", "amend colony more", "rollback colony 0")
@@ -1386,10 +1388,10 @@ test "a backup that's copied in under a journal gives no answer until that's rem
 fn half_written(before: [u8], after: [u8], seed: u32) -> List<u8> {
   var rng = random.new(seed), contents = copy before
   contents.grow_to(before.size + rng.below(after.size - before.size + 1), 0)
-  for start in 0..before.size by 256 {
-    if before[start..start + 256] == after[start..start + 256] { continue }
+  for start in 0..before.size by smallest_page {
+    if before[start..start + smallest_page] == after[start..start + smallest_page] { continue }
     kind = rng.below(4)
-    for at in start..start + [0, 256, rng.below(64), 64][kind] {
+    for at in start..start + [0, smallest_page, rng.below(64), 64][kind] {
       contents[at] = if kind == 3 { 0xee } else { after[at] }
     }
   }
@@ -1400,9 +1402,11 @@ fn half_written(before: [u8], after: [u8], seed: u32) -> List<u8> {
 // Whether a commit from `before` to `after` could leave these pages, were its header's write torn.
 fn has_pages_between(found: [u8], before: [u8], after: [u8]) -> Bool {
   if not before.size <= found.size <= after.size { return false }
-  for at in 256..found.size by 256 {
-    image = found[at..].first_items(256)
-    if before.slice(at, at + 256) != image and after[at..at + 256] != image { return false }
+  for at in smallest_page..found.size by smallest_page {
+    image = found[at..].first_items(smallest_page)
+    if before.slice(at, at + smallest_page) != image and after[at..at + smallest_page] != image {
+      return false
+    }
   }
 
   true
@@ -1416,7 +1420,7 @@ fn try_journal(log: [Update], seed: u32, is_first_format: Bool, writers: [Str]) 
 
     // A refused load may leave sealed pages just where the journal's will go.
     put_files("colony", before)
-    others = log[47..].map(update => Update { ..update, status: "x".repeat(82) })
+    others = log[47..].map(update => Update { ..update, status: longest_status })
     expect run_command("load colony", lines_of(others) + "cut").exit_code == 1
     littered = files_in("colony")
 
@@ -1497,14 +1501,14 @@ test "a journal in the first format isn't used once its store has had an update"
     write_file("more", "")
     put_first_format_store()
     write_file("colony/journal", first_journal)
-    _ = output_of("load colony", "2025-05-01 0 {"x".repeat(82)}\n")
+    _ = output_of("load colony", "2025-05-01 0 {longest_status}\n")
     write_file("colony/journal", first_journal)
     expect_all_to_stop(foreign_journal())
 
     // With the header garbled, only a page can show it.
     write_file("colony/current", concat([
-      [0; 256],
-      contents_of(files_in("colony"), :current)[256..],
+      [0; smallest_page],
+      contents_of(files_in("colony"), :current)[smallest_page..],
     ]))
     expect_all_to_stop(damage_report("current page 7 is newer than the header"))
   })
@@ -1526,7 +1530,7 @@ test "a garbled page isn't blamed on the journal, which mustn't be removed" with
     write_file("more", "")
     leave_journal("set colony 7 chick --at 2025-06-03")
     var current = contents_of(files_in("colony"), :current)
-    current[2 * 4096 + 100] ^= 1
+    current[2 * default_page + 100] ^= 1
     write_file("colony/current", current)
     expect_all_to_stop(damage_report("current page 2 can't be read"))
   })

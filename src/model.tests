@@ -1,6 +1,7 @@
 // A plain list of updates, oldest first, which answers what the tree should.
 import random
 import ./page { Update }
+import ./sizes { longest_status_size }
 
 pub fn colony_at(log: [Update], time: Int) -> List<Update> {
   var in_force = Map<Int, Update>()
@@ -23,7 +24,7 @@ pub table Workload | burrow_count: Int {
   falling          | 60
 }
 
-// Makes updates with statuses of up to 82 bytes. Many share their time with other burrows' updates.
+// Makes updates that fit the smallest pages. Many share their time with other burrows' updates.
 pub fn random_log(workload: Workload, seed: u32, size: Size) -> List<Update> {
   var rng = random.new(seed), log = List<Update>(), time = -20, updated_now = Set<Int>()
   for step in 0..size {
@@ -40,7 +41,8 @@ pub fn random_log(workload: Workload, seed: u32, size: Size) -> List<Update> {
     }
 
     _ = updated_now.add(burrow)
-    log.push(Update { time, burrow, status: "{step}".pad_end(rng.below(83), '.') })
+    status = "{step}".pad_end(rng.below(longest_status_size + 1), '.')
+    log.push(Update { time, burrow, status })
   }
 
   log
@@ -150,7 +152,7 @@ pub fn Store.random_lines(self, edit rng: random.Rng, end: Int) -> List<Line> {
   had = @ever_had()
   var lines = List<Line>()
   for _ in 0..=rng.below(4) {
-    status = "{rng.below(3)}".repeat(1 + 81 * rng.below(2))
+    status = "{rng.below(3)}".repeat(1 + (longest_status_size - 1) * rng.below(2))
     fresh = Update { time: rng.below(end), burrow: rng.below(3), status }
     known = rng.choice(had) else fresh
     newest = rng.choice(colony_at(@log(@revisions.size), end)) else fresh

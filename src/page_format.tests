@@ -1,4 +1,5 @@
 import ./page { Update }
+import ./sizes { smallest_page }
 
 type Status = Text where it.size <= 200
 type Updates = List<(Burrow, Status)> where it.size <= 16
@@ -23,20 +24,22 @@ test "an index page reads back as it was written" (area: Region, children: Child
 }
 
 test "the smallest page holds two of its longest statuses, to the last byte but one" {
-  longest = "x".repeat(max_status_size(256))
+  longest = "x".repeat(max_status_size(smallest_page))
   leaf = leaf_of([(1, longest), (2, longest)])
-  image = encode(leaf, 1, 256)
-  expect free_bytes(leaf, 256) == 1 and image[254..] == ['x', 0] and decode(image, 1) == leaf
+  image = encode(leaf, 1, smallest_page)
+  expect free_bytes(leaf, smallest_page) == 1
+    and image[smallest_page - 2..] == ['x', 0]
+    and decode(image, 1) == leaf
 }
 
 test "a page is refused if any bit of its number is wrong" {
-  image = encode(leaf_of([(1, "egg")]), 0, 256)
+  image = encode(leaf_of([(1, "egg")]), 0, smallest_page)
   expect decode(image, 0) is not none
   for bit in 0..=56 { expect decode(image, 1 << bit) is none }
 }
 
 test "a page with any byte changed, cut short or in the wrong place is refused" {
-  image = encode(leaf_of([(1, "egg"), (1, "chick")]), 1, 256)
+  image = encode(leaf_of([(1, "egg"), (1, "chick")]), 1, smallest_page)
   expect decode(image, 2) is none
   for at in 0..image.size {
     var damaged = copy image

@@ -2,6 +2,7 @@ import system { FakeDisk }
 import ./files { Damaged }
 import ./header { root }
 import ./region { all_burrows }
+import ./sizes { smallest_page }
 import ./split
 
 with Fs, Disk, FileInfo, FileControl = FakeDisk.new()
@@ -16,7 +17,7 @@ fn split_store() -> Pager {
   for update in [egg, vacant, chick] { leaf.record(update) }
   (past, current) = split.divide(leaf, :time(5))
 
-  pager.create("store", 256, 50)
+  pager.create("store", smallest_page, 50)
   var store = pager.open_to_write("store")
   entries: List<Entry> = [
     Entry { region: past.region, content: :child(store.seal(past)) },

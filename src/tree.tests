@@ -4,6 +4,7 @@ import ./admission { Refusal }
 import ./audit
 import ./model { Workload }
 import ./region { Interval, all_burrows }
+import ./sizes { longest_status, longest_status_size, smallest_page }
 import ./split { Share }
 
 with Fs, Disk, FileInfo, FileControl = FakeDisk.new()
@@ -33,7 +34,7 @@ fn expect_answers_of(log: [Update]) {
 }
 
 test "every moment and history matches a plain list" (workload: Workload, share: Share, seed: u32) {
-  pager.create("store", 256, share)
+  pager.create("store", smallest_page, share)
   log = model.random_log(workload, seed, 240)
   for done in 0..log.size by 80 {
     sealed_before = io.read("store/sealed")
@@ -65,12 +66,12 @@ fn survey(round: Round, size: Size) -> List<Update> {
     })
   }
 
-  List.filled_by(size, time => Update { time, burrow: burrows[time + 2], status: "x".repeat(82) })
+  List.filled_by(size, time => Update { time, burrow: burrows[time + 2], status: longest_status })
 }
 
 test "the tree gains at most two levels for each doubling of its updates" (round: Round) {
   doublings = 8
-  pager.create("store", 256, each(0, 20, 40, 60, 80, 100))
+  pager.create("store", smallest_page, each(0, 20, 40, 60, 80, 100))
   var store = pager.open_to_write("store")
   for update in survey(round, 1 << doublings) { expect record(edit store, update, present) }
   expect store.root_page().level <= 2 * doublings
@@ -78,7 +79,7 @@ test "the tree gains at most two levels for each doubling of its updates" (round
 
 test "a full leaf splits by time only if its superseded entries exceed the share" {
   share = each(49, 50)
-  pager.create("store", 256, share)
+  pager.create("store", smallest_page, share)
 
   // Four of these fill a page, and the last finds two of them superseded.
   status = "x".repeat(28)
@@ -91,13 +92,13 @@ test "a full leaf splits by time only if its superseded entries exceed the share
 test "a full index page splits by time only if its superseded children exceed the share" {
   superseded = each(1, 2, 3)
   is_exceeded = each(true, false)
-  pager.create("store", 256, 20 * superseded - Int(is_exceeded))
+  pager.create("store", smallest_page, 20 * superseded - Int(is_exceeded))
 
   // Two of these fill a leaf, and five children fill the root. One burrow's updates seal the
   // superseded children, and then new burrows add current ones until there's a sixth.
   burrows = List.filled(1 + 2 * superseded, 0) + List.filled_by(6 - superseded, at => at + 1)
   save(List.filled_by(burrows.size, time => {
-    Update { time, burrow: burrows[time], status: "x".repeat(82) }
+    Update { time, burrow: burrows[time], status: longest_status }
   }))
 
   var store = pager.open_to_read("store")
@@ -107,7 +108,7 @@ test "a full index page splits by time only if its superseded children exceed th
 }
 
 test "an update is new, a repeat, or refused with the reason" {
-  pager.create("store", 256, 50)
+  pager.create("store", smallest_page, 50)
   egg = Update { time: 10, burrow: 1, status: "egg" }
   vacant = Update { time: 20, burrow: 2, status: "vacant" }
   save([egg, vacant])
@@ -120,12 +121,12 @@ test "an update is new, a repeat, or refused with the reason" {
   expect record(edit store, Update { ..egg, time: 31 }, 30) fails Refusal.in_future
   expect record(
     edit store,
-    Update { time: 30, burrow: 1, status: "x".repeat(83) },
+    Update { time: 30, burrow: 1, status: "{longest_status}x" },
     30,
-  ) fails Refusal.too_long(82)
+  ) fails Refusal.too_long(longest_status_size)
   expect query.history(edit store, 1) == [egg]
 
   // Another burrow may share the latest time, and an update may be made this very moment.
   expect record(edit store, Update { ..egg, time: 20 }, 30)
-  expect record(edit store, Update { time: 30, burrow: 1, status: "x".repeat(82) }, 30)
+  expect record(edit store, Update { time: 30, burrow: 1, status: longest_status }, 30)
 }

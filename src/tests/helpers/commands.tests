@@ -3,6 +3,7 @@ import server/scenarios { CommandResult, run_command }
 import ../../model { Line }
 import ../../notation
 import ../../page { Update }
+import ../../sizes { longest_status_size }
 
 // Runs a command that has to succeed, and returns what it printed.
 pub fn output_of(command: Str, input: Str = "") -> Text {
@@ -23,6 +24,9 @@ pub fn damage_report(problem: Str) -> CommandResult {
 pub fn cut_off_at(line: Int) -> Text {
   "line {line}: there's no line end, so the input may be cut off"
 }
+
+pub const too_long: Text =
+  "the status is longer than the {longest_status_size} bytes that this store's pages allow"
 
 pub const was_withdrawn = "that update was withdrawn, so use amend to put it back"
 

@@ -3,13 +3,14 @@ import server/scenarios { write_file }
 import ../../main { with_empty_machine }
 import ../../model
 import ../../page { Update }
+import ../../sizes { smallest_page }
 import ./by_hand { StoreFiles, files_in, put_files }
 import ./commands { corrections_to, lines_of, output_of }
 
 // An empty store, with the smallest pages.
 pub fn with_store(scene: fn()) {
   with_empty_machine(() => {
-    expect output_of("init colony --page-size 256") == ""
+    expect output_of("init colony --page-size {smallest_page}") == ""
     scene()
   })
 }
