@@ -15,7 +15,8 @@ import ./tests/helpers/by_hand {
 }
 import ./tests/helpers/commands {
   answers_of, corrections_to, cut_off_at, damage_report, expect_answers_of, expect_refusal,
-  input_of, lines_of, output_of, show_at, state_queries, too_long, totals, was_withdrawn,
+  input_of, lines_of, output_of, outputs_of, show_at, state_queries, too_long, totals,
+  was_withdrawn,
 }
 import ./tests/helpers/stores {
   amend_busy_store, busy_log, first_format_log, first_journal, first_latest, put_first_format_store,
@@ -789,14 +790,14 @@ test "whatever fails, an amendment leaves the sealed pages and the earlier revis
   with_busy_store(() => {
     amend_busy_store()
     sealed = files_in("colony").sealed
-    published = queries.map(command => output_of(command))
+    published = outputs_of(queries)
     is_acknowledged = simulate(() => run_command("amend colony corrections").exit_code == 0)
-    answers = state_queries.map(command => output_of(command))
+    answers = answers_of("colony")
     power_loss()
 
-    expect state_queries.map(command => output_of(command)) == answers
+    expect answers_of("colony") == answers
     expect totals().get("revisions") == 2 or not is_acknowledged
-    expect queries.map(command => output_of(command)) == published
+    expect outputs_of(queries) == published
     expect files_in("colony").sealed == sealed
   })
 }
@@ -816,14 +817,14 @@ test "whatever fails, a rollback that printed its counts lasts, and so do the ea
     original = output_of("history colony 20")
     amend_busy_store()
     sealed = files_in("colony").sealed
-    published = queries.map(command => output_of(command))
+    published = outputs_of(queries)
     has_printed = simulate(() => run_command("rollback colony 0").stdout != "")
     power_loss()
 
     expect output_of("history colony 20") == original or not has_printed
     expect output_of("rollback colony 0") == "0 put back, 0 taken out\n" or not has_printed
     expect output_of("history colony 20") == original and totals().get("revisions") == 2
-    expect queries.map(command => output_of(command)) == published
+    expect outputs_of(queries) == published
     expect files_in("colony").sealed == sealed
   })
 }
@@ -859,9 +860,9 @@ test "whatever fails, the past stays as it was, and later updates last" with sce
 test "whatever fails, a power cut doesn't take back an answer that was given since" with scenarios {
   with_busy_store(() => {
     _ = simulate(() => run_command("load colony more"))
-    answers = state_queries.map(command => output_of(command))
+    answers = answers_of("colony")
     power_loss()
-    expect state_queries.map(command => output_of(command)) == answers
+    expect answers_of("colony") == answers
   })
 }
 
@@ -988,7 +989,7 @@ test "damage is reported, and never changes an answer" (
 ) with scenarios {
   with_busy_store(() => {
     if each(false, true) { amend_busy_store() }
-    answers = state_queries.map(command => output_of(command))
+    answers = answers_of("colony")
     var contents = read_file_bytes(file.path) else panic("the store has this file")
     at = Int(position) % contents.size
     if is_cut { contents.truncate(at) } else { contents[at] ^= 0x10 }
@@ -1031,7 +1032,7 @@ test "a page that lands at its own place in the other file is reported" with sce
   at = smallest_page * each(0..4)
   with_busy_store(() => {
     _ = output_of("load colony more")
-    answers = state_queries.map(command => output_of(command))
+    answers = answers_of("colony")
     source = read_file_bytes(from.path) else panic("the store has this file")
     target = read_file_bytes(to.path) else panic("the store has this file")
     write_file(to.path, concat([
@@ -1072,9 +1073,8 @@ test "whichever files are lost, the commands agree on whether a store is left" w
   has_journal = each(true, false)
   has_history = each(true, false)
   with_store(() => {
-    write_file("more", "2025-05-01 20 egg\n")
     if has_history { _ = output_of("load colony", lines_of(busy_log())) }
-    if has_journal { leave_journal("load colony more") }
+    if has_journal { leave_journal("load colony", "2025-05-01 20 egg\n") }
     if not has_current { remove_file("colony/current") }
     if not has_sealed { remove_file("colony/sealed") }
 
@@ -1150,9 +1150,10 @@ test "whatever fails, a store in the first format is amended whole or not at all
   })
 }
 
-test "check notices a page from a backup, even after the lost egg is set again" with scenarios {
-  with_two_eggs(backup => {
-    copy_in(backup, :current, 2 * default_page, 3 * default_page)
+test "check notices a page from an older state, even after the lost egg is set again"
+    with scenarios {
+  with_two_eggs(older => {
+    copy_in(older, :current, 2 * default_page, 3 * default_page)
     expect output_of("history colony 900") == "2025-05-01T00:00:00Z 900 vacant\n"
     mismatch = damage_report("the current pages aren't the ones that the header was written with")
     expect run_command("check colony") == mismatch
@@ -1175,10 +1176,9 @@ test "check notices sealed pages that differ only in a past status" with scenari
   })
 }
 
-test "a header from a backup is reported, by check and by an update that it lets in"
-    with scenarios {
-  with_two_eggs(backup => {
-    copy_in(backup, :current, 0, default_page)
+test "an older header is reported, by check and by an update that it lets in" with scenarios {
+  with_two_eggs(older => {
+    copy_in(older, :current, 0, default_page)
     expect run_command(each("set colony 7 chick --at 2025-05-15", "check colony"))
       == damage_report("current page 3 is newer than the header")
   })
@@ -1327,22 +1327,22 @@ test "a store in the first format doesn't take in a sealed page from a later one
 test "check notices a header in the first format that's put back after an update" with scenarios {
   with_store(() => {
     put_first_format_store()
-    backup = files_in("colony")
+    older = files_in("colony")
 
     // These are at the store's latest time, so neither page is newer than the old header.
     _ = output_of("set colony 0 egg --at 1970-01-01T00:00:19Z")
     _ = output_of("set colony 6 egg --at 1970-01-01T00:00:19Z")
-    copy_in(backup, :current, 0, 4 * smallest_page)
+    copy_in(older, :current, 0, 4 * smallest_page)
     expect run_command("check colony") == damage_report("current page 9 is newer than the header")
   })
 }
 
 test "a writer doesn't cut off history on the word of an older header" with scenarios {
   with_busy_store(() => {
-    backup = files_in("colony")
+    older = files_in("colony")
     _ = output_of("load colony more")
     newest = files_in("colony")
-    copy_in(backup, :current, 0, smallest_page)
+    copy_in(older, :current, 0, smallest_page)
     expect run_command("set colony 20 egg").exit_code == 3
     copy_in(newest, :current, 0, smallest_page)
     expect output_of("history colony 20") == lines_of(model.history(busy_log(), 20))
@@ -1356,9 +1356,9 @@ test "a header from before an amendment is reported, and no writer drops its pag
   with_store(() => {
     write_file("more", "2025-05-01 20 egg\n")
     if not is_first { _ = output_of("amend colony", input[..2].join("")) }
-    backup = files_in("colony")
+    older = files_in("colony")
     _ = output_of("amend colony", input.join(""))
-    copy_in(backup, :current, 0, smallest_page)
+    copy_in(older, :current, 0, smallest_page)
     mixed = files_in("colony")
     expect run_command(
       each("check colony", "load colony more", "amend colony more", "rollback colony 0")
@@ -1371,12 +1371,11 @@ fn foreign_journal() -> CommandResult {
   damage_report("the journal doesn't belong to this state of the store")
 }
 
-test "a backup that's copied in under a journal gives no answer until that's removed"
+test "older files that are copied in under a journal give no answer until that's removed"
     with scenarios {
-  with_two_eggs(backup => {
-    write_file("more", "")
+  with_two_eggs(older => {
     leave_journal("set colony 901 'one egg' --at 2025-06-03")
-    put_files("colony", StoreFiles { ..backup, journal: files_in("colony").journal })
+    put_files("colony", StoreFiles { ..older, journal: files_in("colony").journal })
     expect_all_to_stop(foreign_journal())
 
     remove_file("colony/journal")
@@ -1428,7 +1427,7 @@ fn try_journal(log: [Update], seed: u32, is_first_format: Bool, writers: [Str]) 
     journal = files_in("colony").journal
     _ = output_of("load colony")
     after = files_in("colony")
-    answers = state_queries.map(command => output_of(command))
+    answers = answers_of("colony")
     _ = output_of("set colony 20 egg")
     later = files_in("colony")
 
@@ -1447,7 +1446,7 @@ fn try_journal(log: [Update], seed: u32, is_first_format: Bool, writers: [Str]) 
         if not is_header_whole { current[200] ^= 1 }
         put_files("colony", StoreFiles { ..found, current, journal })
         if belongs {
-          expect state_queries.map(command => output_of(command)) == answers
+          expect answers_of("colony") == answers
           _ = output_of("load colony")
           expect files_in("colony") == after
         } else {
@@ -1483,22 +1482,20 @@ test "a journal is finished on an older state that a torn commit could also have
 test "a journal from before the first amendment isn't used, even if the header is garbled"
     with scenarios {
   with_store(() => {
-    write_file("more", "")
-    backup = files_in("colony")
+    older = files_in("colony")
     leave_journal("set colony 7 egg --at 2025-05-01")
     journal = files_in("colony").journal
-    put_files("colony", backup)
+    put_files("colony", older)
     _ = output_of("amend colony", "2025-04-01 7 egg\n")
     var current = contents_of(files_in("colony"), :current)
     current[200] ^= 1
-    put_files("colony", StoreFiles { ..backup, current, journal })
+    put_files("colony", StoreFiles { ..older, current, journal })
     expect_all_to_stop(foreign_journal())
   })
 }
 
 test "a journal in the first format isn't used once its store has had an update" with scenarios {
   with_store(() => {
-    write_file("more", "")
     put_first_format_store()
     write_file("colony/journal", first_journal)
     _ = output_of("load colony", "2025-05-01 0 {longest_status}\n")
@@ -1516,9 +1513,9 @@ test "a journal in the first format isn't used once its store has had an update"
 
 test "a journal still belongs if unused pages follow those of its current file" with scenarios {
   with_busy_store(() => {
-    backup = files_in("colony")
+    older = files_in("colony")
     _ = output_of("load colony more")
-    copy_in(backup, :current, 0, contents_of(backup, :current).size)
+    copy_in(older, :current, 0, contents_of(older, :current).size)
     log = busy_log()[..12] + later_log(:rising, 1)
     leave_journal("load colony", lines_of(log))
     expect_answers_of(log)
@@ -1527,7 +1524,6 @@ test "a journal still belongs if unused pages follow those of its current file" 
 
 test "a garbled page isn't blamed on the journal, which mustn't be removed" with scenarios {
   with_two_eggs(_ => {
-    write_file("more", "")
     leave_journal("set colony 7 chick --at 2025-06-03")
     var current = contents_of(files_in("colony"), :current)
     current[2 * default_page + 100] ^= 1

@@ -69,24 +69,29 @@ pub fn leave_journal(command: Str, input: Str = "") {
   set_mode_of_current(read_write)
 }
 
-const all_but_init_and_restore: List<Text> = [
-  "set colony 20 egg --at 2025-05-01",
-  "load colony more",
-  "amend colony more",
-  "rollback colony 0",
-  "show colony",
-  "history colony 20",
-  "revisions colony",
-  "pages colony",
-  "check colony",
-  "backup colony --to backup",
+const egg = "2025-05-01 20 egg\n"
+
+// Each is a command line and its input.
+const all_but_init_and_restore: List<(Text, Text)> = [
+  ("set colony 20 egg --at 2025-05-01", ""),
+  ("load colony", egg),
+  ("load colony", ""),
+  ("amend colony", egg),
+  ("amend colony", ""),
+  ("rollback colony 0", ""),
+  ("show colony", ""),
+  ("history colony 20", ""),
+  ("revisions colony", ""),
+  ("pages colony", ""),
+  ("check colony", ""),
+  ("backup colony --to backup", ""),
 ]
 
 // Each command but `init` and `restore` has to end this way, and change no file.
 pub fn expect_all_to_stop(expected: CommandResult) {
   before = files_in("colony")
-  for command in all_but_init_and_restore {
-    expect run_command(command) == expected
+  for (command, input) in all_but_init_and_restore {
+    expect run_command(command, input) == expected
     expect files_in("colony") == before
   }
 }

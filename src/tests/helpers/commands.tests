@@ -12,6 +12,8 @@ pub fn output_of(command: Str, input: Str = "") -> Text {
   result.stdout
 }
 
+pub fn outputs_of(commands: [Str]) -> List<Text> { commands.map(command => output_of(command)) }
+
 pub fn expect_refusal(command: Str, message: Str, input: Str = "") {
   expect run_command(command, input)
     == CommandResult { exit_code: 1, stderr: "burrows: {message}\n" }
@@ -72,6 +74,7 @@ pub fn expect_answers_of(log: [Update]) {
   }
 }
 
+// The queries that tests compare two states of a store by.
 pub const state_queries: List<Text> = [
   "show colony",
   "show colony --at 1969-12-31T23:59:59.999985Z",
@@ -80,8 +83,7 @@ pub const state_queries: List<Text> = [
   "revisions colony",
 ]
 
-fn queries_of(folder: Str) -> List<Text> {
-  (state_queries + ["check colony"]).map(query => query.replace("colony", folder))
+// What the store in a folder answers to each of `state_queries` in turn, and then to `check`.
+pub fn answers_of(folder: Str) -> List<Text> {
+  (state_queries + ["check colony"]).map(query => output_of(query.replace("colony", folder)))
 }
-
-pub fn answers_of(folder: Str) -> List<Text> { queries_of(folder).map(query => output_of(query)) }

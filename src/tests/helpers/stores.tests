@@ -61,9 +61,9 @@ pub fn with_two_eggs(scene: fn(StoreFiles)) {
       "load colony",
       List.filled_by(1000, at => "2025-05-01 {at + 1} vacant\n").join(""),
     )
-    backup = files_in("colony")
+    older = files_in("colony")
     _ = output_of("set colony 7 'one egg' --at 2025-06-01")
     _ = output_of("set colony 900 'one egg' --at 2025-06-02")
-    scene(backup)
+    scene(older)
   })
 }
