@@ -1198,6 +1198,10 @@ fn later_log(workload: Workload?, seed: u32) -> List<Update> {
     .filter(update => update.time > first_latest or update.burrow != 20)
 }
 
+// The most updates that each step of `drawn_states` takes from its log.
+const step_sizes = [2, 20, 1, 20, 4]
+const most_drawn_updates = step_sizes.sum()
+
 // Some states of one store, each made by one of the `writers` on top of an earlier one. So of any
 // two, one may be the older, or they may have parted ways.
 fn drawn_states(
@@ -1212,7 +1216,7 @@ fn drawn_states(
   }
 
   var rng = random.new(seed), states: List<StoreFiles> = [files_in("colony")], done = 0
-  for step, most in [2, 20, 1, 20, 4] {
+  for step, most in step_sizes {
     put_files("colony", states[max(rng.below(states.size), rng.below(states.size))])
     size = 1 + rng.below(most)
     writer = writers[(seed >> step) % writers.size]
@@ -1411,49 +1415,69 @@ fn has_pages_between(found: [u8], before: [u8], after: [u8]) -> Bool {
   true
 }
 
+// A commit that was cut off once its journal was saved, and then finished.
+data Commit { before: StoreFiles, journal: List<u8>?, after: StoreFiles, answers: List<Text> }
+
+// Has a load refused, which may leave sealed pages just where the next commit's will go.
+fn litter(updates: [Update]) {
+  others = updates.map(update => Update { ..update, status: longest_status })
+  expect run_command("load colony", lines_of(others) + "cut").exit_code == 1
+}
+
+// Commits these updates to the colony, whose last commit left it as `before`.
+fn commit_through_journal(before: StoreFiles, writer: Str, updates: [Update]) -> Commit {
+  leave_journal("{writer} colony", lines_of(updates))
+  journal = files_in("colony").journal
+  _ = output_of("load colony")
+  Commit { before, journal, after: files_in("colony"), answers: answers_of("colony") }
+}
+
+// Puts the commit's journal beside these files. It has to be finished there if it belongs, and to
+// stop every command if it doesn't.
+fn expect_verdict(commit: Commit, found: StoreFiles, belongs: Bool) {
+  put_files("colony", StoreFiles { ..found, journal: commit.journal })
+  if not belongs { return expect_all_to_stop(foreign_journal()) }
+
+  expect answers_of("colony") == commit.answers
+  _ = output_of("load colony")
+  expect files_in("colony") == commit.after
+}
+
+fn with_garbled_header(store: StoreFiles) -> StoreFiles {
+  var current = contents_of(store, :current)
+  current[200] ^= 1
+  StoreFiles { ..store, current }
+}
+
+// Tries the commit's journal beside each of these stores, and one that the commit left half
+// written. Each is tried as it is, and with its header garbled.
+fn expect_verdicts(commit: Commit, stores: [StoreFiles], seed: u32) {
+  (before, after) = (contents_of(commit.before, :current), contents_of(commit.after, :current))
+  torn = half_written(before, after, seed)
+  for found in stores + [StoreFiles { ..commit.after, current: torn }] {
+    current = contents_of(found, :current)
+    is_own = [before, after, torn].has(current)
+    could_be_torn = is_own or has_pages_between(current, before, after)
+    has_sealed = has_pages_of(found, commit.after, :sealed)
+    expect_verdict(commit, found, belongs: is_own and has_sealed)
+    expect_verdict(commit, with_garbled_header(found), belongs: could_be_torn and has_sealed)
+  }
+}
+
+// Draws some states of a store, commits on top of one, and tries that journal beside them all.
 fn try_journal(log: [Update], seed: u32, is_first_format: Bool, writers: [Str]) {
   with_store(() => {
     states = drawn_states(log, seed, is_first_format, writers)
-    write_file("more", lines_of(log[47..48 + seed % 8]))
     before = states[seed % states.size]
-
-    // A refused load may leave sealed pages just where the journal's will go.
+    unused = log[most_drawn_updates..]
     put_files("colony", before)
-    others = log[47..].map(update => Update { ..update, status: longest_status })
-    expect run_command("load colony", lines_of(others) + "cut").exit_code == 1
+    litter(unused)
     littered = files_in("colony")
 
-    leave_journal("{writers[(seed >> 5) % writers.size]} colony more")
-    journal = files_in("colony").journal
-    _ = output_of("load colony")
-    after = files_in("colony")
-    answers = answers_of("colony")
+    writer = writers[(seed >> 5) % writers.size]
+    commit = commit_through_journal(before, writer, unused[..1 + seed % 8])
     _ = output_of("set colony 20 egg")
-    later = files_in("colony")
-
-    torn = half_written(contents_of(before, :current), contents_of(after, :current), seed)
-    for found in states + [littered, after, later, StoreFiles { ..after, current: torn }] {
-      is_own = [before.current, after.current, torn].has(found.current)
-      for is_header_whole in [true, false] {
-        var current = contents_of(found, :current)
-        looks_torn = not is_header_whole
-          and has_pages_between(
-            current,
-            contents_of(before, :current),
-            contents_of(after, :current),
-          )
-        belongs = (is_own or looks_torn) and has_pages_of(found, after, :sealed)
-        if not is_header_whole { current[200] ^= 1 }
-        put_files("colony", StoreFiles { ..found, current, journal })
-        if belongs {
-          expect answers_of("colony") == answers
-          _ = output_of("load colony")
-          expect files_in("colony") == after
-        } else {
-          expect_all_to_stop(foreign_journal())
-        }
-      }
-    }
+    expect_verdicts(commit, states + [littered, commit.after, files_in("colony")], seed)
   })
 }
 
@@ -1487,8 +1511,7 @@ test "a journal from before the first amendment isn't used, even if the header i
     journal = files_in("colony").journal
     put_files("colony", older)
     _ = output_of("amend colony", "2025-04-01 7 egg\n")
-    var current = contents_of(files_in("colony"), :current)
-    current[200] ^= 1
+    current = with_garbled_header(files_in("colony")).current
     put_files("colony", StoreFiles { ..older, current, journal })
     expect_all_to_stop(foreign_journal())
   })
