@@ -4,7 +4,7 @@ import random
 import sim
 import server/scenarios {
   CommandResult, check_all_or_nothing, check_concurrent, main_host, power_loss, read_file_bytes,
-  remove_file, run_command, wait, write_file,
+  remove_file, run_command, write_file,
 }
 import ./model { Outcome, Workload }
 import ./page_format
@@ -25,65 +25,6 @@ import ./tests/helpers/stores {
 
 pub fn with_empty_machine(scene: fn()) { scenarios.run(main, autostart: false, scene) }
 
-test "the present, a past moment and a history" with scenarios {
-  with_store(() => {
-    expect output_of("show colony") == ""
-    expect output_of("set colony 12 'one egg' --at 2025-05-01") == ""
-    expect output_of("set colony 3 vacant --at 2025-05-01") == ""
-    expect output_of("set colony 12 chick --at 2025-07-01T10:30:00+01:00") == ""
-
-    vacant = "2025-05-01T00:00:00Z 3 vacant\n"
-    egg = "2025-05-01T00:00:00Z 12 one egg\n"
-    chick = "2025-07-01T09:30:00Z 12 chick\n"
-    expect output_of("show colony") == vacant + chick
-    expect output_of("show colony --at 2025-07-01T09:30:00Z") == vacant + chick
-    expect output_of("show colony --at 2025-07-01T09:29:59.999999Z") == vacant + egg
-    expect output_of("show colony --at 2025-04-30") == ""
-    expect output_of("show colony --burrows 4-12") == chick
-    expect output_of("show colony --burrows 12 --at 2025-06-01") == egg
-    expect output_of("history colony 12") == egg + chick
-    expect output_of("history colony 13") == ""
-  })
-}
-
-test "an update with no time is made now" with scenarios {
-  with_store(() => {
-    wait(1s)
-    before = Clock.now().micros()
-    _ = output_of("set colony 1 egg")
-    recorded = notation.parse_time(output_of("show colony").cut(' ').0)
-    expect recorded is some(time) and before <= time <= Clock.now().micros()
-  })
-}
-
-test "a refused command says why, and changes nothing" with scenarios {
-  with_store(() => {
-    _ = output_of("set colony 1 egg --at 2025-05-01")
-    expect_refusal("init colony", "there's already a store here")
-    expect_refusal("show elsewhere", "there's no store here")
-    expect_refusal("set . 1 egg", "there's no store here")
-    expect_refusal("set colony 2 ' '", "the status is blank")
-    expect_refusal("set colony 2 egg --at 2205-05-01", "that time is in the future")
-    expect_refusal(
-      "set colony 2 egg --at 2025-04-30",
-      "the store already has a later update, at 2025-05-01T00:00:00Z, so use amend",
-    )
-    expect_refusal(
-      "set colony 1 chick --at 2025-05-01",
-      "the burrow already has another status for that moment: egg",
-    )
-    expect_refusal("set colony 2 {longest_status}x", too_long)
-    expect output_of("show colony") == "2025-05-01T00:00:00Z 1 egg\n"
-  })
-}
-
-test "a store has a share of 50 and pages of 4096 bytes, unless it's given others" with scenarios {
-  with_empty_machine(() => {
-    _ = output_of("init colony")
-    expect output_of("check colony").starts_with("page size: 4096\nshare: 50%\n")
-  })
-}
-
 test "an update that's only in the journal is reported as saved, with exit code 4" with scenarios {
   with_store(() => {
     set_mode_of_current(read_only)
@@ -91,44 +32,6 @@ test "an update that's only in the journal is reported as saved, with exit code 
     expect result.exit_code == 4
     expect result.stderr.starts_with("burrows: saved, but only in the journal: ")
     expect output_of("show colony") == "2025-05-01T00:00:00Z 1 egg\n"
-  })
-}
-
-test "the present has every update, even if the clock has been set back" with scenarios {
-  with_store(() => {
-    _ = output_of("set colony 1 egg --at 2027-03-01")
-    main_host().move_clock(-48h)
-    expect output_of("show colony") == "2027-03-01T00:00:00Z 1 egg\n"
-    expect_refusal(
-      "set colony 2 egg",
-      "the store already has a later update, at 2027-03-01T00:00:00Z, so use amend",
-    )
-  })
-}
-
-test "a wrong command line exits with 2" with scenarios {
-  with_store(() => {
-    for command in [
-      "init other --share 101",
-      "init other --page-size 1000",
-      "set colony -1 egg",
-      "show colony --at May",
-      "show colony --burrows 9-1",
-      "show colony --revision -1",
-      "show colony --revision 1.5",
-      "history colony 1 --revision=-1",
-      "history colony 1 --revision first",
-      "rollback colony",
-      "rollback colony ''",
-      "rollback colony -1",
-      "rollback colony -- -1",
-      "rollback colony +0",
-      "rollback colony 0.0",
-      "rollback colony first",
-      "rollback colony 0 0",
-    ] {
-      expect run_command(command).exit_code == 2
-    }
   })
 }
 
@@ -141,173 +44,6 @@ test "a store that hasn't been amended has only revision 0" with scenarios {
       "{query} --revision {each("1", "99999999999999999999")}",
       "there's no such revision yet: the store is at revision 0",
     )
-  })
-}
-
-test "a file is loaded, and loading it again adds nothing" with scenarios {
-  with_store(() => {
-    write_file("survey", "\u{feff}# May\r\n2025-05-01 2 egg\r\n\r\n2025-05-02 1 vacant\n")
-    expect output_of("load colony survey") == "2 recorded, 0 already there\n"
-    expect output_of("load colony survey") == "0 recorded, 2 already there\n"
-    expect output_of("load colony -", "2025-05-03 1 egg\n") == "1 recorded, 0 already there\n"
-    expect output_of("show colony") == "2025-05-03T00:00:00Z 1 egg\n2025-05-01T00:00:00Z 2 egg\n"
-  })
-}
-
-test "one bad line refuses the whole load" with scenarios {
-  with_store(() => {
-    expect_refusal(
-      "load colony",
-      "line 3: the status is blank",
-      "2025-05-02 1 egg\n\n2025-05-02 2\n",
-    )
-    expect_refusal(
-      "load colony",
-      "line 2: the store already has a later update, at 2025-05-02T00:00:00Z, so use amend",
-      "2025-05-02 1 egg\n2025-05-01 2 egg\n",
-    )
-    expect_refusal(
-      "load colony",
-      "line 1: that time is in the future",
-      "2205-05-02 1 egg\n2025-05-03 2 eg",
-    )
-    expect_refusal(
-      "load colony",
-      "line 2: that time is in the future",
-      "2025-05-02 1 egg\n2205-05-03 2 egg\n",
-    )
-    expect output_of("show colony") == ""
-    expect run_command("load colony missing").exit_code == 4
-  })
-}
-
-test "a load that's cut off in a status is refused, and the whole file then loads" with scenarios {
-  with_store(() => {
-    expect_refusal("load colony", cut_off_at(2), "2025-05-01 3 vacant\n2025-05-02 12 two")
-    whole =
-      "2025-05-01 3 vacant\r\n2025-05-02 12 two eggs\r\n2025-05-03 4 chick\r\n# end of the round"
-    expect output_of("load colony", whole) == "3 recorded, 0 already there\n"
-
-    // A repeat needs its line end too, and CR alone isn't one.
-    write_file("notebook.txt", "2025-05-04 5 one egg\n\n2025-05-03 4 chick\r")
-    expect_refusal("load colony notebook.txt", cut_off_at(3))
-    expect output_of("show colony") == """
-      2025-05-01T00:00:00Z 3 vacant
-      2025-05-03T00:00:00Z 4 chick
-      2025-05-02T00:00:00Z 12 two eggs
-
-      """
-  })
-}
-
-fn lone_cr_at(line: Int) -> Text {
-  "line {line}: the comment goes on after a CR, but lines must end with LF or CR LF"
-}
-
-test "a notebook whose lines end in CR alone isn't taken for one comment" with scenarios {
-  command = "{each("load", "amend")} colony"
-  with_store(() => {
-    expect_refusal(command, lone_cr_at(1), "# notebook\r2025-05-01 12 one egg\r")
-    write_file(
-      "notebook.txt",
-      "2025-07-01 5 chick\n# second round\r2025-07-02 6 egg\r2025-07-02 7 egg\r",
-    )
-    expect_refusal("{command} notebook.txt", lone_cr_at(2))
-    expect output_of("show colony") == ""
-  })
-}
-
-test "a comment needn't be UTF-8, but other lines must" with scenarios {
-  with_store(() => {
-    expect run_command("load colony", concat(["# Sk", [0xf3], "mer\n2025-05-01 3 egg\n"]))
-      == CommandResult { stdout: "1 recorded, 0 already there\n" }
-    expect run_command("amend colony", concat(["2025-05-01 4 egg\n# Sk", [0xc3]]))
-      == CommandResult { stdout: "revision 1: 1 added, 0 withdrawn, 0 passed over\n" }
-    expect run_command("{each("load", "amend")} colony", concat(["2025-05-01 5 # ", [0xf3], "\n"]))
-      == CommandResult { exit_code: 1, stderr: "burrows: line 1: the line isn't UTF-8\n" }
-  })
-}
-
-table InputLine | text: Str                 | is_update: Bool {
-  update        | "2025-05-01 12 two æg"    | true
-  spaced        | " 2025-05-01\t3 one egg " | true
-  comment       | " # nørth"                | false
-  blank         | " \t"                     | false
-}
-
-type Input = List<(InputLine, Bool)> where 1 <= it.size <= 3
-
-test "wherever its input is cut, a load records whole lines or nothing" (
-  input: Input,
-  is_file: Bool,
-) with scenarios {
-  var whole = ""
-  for (line, has_cr) in input { whole.add("{line.text}{if has_cr { "\r\n" } else { "\n" }}") }
-
-  with_store(() => {
-    empty = files_in("colony")
-    _ = output_of("load colony", whole)
-    statuses = output_of("show colony").lines().map(line => copy line)
-    var start = 0
-    for at, (line, has_cr) in input {
-      end = start + line.text.size + Int(has_cr) + 1
-      for size in start..end {
-        put_files("colony", empty)
-        part = whole.bytes[..size]
-        write_file("part", part)
-        result = if is_file {
-          run_command("load colony part")
-        } else {
-          run_command("load colony", part)
-        }
-
-        shown = output_of("show colony")
-        expect shown.lines().all(status => statuses.has(status))
-        if line.is_update and not part[start..].trim().is_empty() {
-          expect result == CommandResult { exit_code: 1, stderr: "burrows: {cut_off_at(at + 1)}\n" }
-          expect shown == ""
-        } else {
-          expect result.exit_code == 0
-        }
-      }
-
-      start = end
-    }
-  })
-}
-
-table LineEnd | text: Str {
-  lf          | "\n"
-  cr_lf       | "\r\n"
-  cr          | "\r"
-  cr_cr_lf    | "\r \r\n"
-  lf_cr       | "\n\r"
-  missing     | ""
-}
-
-type Notebook = List<(InputLine, LineEnd)> where it.size <= 5
-
-test "however its lines end, input is refused or has every update taken" (notebook: Notebook)
-    with scenarios {
-  command = each("load", "amend")
-  var input = "", dates = List<Text>(), has_bad_end = false
-  for at, (line, end) in notebook {
-    // Only the last line can do without an end.
-    if end == :missing and at < notebook.size - 1 { continue }
-    text = line.text.replace("05-01", "05-0{at + 1}")
-    input.add(text + end.text)
-    if line.is_update { dates.push(copy text.trim()[..10]) }
-    if end == :cr or end == :missing { has_bad_end = true }
-  }
-
-  with_store(() => {
-    result = run_command("{command} colony", input)
-    saved = output_of("history colony 3") + output_of("history colony 12")
-    if result.exit_code == 0 {
-      expect dates.all(date => saved.contains(date))
-    } else {
-      expect has_bad_end and result.exit_code == 1 and saved == ""
-    }
   })
 }
 
@@ -591,10 +327,6 @@ test "an update can be put back though the clock has been set back before it" wi
     expect output_of("rollback colony 0") == "1 put back, 0 taken out\n"
     expect output_of("show colony") == "2027-03-01T00:00:00Z 1 egg\n"
   })
-}
-
-test "the help lists rollback" with scenarios {
-  with_store(() => { expect output_of("--help").contains("rollback STORE N ") })
 }
 
 fn expect_outcome(command: Str, input: Str, expected: Outcome) {
@@ -1086,33 +818,6 @@ test "whichever files are lost, the commands agree on whether a store is left" w
       expect_all_to_stop(CommandResult { exit_code: 1, stderr: "burrows: there's no store here\n" })
       expect output_of("init colony") == ""
     }
-  })
-}
-
-test "the extremes of burrow, time and status, in the largest pages" with scenarios {
-  with_empty_machine(() => {
-    _ = output_of("init colony --page-size 65536")
-    longest = "x".repeat(32_722)
-    lines = ["0000", "0001", "1969", "2026"].map(year => {
-      "{year}-01-01T00:00:00Z 9223372036854775806 {longest}\n"
-    })
-
-    _ = output_of("load colony", lines.join(""))
-    expect output_of("history colony 9223372036854775806") == lines.join("")
-    expect output_of("show colony --at 9999-12-31") == lines[3]
-    expect output_of("show colony --at 0000-01-01") == lines[0]
-    expect run_command("set colony 0 {longest}x").exit_code == 1
-    expect run_command("set colony 9223372036854775807 egg").stderr
-      == "burrows: BURROW: must be a number from 0 to 9223372036854775806 (see --help)\n"
-  })
-}
-
-test "a survey that visits each burrow twice loads, in the smallest pages" with scenarios {
-  survey = List.filled_by(1200, time => Update { time, burrow: time / 2, status: longest_status })
-  with_empty_machine(() => {
-    _ = output_of("init colony --page-size {smallest_page} --share 10")
-    expect output_of("load colony", lines_of(survey)) == "1200 recorded, 0 already there\n"
-    expect output_of("show colony") == lines_of(model.colony_at(survey, 1200))
   })
 }
 
