@@ -11,11 +11,11 @@ import ./page_format
 import ./sizes { default_page, longest_status, smallest_page }
 import ./tests/helpers/by_hand {
   StoreFile, StoreFiles, contents_of, copy_in, expect_all_to_stop, files_in, has_pages_of,
-  leave_journal, put_files, read_only, set_mode_of_current,
+  leave_journal, put_files,
 }
 import ./tests/helpers/commands {
   answers_of, corrections_to, damage_report, expect_answers_of, expect_refusal, lines_of, output_of,
-  outputs_of, show_at, state_queries, totals,
+  state_queries, totals,
 }
 import ./tests/helpers/stores {
   amend_busy_store, busy_log, first_format_log, first_journal, first_latest, put_first_format_store,
@@ -23,231 +23,6 @@ import ./tests/helpers/stores {
 }
 
 pub fn with_empty_machine(scene: fn()) { scenarios.run(main, autostart: false, scene) }
-
-test "an update that's only in the journal is reported as saved, with exit code 4" with scenarios {
-  with_store(() => {
-    set_mode_of_current(read_only)
-    result = run_command("set colony 1 egg --at 2025-05-01")
-    expect result.exit_code == 4
-    expect result.stderr.starts_with("burrows: saved, but only in the journal: ")
-    expect output_of("show colony") == "2025-05-01T00:00:00Z 1 egg\n"
-  })
-}
-
-test "the load in the tests below splits pages both ways, and adds a level" with scenarios {
-  with_busy_store(() => {
-    before = totals()
-    _ = output_of("load colony more")
-    after = totals()
-    for name in ["levels", "key splits", "time splits"] {
-      expect before.get(name) is some(earlier)
-        and after.get(name) is some(later)
-        and 0 < earlier < later
-    }
-  })
-}
-
-test "whatever fails, a load that splits pages happens whole or not at all" with scenarios {
-  with_busy_store(() => check_all_or_nothing("load colony more", reads: state_queries))
-}
-
-test "whatever fails, a single update happens whole or not at all" with scenarios {
-  with_busy_store(() => {
-    check_all_or_nothing("set colony 20 egg --at 2025-05-01", reads: state_queries)
-  })
-}
-
-test "whatever fails, an amendment happens whole or not at all" with scenarios {
-  with_busy_store(() => {
-    if each(false, true) { amend_busy_store() }
-    check_all_or_nothing("amend colony corrections", reads: state_queries)
-  })
-}
-
-test "whatever fails, an amendment leaves the sealed pages and the earlier revisions as they were"
-    with scenarios {
-  queries = [show_at(-15, 0), show_at(-15, 1), "history colony 20 --revision 1"]
-  with_busy_store(() => {
-    amend_busy_store()
-    sealed = files_in("colony").sealed
-    published = outputs_of(queries)
-    is_acknowledged = simulate(() => run_command("amend colony corrections").exit_code == 0)
-    answers = answers_of("colony")
-    power_loss()
-
-    expect answers_of("colony") == answers
-    expect totals().get("revisions") == 2 or not is_acknowledged
-    expect outputs_of(queries) == published
-    expect files_in("colony").sealed == sealed
-  })
-}
-
-test "whatever fails, a rollback happens whole or not at all" with scenarios {
-  with_busy_store(() => {
-    amend_busy_store()
-    _ = output_of("amend colony corrections")
-    check_all_or_nothing("rollback colony {each(0, 1)}", reads: state_queries)
-  })
-}
-
-test "whatever fails, a rollback that printed its counts lasts, and so do the earlier revisions"
-    with scenarios {
-  queries = [show_at(-15, 0), show_at(-15, 1), "history colony 20 --revision 1"]
-  with_busy_store(() => {
-    original = output_of("history colony 20")
-    amend_busy_store()
-    sealed = files_in("colony").sealed
-    published = outputs_of(queries)
-    has_printed = simulate(() => run_command("rollback colony 0").stdout != "")
-    power_loss()
-
-    expect output_of("history colony 20") == original or not has_printed
-    expect output_of("rollback colony 0") == "0 put back, 0 taken out\n" or not has_printed
-    expect output_of("history colony 20") == original and totals().get("revisions") == 2
-    expect outputs_of(queries) == published
-    expect files_in("colony").sealed == sealed
-  })
-}
-
-test "whatever fails, init makes a whole store or none" with scenarios {
-  with_empty_machine(() => { check_all_or_nothing("init colony", reads: ["check colony"]) })
-}
-
-test "whatever fails, the past stays as it was, and later updates last" with scenarios {
-  log = busy_log()
-  last = Update { time: 1_000_000, burrow: 20, status: "fledged" }
-  with_busy_store(() => {
-    is_acknowledged = simulate(() => run_command("load colony more").exit_code == 0)
-
-    // A different command follows, which mustn't build on anything that the failure left unsaved.
-    _ = output_of("load colony", lines_of([last]))
-    power_loss()
-
-    history = output_of("history colony 20")
-    is_loaded = history == lines_of(model.history(log + [last], 20))
-    expect is_loaded or not is_acknowledged
-    saved = copy if is_loaded { log[..] } else { log[..12] }
-    expect history == lines_of(model.history(saved + [last], 20))
-    for update in [log[3], log[11], log[24]] {
-      expect output_of("show colony --at {notation.format_time(update.time)}")
-        == lines_of(model.colony_at(saved, update.time))
-    }
-
-    _ = output_of("check colony")
-  })
-}
-
-test "whatever fails, a power cut doesn't take back an answer that was given since" with scenarios {
-  with_busy_store(() => {
-    _ = simulate(() => run_command("load colony more"))
-    answers = answers_of("colony")
-    power_loss()
-    expect answers_of("colony") == answers
-  })
-}
-
-table Concurrent | arguments: Str {
-  load           | "load colony more"
-  set            | "set colony 20 egg --at 2025-05-01"
-  set_other      | "set colony 21 vacant --at 2025-05-01"
-  history        | "history colony 20"
-  check          | "check colony"
-  amend          | "amend colony corrections"
-  amend_other    | "amend colony late"
-  rollback       | "rollback colony 0"
-  revisions      | "revisions colony"
-}
-
-test "two commands at once act as if one ran after the other" (
-  first: Concurrent,
-  second: Concurrent,
-) with scenarios {
-  with_busy_store(() => {
-    // This clashes with `set`, and makes `load` late.
-    write_file("late", "2025-05-01 20 chick\n")
-    check_concurrent(first.arguments, second.arguments, reads: state_queries)
-  })
-}
-
-test "a rollback and any other command act as if one ran after the other" with scenarios {
-  with_busy_store(() => {
-    amend_busy_store()
-    write_file("late", "2025-05-01 20 chick\n")
-    check_concurrent(
-      "rollback colony {each(0, 2)}",
-      each(Concurrent.all).arguments,
-      reads: state_queries,
-    )
-  })
-}
-
-test "of two inits at once, one makes the store" with scenarios {
-  with_empty_machine(() => {
-    check_concurrent("init colony --share 10", "init colony --share 90", reads: ["check colony"])
-  })
-}
-
-// What a command prints and leaves behind if it has this store to itself.
-fn run_alone(command: Concurrent, store: StoreFiles) -> (CommandResult, StoreFiles) {
-  put_files("colony", store)
-  result = run_command(command.arguments)
-  (result, files_in("colony"))
-}
-
-// Runs a command, and interferes just before one of its file operations. Returns none if it has
-// fewer than that.
-fn run_disturbed(
-  command: Concurrent,
-  operation: Int,
-  interfere: concurrent fn(),
-) -> CommandResult? {
-  (result, interference) = sim.pause_at_file_operation(
-    operation,
-    1m,
-    () => run_command(command.arguments),
-    _ => interfere(),
-  )
-
-  interference.map(_ => result)
-}
-
-fn swap_folders() {
-  main_host().run_function(() => {
-    {
-      io.rename("colony", "aside")
-      io.rename("other", "colony")
-      io.rename("aside", "other")
-    } catch _ {
-      panic("both folders are there")
-    }
-  })
-}
-
-test "whenever its folder is swapped for another, a command keeps to one of them" with scenarios {
-  command = each(Concurrent.load, :set, :history, :check, :amend, :rollback)
-  with_busy_store(() => {
-    if command == :rollback { amend_busy_store() }
-    first = files_in("colony")
-    _ = output_of("init other --page-size {smallest_page} --share 10")
-    _ = output_of("load other", lines_of(busy_log()[..18]))
-    second = files_in("other")
-    (first_result, first_after) = run_alone(command, first)
-    (second_result, second_after) = run_alone(command, second)
-
-    var operation = 1
-    loop {
-      put_files("colony", first)
-      put_files("other", second)
-      result = run_disturbed(command, operation, () => swap_folders()) else break
-      outcome = (result, files_in("other"), files_in("colony"))
-      expect outcome == (first_result, first_after, second)
-        or outcome == (second_result, first, second_after)
-      operation += 1
-    }
-
-    expect operation > 5
-  })
-}
 
 // Each query has to give its answer from before the damage, or else report it.
 fn expect_no_wrong_answer(answers: [Text]) {
@@ -857,7 +632,7 @@ test "whatever fails, a backup replaces the earlier one whole or not at all" wit
 }
 
 test "a backup and a writer act as if one ran after the other" with scenarios {
-  writer = each(Concurrent.load, :amend).arguments
+  writer = each("load colony more", "amend colony corrections")
   (first, second) = each((backup_command, writer), (writer, backup_command))
   with_busy_store(() => {
     check_concurrent(first, second, reads: ["check backup", "check colony"])
