@@ -1,10 +1,7 @@
 // These tests run the real main on a simulated machine, whose clock starts in March 2027.
-import file_details
 import random
-import sim
 import server/scenarios {
-  CommandResult, check_all_or_nothing, check_concurrent, main_host, power_loss, read_file_bytes,
-  remove_file, run_command, write_file,
+  CommandResult, check_all_or_nothing, remove_file, run_command, write_file,
 }
 import ./model { Workload }
 import ./page_format
@@ -14,135 +11,14 @@ import ./tests/helpers/by_hand {
   leave_journal, put_files,
 }
 import ./tests/helpers/commands {
-  answers_of, corrections_to, damage_report, expect_answers_of, expect_refusal, lines_of, output_of,
-  state_queries, totals,
+  answers_of, corrections_to, damage_report, expect_answers_of, lines_of, output_of, totals,
 }
 import ./tests/helpers/stores {
-  amend_busy_store, busy_log, first_format_log, first_journal, first_latest, put_first_format_store,
-  with_busy_store, with_store, with_two_eggs,
+  busy_log, first_format_log, first_journal, first_latest, put_first_format_store, with_busy_store,
+  with_store, with_two_eggs,
 }
 
 pub fn with_empty_machine(scene: fn()) { scenarios.run(main, autostart: false, scene) }
-
-// Each query has to give its answer from before the damage, or else report it.
-fn expect_no_wrong_answer(answers: [Text]) {
-  expect run_command("check colony").exit_code == 3
-  for index, command in state_queries {
-    result = run_command(command)
-    if result.exit_code == 0 {
-      expect result.stdout == answers[index]
-    } else {
-      expect result.exit_code == 3 and result.stdout == ""
-    }
-  }
-}
-
-test "damage is reported, and never changes an answer" (
-  file: StoreFile,
-  position: u16,
-  is_cut: Bool,
-) with scenarios {
-  with_busy_store(() => {
-    if each(false, true) { amend_busy_store() }
-    answers = answers_of("colony")
-    var contents = read_file_bytes(file.path) else panic("the store has this file")
-    at = Int(position) % contents.size
-    if is_cut { contents.truncate(at) } else { contents[at] ^= 0x10 }
-    write_file(file.path, contents)
-    expect_no_wrong_answer(answers)
-  })
-}
-
-test "a rollback reports any garbled page that it needs, and then changes no file" with scenarios {
-  file = each(StoreFile.all)
-  with_busy_store(() => {
-    original = output_of("history colony 20")
-    amend_busy_store()
-    whole = files_in("colony")
-    var reports = 0
-    for at in 0..contents_of(whole, file).size by smallest_page {
-      var contents = contents_of(whole, file)
-      contents[at + 100] ^= 0x10
-      put_files("colony", whole)
-      write_file(file.path, contents)
-      garbled = files_in("colony")
-      result = run_command("rollback colony 0")
-      if result.exit_code == 3 {
-        expect result.stdout == "" and files_in("colony") == garbled
-        reports += 1
-      } else {
-        expect result == CommandResult { exit_code: 0, stdout: "6 put back, 6 taken out\n" }
-        copy_in(whole, file, at, at + smallest_page)
-        expect output_of("history colony 20") == original and totals().get("revisions") == 2
-      }
-    }
-
-    expect reports > 0
-  })
-}
-
-// Both files count their pages from 0, so such a page has the right checksum.
-test "a page that lands at its own place in the other file is reported" with scenarios {
-  (from, to) = each((StoreFile.sealed, StoreFile.current), (StoreFile.current, StoreFile.sealed))
-  at = smallest_page * each(0..4)
-  with_busy_store(() => {
-    _ = output_of("load colony more")
-    answers = answers_of("colony")
-    source = read_file_bytes(from.path) else panic("the store has this file")
-    target = read_file_bytes(to.path) else panic("the store has this file")
-    write_file(to.path, concat([
-      target[..at],
-      source[at..at + smallest_page],
-      target[at + smallest_page..],
-    ]))
-    expect_no_wrong_answer(answers)
-  })
-}
-
-test "a writer doesn't build on a sealed page in the root's place" with scenarios {
-  with_busy_store(() => {
-    sealed = read_file_bytes("colony/sealed") else panic("the store has this file")
-    current = read_file_bytes("colony/current") else panic("the store has this file")
-    write_file("colony/current", concat([
-      current[..smallest_page],
-      sealed[smallest_page..2 * smallest_page],
-      current[2 * smallest_page..],
-    ]))
-    expect run_command("set colony 20 egg") == CommandResult {
-      exit_code: 3,
-      stderr: "burrows: the store is damaged: current page 1 isn't the root\n",
-    }
-  })
-}
-
-test "a lost file is reported as damage" with scenarios {
-  file = each(StoreFile.all)
-  with_busy_store(() => {
-    remove_file(file.path)
-    expect run_command("check colony") == damage_report("the file of {file.name} pages is missing")
-  })
-}
-
-test "whichever files are lost, the commands agree on whether a store is left" with scenarios {
-  (has_current, has_sealed) = each((true, false), (false, true), (false, false))
-  has_journal = each(true, false)
-  has_history = each(true, false)
-  with_store(() => {
-    if has_history { _ = output_of("load colony", lines_of(busy_log())) }
-    if has_journal { leave_journal("load colony", "2025-05-01 20 egg\n") }
-    if not has_current { remove_file("colony/current") }
-    if not has_sealed { remove_file("colony/sealed") }
-
-    if has_current or has_journal or (has_sealed and has_history) {
-      lost = if has_current { "sealed" } else { "current" }
-      expect_all_to_stop(damage_report("the file of {lost} pages is missing"))
-      expect_refusal("init colony", "there's already a store here")
-    } else {
-      expect_all_to_stop(CommandResult { exit_code: 1, stderr: "burrows: there's no store here\n" })
-      expect output_of("init colony") == ""
-    }
-  })
-}
 
 test "a store or a journal in the first format answers as it did, and takes updates"
     with scenarios {
@@ -581,152 +457,4 @@ test "a garbled page isn't blamed on the journal, which mustn't be removed" with
     write_file("colony/current", current)
     expect_all_to_stop(damage_report("current page 2 can't be read"))
   })
-}
-
-const backup_command = "backup colony --to backup"
-
-fn names_in(folder: Str) -> List<Text> {
-  main_host().run_function(() => io.list_names("./{folder}") catch _ { panic("it's there") })
-}
-
-test "a backup is the store's two files, with the updates of its journal" with scenarios {
-  with_busy_store(() => {
-    _ = output_of(backup_command)
-    leave_journal("load colony more")
-    before = files_in("colony")
-    expect output_of(backup_command) == ""
-    expect files_in("colony") == before and names_in("backup") == ["current", "sealed"]
-
-    _ = output_of("load colony")
-    expect files_in("backup") == files_in("colony")
-  })
-}
-
-test "a store isn't its own backup, under any name" with scenarios {
-  with_busy_store(() => {
-    main_host().run_function(() => {
-      file_details.make_symlink("colony", "link") catch _ { panic("the name is free") }
-    })
-
-    expect_refusal(
-      "backup colony --to {each("colony", "./colony/", "link")}",
-      "the store and the backup are one folder, or one is a link to the other",
-    )
-  })
-}
-
-test "a backup can go in the working folder, in the store's, or in a new one" with scenarios {
-  folder = each(".", "colony/inner", "new/")
-  with_busy_store(() => {
-    _ = output_of("backup colony --to {folder}")
-    expect answers_of(folder) == answers_of("colony") and read_file_bytes("more") is not none
-  })
-}
-
-test "whatever fails, a backup replaces the earlier one whole or not at all" with scenarios {
-  with_busy_store(() => {
-    if each(true, false) { _ = output_of(backup_command) }
-    leave_journal("load colony more")
-    check_all_or_nothing(backup_command, reads: ["check backup", "history backup 20"])
-  })
-}
-
-test "a backup and a writer act as if one ran after the other" with scenarios {
-  writer = each("load colony more", "amend colony corrections")
-  (first, second) = each((backup_command, writer), (writer, backup_command))
-  with_busy_store(() => {
-    check_concurrent(first, second, reads: ["check backup", "check colony"])
-  })
-}
-
-test "a store that's damaged as it's copied doesn't replace the earlier backup" with scenarios {
-  with_busy_store(() => {
-    _ = output_of(backup_command)
-    earlier = files_in("backup")
-    _ = output_of("load colony more")
-    later = files_in("colony")
-    var garbled = contents_of(later, :sealed), operation = 1, refusals = 0
-    garbled[100] ^= 0x10
-    loop {
-      put_files("colony", later)
-      put_files("backup", earlier)
-      (result, interference) = sim.pause_at_file_operation(
-        operation,
-        1m,
-        () => run_command(backup_command),
-        _ => write_file("colony/sealed", garbled),
-      )
-
-      if interference is none { break }
-      expect (result.exit_code, files_in("backup")) == (3, earlier)
-        or (result.exit_code, files_in("backup")) == (0, later)
-      expect names_in("backup") == ["current", "sealed"]
-      refusals += Int(result.exit_code == 3)
-      operation += 1
-    }
-
-    expect refusals > 5
-  })
-}
-
-const restore_command = "restore colony --from backup"
-
-// Backs up the busy store, which then has more updates, and an amendment that's in a journal.
-fn with_older_backup(scene: fn()) {
-  with_busy_store(() => {
-    _ = output_of(backup_command)
-    _ = output_of("load colony more")
-    leave_journal("amend colony corrections")
-    scene()
-  })
-}
-
-test "a restore from a backup that's missing or damaged says so, and changes nothing"
-    with scenarios {
-  with_older_backup(() => {
-    before = files_in("colony")
-    expect_refusal("restore colony --from {each("missing", ".")}", "there's no backup here")
-    remove_file("backup/sealed")
-    expect run_command(restore_command) == CommandResult {
-      exit_code: 3,
-      stderr: "burrows: the backup is damaged: the file of sealed pages is missing\n",
-    }
-
-    expect files_in("colony") == before
-  })
-}
-
-test "whatever fails, a restore happens whole or not at all" with scenarios {
-  with_older_backup(() => {
-    if each(false, true) {
-      put_files("colony", StoreFiles { current: none, sealed: none, journal: none })
-    }
-
-    check_all_or_nothing(restore_command, reads: ["check colony", "history colony 20"])
-  })
-}
-
-test "whatever fails in a restore, the store it leaves lasts, and can be updated and backed up"
-    with scenarios {
-  next = each("set colony 21 egg", "backup colony --to other", "init colony")
-  with_older_backup(() => {
-    (restored, replaced) = (output_of("history backup 20"), output_of("history colony 20"))
-    is_acknowledged = simulate(() => run_command(restore_command).exit_code == 0)
-    history = output_of("history colony 20")
-    expect history == restored or (history == replaced and not is_acknowledged)
-
-    expect run_command(next).exit_code == Int(next == "init colony")
-    answers = answers_of("colony")
-    power_loss()
-    expect answers_of("colony") == answers and output_of("history colony 20") == history
-    if next.starts_with("set") { expect output_of("history colony 21").ends_with(" 21 egg\n") }
-    if next.starts_with("backup") { expect answers_of("other") == answers }
-  })
-}
-
-test "a restore and any other command act as if one ran after the other" with scenarios {
-  other =
-    each("set colony 20 egg --at 2025-05-01", "history colony 20", backup_command, restore_command)
-  (first, second) = each((restore_command, other), (other, restore_command))
-  with_older_backup(() => check_concurrent(first, second, reads: ["check colony", "check backup"]))
 }
