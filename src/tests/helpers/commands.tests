@@ -87,3 +87,7 @@ pub const state_queries: List<Text> = [
 pub fn answers_of(folder: Str) -> List<Text> {
   (state_queries + ["check colony"]).map(query => output_of(query.replace("colony", folder)))
 }
+
+pub fn foreign_journal() -> CommandResult {
+  damage_report("the journal doesn't belong to this state of the store")
+}
