@@ -21,7 +21,7 @@ pub fn later_log(workload: Workload?, seed: u32) -> List<Update> {
 }
 
 // The most updates that each step of `drawn_states` takes from its log.
-pub const step_sizes = [2, 20, 1, 20, 4]
+const step_sizes = [2, 20, 1, 20, 4]
 pub const most_drawn_updates = step_sizes.sum()
 
 // Some states of one store, each made by one of the `writers` on top of an earlier one. So of any
