@@ -6,6 +6,8 @@ import server/scenarios {
   CommandResult, check_all_or_nothing, check_concurrent, main_host, power_loss, read_file_bytes,
   remove_file, run_command, write_file,
 }
+import ../main { with_empty_machine }
+import ../sizes { smallest_page }
 import ./helpers/by_hand { StoreFiles, contents_of, files_in, leave_journal, put_files }
 import ./helpers/commands { answers_of, expect_refusal, output_of }
 import ./helpers/stores { with_busy_store }
@@ -25,6 +27,54 @@ fn with_older_backup(scene: fn()) {
     _ = output_of("load colony more")
     leave_journal("amend colony corrections")
     scene()
+  })
+}
+
+test "a restore undoes a rollback, and check and pages describe both copies" with scenarios {
+  notebook = """
+    2025-05-01 1 empty
+    2025-05-01 2 empty
+    2025-05-01 3 empty
+    2025-05-01 4 empty
+    2025-05-02 1 adult
+    2025-05-02 2 adult
+    2025-05-02 3 adult
+    2025-05-03T01:00:00.25+01:00 4 chick
+
+    """
+  cut = "2025-05-03T00:00:00.25Z"
+  with_empty_machine(() => {
+    expect output_of("init colony --page-size {smallest_page} --share 40") == ""
+    expect output_of("load colony", notebook) == "8 recorded, 0 already there\n"
+    expect output_of("amend colony", "- 2025-05-02 2 adult\n2025-05-02 2 chick\n")
+      == "revision 1: 1 added, 1 withdrawn, 0 passed over\n"
+    expect output_of(backup_command) == ""
+    expect output_of("rollback colony 0") == "1 put back, 1 taken out\n"
+    expect output_of(restore_command) == ""
+
+    expect output_of("check colony") == """
+      page size: {smallest_page}
+      share: 40%
+      updates: 8
+      copied entries: 3
+      levels: 2
+      current pages: 2
+      sealed pages: 1
+      key splits: 0
+      time splits: 1
+      revisions: 1
+      added updates: 1
+      withdrawn updates: 1
+      pages of amendments: 1
+
+      """
+    expect output_of("pages backup") == """
+      current page 1: burrows 0 and up, the start to now, 2 children
+        sealed page 0: burrows 0 and up, the start to {cut}, 7 entries, 0 copied
+        current page 2: burrows 0 and up, {cut} to now, 4 entries, 3 copied
+      current page 3: amendments from burrow 2 at 2025-05-02T00:00:00Z, 2 entries
+
+      """
   })
 }
 
