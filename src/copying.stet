@@ -6,6 +6,9 @@ import ./files
 import ./pager { Pager }
 import ./replacement
 
+// The two paths lead to one folder, perhaps through a link.
+pub data SameFolder {}
+
 fn check(take store: Pager) { _ = audit.check(edit store) }
 
 // What's new is no more open to others than what it's a copy of, but its owner can always edit it.
@@ -31,7 +34,7 @@ fn identity(folder: io.Folder) -> (Int, Int) {
 // the other for good.
 fn lock_both(source: io.Folder, target: io.Folder) -> (io.Lock, io.Lock) {
   (source_id, target_id) = (identity(source), identity(target))
-  if source_id == target_id { fail pager.Refusal.same_folder }
+  if source_id == target_id { fail SameFolder {} }
   if source_id < target_id { return (source.lock(shared: true), target.lock()) }
   target_lock = target.lock()
   (source.lock(shared: true), target_lock)

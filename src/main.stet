@@ -7,7 +7,7 @@ import ./amending { Draft }
 import ./amendment_tree
 import ./audit
 import ./command_line { Command, HistoryOptions, ShowOptions }
-import ./copying
+import ./copying { SameFolder }
 import ./files { Damaged }
 import ./journal { NotApplied }
 import ./notation { Mistake }
@@ -204,17 +204,6 @@ fn check(folder: Path) -> Text {
     + reports.amendment_totals(found.changes, found.amendment_pages)
 }
 
-data DamagedBackup { problem: Text }
-
-// The store isn't read, so whatever is missing or damaged is the backup.
-fn restore(folder: Path, backup: Path) {
-  {
-    copying.copy_store(backup, folder) catch pager.Refusal.no_store { fail pager.Refusal.no_backup }
-  } catch Damaged(damage) {
-    fail DamagedBackup { problem: damage.problem }
-  }
-}
-
 fn print(text: Str) { io.with_stdout(add => add(text)) }
 
 fn print_updates(updates: [Update]) {
@@ -234,7 +223,7 @@ fn run(command: Command) {
     :pages(store) => print(pages(store.path()))
     :check(store) => print(check(store.path()))
     :backup(store, options) => copying.copy_store(store.path(), options.to.path())
-    :restore(store, options) => restore(store.path(), options.from.path())
+    :restore(store, options) => copying.copy_store(options.from.path(), store.path())
   }
 }
 
@@ -244,16 +233,21 @@ fn report(exit_code: u8, message: Str) -> u8 {
 
 fn main() -> u8 {
   command = cli.read<Command>("burrows") catch e { return cli.report(e) }
+
+  // A restore never opens the store, so whatever it finds missing or damaged is the backup.
+  opened = if command is :restore(_, _) { "backup" } else { "store" }
   run(command) catch failure {
     return match failure {
       Mistake(mistake) => report(refused, mistake.message)
       RefusedLine(line) => report(refused, "line {line.number}: {line.message}")
       admission.Refusal(refusal) => report(refused, refusal.message())
-      pager.Refusal(refusal) => report(refused, refusal.message)
+      pager.Refusal(:no_store) => report(refused, "there's no {opened} here")
+      pager.Refusal(:occupied) => report(refused, "there's already a store here")
+      SameFolder(_) =>
+        report(refused, "the store and the backup are one folder, or one is a link to the other")
       NoSuchRevision(missing) =>
         report(refused, "there's no such revision yet: the store is at revision {missing.latest}")
-      Damaged(damage) => report(damaged, "the store is damaged: {damage.problem}")
-      DamagedBackup(damage) => report(damaged, "the backup is damaged: {damage.problem}")
+      Damaged(damage) => report(damaged, "the {opened} is damaged: {damage.problem}")
       NotApplied(unfinished) =>
         report(io_failed, "saved, but only in the journal: {unfinished.cause}")
       // It has succeeded, since every command reads the copy from where it is.

@@ -19,12 +19,7 @@ import ./split { Share }
 // History outgrows memory, so only this many sealed pages are kept there.
 const sealed_cache_pages = 256
 
-pub table Refusal | message: Str {
-  no_store        | "there's no store here"
-  no_backup       | "there's no backup here"
-  occupied        | "there's already a store here"
-  same_folder     | "the store and the backup are one folder, or one is a link to the other"
-}
+pub type Refusal = no_store | occupied
 
 pub program_only type Pager {
   folder: io.Folder,
