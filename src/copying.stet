@@ -41,28 +41,28 @@ fn lock_both(source: io.Folder, target: io.Folder) -> (io.Lock, io.Lock) {
 }
 
 // If the target has such a file already, the new one keeps its permissions.
-fn create_file(draft: io.Folder, name: Str, source: io.Folder, target: io.Folder) -> io.File {
+fn create_file(subfolder: io.Folder, name: Str, source: io.Folder, target: io.Folder) -> io.File {
   mode = mode_for_copy(source.open(replacement.path_of(source, name)), 0o600)
-  draft.create_new(name, replacing: name, mode: mode, replacing_in: target)
+  subfolder.create_new(name, replacing: name, mode: mode, replacing_in: target)
 }
 
-// Drafts the copy, and fails unless that passes `check`.
-fn draft_copy(take source: io.Folder, take source_lock: io.Lock, target: io.Folder) {
+// Writes the copy, and fails unless that passes `check`.
+fn write_checked_copy(take source: io.Folder, take source_lock: io.Lock, target: io.Folder) {
   claim if succeeds { audit.check returned _ }
   claim before audit.check(_) { Pager.copy_to returned _ }
 
-  draft = replacement.new_draft(target)
-  current = create_file(draft, files.current, source, target)
-  sealed = create_file(draft, files.sealed, source, target)
+  subfolder = replacement.start_copy(target)
+  current = create_file(subfolder, files.current, source, target)
+  sealed = create_file(subfolder, files.sealed, source, target)
   pager.open_locked(source, source_lock).copy_to(current, sealed)
-  lock = draft.lock(shared: true)
-  check(pager.open_locked(draft, lock))
+  lock = subfolder.lock(shared: true)
+  check(pager.open_locked(subfolder, lock))
 }
 
 pub fn copy_store(from: Path, to: Path) {
   claim before open_target(_, _) { audit.check returned _ }
-  claim before replacement.new_draft(_) { lock_both returned _ }
-  claim before replacement.commit(_) { draft_copy returned _ }
+  claim before replacement.start_copy(_) { lock_both returned _ }
+  claim before replacement.commit(_) { write_checked_copy returned _ }
   claim if succeeds { replacement.commit returned _ }
 
   // Without a sound store to copy, not even a folder is made.
@@ -72,11 +72,11 @@ pub fn copy_store(from: Path, to: Path) {
   target = open_target(to, source)
   (source_lock, _target_lock) = lock_both(source, target)
   {
-    draft_copy(source, source_lock, target)
+    write_checked_copy(source, source_lock, target)
     replacement.commit(target)
   } catch failure {
-    // A draft may have filled the disk. If it can't be removed now, the next copy does that.
-    replacement.discard_draft(target) catch _ {}
+    // The copy may have filled the disk. If it can't be removed now, the next one does that.
+    replacement.discard_unchecked(target) catch _ {}
     fail failure
   }
 }

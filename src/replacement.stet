@@ -1,7 +1,7 @@
 // Replaces all of a store's files with a copy of another's, all or nothing.
 //
 // The folder itself stays, since other commands wait for its lock and links may lead to it. The
-// copy is drafted in a subfolder, and takes effect at the moment when that's renamed. From then on
+// copy is made in a subfolder, and takes effect at the moment when that's renamed. From then on
 // a file in there stands for the one outside, and any journal is the old store's.
 import io
 import ./files
@@ -31,14 +31,14 @@ pub fn path_of(folder: io.Folder, name: Str) -> Text {
 }
 
 // Returns an empty folder to make the copy in.
-pub fn new_draft(folder: io.Folder) -> io.Folder {
+pub fn start_copy(folder: io.Folder) -> io.Folder {
   finish(folder)
-  discard_draft(folder)
+  discard_unchecked(folder)
   folder.make_folders(unchecked, durable: false)
   folder.subfolder(unchecked)
 }
 
-pub fn discard_draft(folder: io.Folder) {
+pub fn discard_unchecked(folder: io.Folder) {
   // If its commit was taken back, a power cut mustn't bring that back with a file missing.
   folder.sync()
   folder.remove_tree(unchecked)
