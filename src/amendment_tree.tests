@@ -3,6 +3,7 @@ import random
 import system { FakeDisk }
 import ./region { all_burrows }
 import ./sizes { longest_status_size, smallest_page }
+import ./storage
 
 with Fs, Disk, FileInfo, FileControl = FakeDisk.new()
 
@@ -41,7 +42,7 @@ test "amendments are found in order of place, and then as they were made" (
   spread: Spread,
   seed: u32,
 ) {
-  pager.create("store", smallest_page, 50)
+  storage.create("store", smallest_page, 50)
   var rng = random.new(seed), all = List<Amendment>()
   for position, most in [3, 100, 1, 400, 30] {
     made = drawn(edit rng, spread, position + 1, most / 2 + 1 + rng.below(most))
@@ -79,7 +80,7 @@ fn leaf_at(times: [Int]) -> AmendmentPage {
 
 // Its root has the level and the children's first times that are given, whatever its leaves have.
 fn store_of(level: u8, leaves: [(Int, AmendmentPage)]) -> Pager {
-  pager.create("store", smallest_page, 50)
+  storage.create("store", smallest_page, 50)
   var store = pager.open_to_write("store")
   children = leaves.map(((time, leaf)) => {
     Child { first: (1, time), number: store.put_amendment_page(none, leaf) }
@@ -107,7 +108,7 @@ test "a leaf from before it was divided is reported" {
 
 test "a page with a later revision or time than the header is reported" {
   (revision, time) = each((2, 10), (1, 11))
-  pager.create("store", smallest_page, 50)
+  storage.create("store", smallest_page, 50)
   save([Amendment { burrow: 1, time, status: "egg", revision, effect: :added }])
   var store = pager.open_to_read("store")
   expect at(edit store, (1, 0)) fails Damaged { problem: "current page 2 is newer than the header" }

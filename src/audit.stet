@@ -91,7 +91,7 @@ pub data Findings {
 // Verifies all that there is in a store. Fails if it's damaged.
 pub fn check(edit store: Pager) -> Findings {
   summaries = survey(edit store)
-  store.check_digests()
+  store.storage.check_digests()
   changes = revisions.changes(edit store)
   Findings { summaries, changes, amendment_pages: amendment_tree.pages(edit store).size }
 }

@@ -1,6 +1,7 @@
 import system { FakeDisk }
 import ./region { all_burrows, unbounded }
 import ./sizes { smallest_page }
+import ./storage
 
 fn during(start: Int, end: Int) -> Region {
   Region { burrows: all_burrows, times: Interval { start, end } }
@@ -24,7 +25,7 @@ test "an index page's children have to tile it, in order" {
 
 test "a page that nothing refers to is reported"
     with Fs, Disk, FileInfo, FileControl = FakeDisk.new() {
-  pager.create("store", smallest_page, 50)
+  storage.create("store", smallest_page, 50)
   var store = pager.open_to_write("store")
   expect survey(edit store).size == 1
   _ = store.add_current(page.empty_root())
@@ -32,7 +33,7 @@ test "a page that nothing refers to is reported"
 }
 
 test "a flaw below the root is reported" with Fs, Disk, FileInfo, FileControl = FakeDisk.new() {
-  pager.create("store", smallest_page, 50)
+  storage.create("store", smallest_page, 50)
   var store = pager.open_to_write("store")
   status = Entry { region: region.point(1, 1), content: :status("egg") }
   leaf = store.add_current(Page { region: region.everything, level: 0, entries: [status, status] })

@@ -5,11 +5,15 @@ import ./audit
 import ./files
 import ./pager { Pager }
 import ./replacement
+import ./storage { Storage }
 
 // The two paths lead to one folder, perhaps through a link.
 pub data SameFolder {}
 
-fn check(take store: Pager) { _ = audit.check(edit store) }
+fn check(take opened: Storage) {
+  var store = Pager(opened)
+  _ = audit.check(edit store)
+}
 
 // What's new is no more open to others than what it's a copy of, but its owner can always edit it.
 fn mode_for_copy(original: any file_details.Opened, owner_bits: Int) -> Int {
@@ -49,14 +53,14 @@ fn create_file(subfolder: io.Folder, name: Str, source: io.Folder, target: io.Fo
 // Writes the copy, and fails unless that passes `check`.
 fn write_checked_copy(take source: io.Folder, take source_lock: io.Lock, target: io.Folder) {
   claim if succeeds { audit.check returned _ }
-  claim before audit.check(_) { Pager.copy_to returned _ }
+  claim before audit.check(_) { Storage.copy_to returned _ }
 
   subfolder = replacement.start_copy(target)
   current = create_file(subfolder, files.current, source, target)
   sealed = create_file(subfolder, files.sealed, source, target)
-  pager.open_locked(source, source_lock).copy_to(current, sealed)
+  storage.open_locked(source, source_lock).copy_to(current, sealed)
   lock = subfolder.lock(shared: true)
-  check(pager.open_locked(subfolder, lock))
+  check(storage.open_locked(subfolder, lock))
 }
 
 pub fn copy_store(from: Path, to: Path) {
@@ -66,7 +70,7 @@ pub fn copy_store(from: Path, to: Path) {
   claim if succeeds { replacement.commit returned _ }
 
   // Without a sound store to copy, not even a folder is made.
-  check(pager.open_to_read(from))
+  check(storage.open_to_read(from))
 
   source = io.Folder.open_to_read(from)
   target = open_target(to, source)

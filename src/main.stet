@@ -18,6 +18,7 @@ import ./region { Burrow, Time }
 import ./replacement { NotMoved }
 import ./reports
 import ./revisions { NoSuchRevision }
+import ./storage
 import ./tree
 
 // The exit codes. A wrong command line is 2.
@@ -33,9 +34,9 @@ claim never uses files except [
   io.Folder.sync,
   io.Folder.open_to_write,
   io.File.sync,
-  pager.create,
+  storage.create,
   pager.Pager.seal,
-  pager.Pager.drop_uncommitted_pages,
+  storage.Storage.drop_uncommitted_pages,
   journal.commit,
   copying.copy_store,
   replacement.finish,
@@ -212,7 +213,7 @@ fn print_updates(updates: [Update]) {
 
 fn run(command: Command) {
   match command {
-    :init(store, settings) => pager.create(store.path(), settings.page_size, settings.share)
+    :init(store, settings) => storage.create(store.path(), settings.page_size, settings.share)
     :set(store, burrow, status, options) => set(store.path(), burrow, status, options.at?.time)
     :load(store, file) => load(store.path(), file?.path())
     :amend(store, file) => amend(store.path(), file?.path())
@@ -241,8 +242,8 @@ fn main() -> u8 {
       Mistake(mistake) => report(refused, mistake.message)
       RefusedLine(line) => report(refused, "line {line.number}: {line.message}")
       admission.Refusal(refusal) => report(refused, refusal.message())
-      pager.Refusal(:no_store) => report(refused, "there's no {opened} here")
-      pager.Refusal(:occupied) => report(refused, "there's already a store here")
+      storage.Refusal(:no_store) => report(refused, "there's no {opened} here")
+      storage.Refusal(:occupied) => report(refused, "there's already a store here")
       SameFolder(_) =>
         report(refused, "the store and the backup are one folder, or one is a link to the other")
       NoSuchRevision(missing) =>

@@ -1,22 +1,22 @@
-// Whether a store's header, pages and journal belong together. This is all about what's committed.
-part of pager
+// Whether a store's header, pages and journal belong together.
+part of storage
 
-fn Pager.digest_of_current(self) -> Digest {
+fn Storage.digest_of_current(self) -> Digest {
   var sum: Digest = 0
-  for number in root..@committed.current_end {
+  for number in root..@header.current_end {
     image = @current_image(number) else fail unreadable(files.current, number)
     if page_format.format_of(image, number) is none { fail unreadable(files.current, number) }
-    sum +%= digest.of(@committed.offset(number), image)
+    sum +%= digest.of(@header.offset(number), image)
   }
 
   sum
 }
 
-fn Pager.digest_of_sealed(self, start: PageNumber = 0) -> Digest {
+fn Storage.digest_of_sealed(self, start: PageNumber = 0) -> Digest {
   var sum: Digest = 0
-  for number in start..@committed.sealed_end {
+  for number in start..@header.sealed_end {
     image = @sealed_image(number) else fail unreadable(files.sealed, number)
-    sum +%= digest.of(@committed.offset(number), image)
+    sum +%= digest.of(@header.offset(number), image)
   }
 
   sum
@@ -28,57 +28,59 @@ fn mismatched(file: Str) -> Damaged {
 
 // An amendment may add pages and change none, so the digest can't show that a header is from before
 // it. Only the page that comes after the header's own can.
-fn Pager.has_amendments_at(self, offset: Size) -> Bool {
-  image = @current_file.read_exact(offset, @committed.page_size) else return false
-  page_format.format_of(image, offset / @committed.page_size) == :amendments
+fn Storage.has_amendments_at(self, offset: Size) -> Bool {
+  image = @current_file.read_exact(offset, @header.page_size) else return false
+  page_format.format_of(image, offset / @header.page_size) == :amendments
 }
 
 // A header in the first format has no digests, so it's trusted unless a page is newer than it.
-fn Pager.check_current(self) {
-  match @committed.digests {
+fn Storage.check_current(self) {
+  match @header.digests {
     some(digests) => if @digest_of_current() != digests.current { fail mismatched(files.current) }
-    none => for number in root..@committed.current_end { _ = @read_current(number) }
+    none => for number in root..@header.current_end { _ = @read_current(number) }
   }
 
-  end = @committed.current_end
-  if @has_amendments_at(@committed.offset(end)) { fail too_new(files.current, end) }
+  end = @header.current_end
+  if @has_amendments_at(@header.offset(end)) { fail too_new(files.current, end) }
 }
 
 // Reads both files through, and fails unless they're as the header's commit left them.
-pub fn Pager.check_digests(self) {
+pub fn Storage.check_digests(self) {
   @check_current()
-  digests = @committed.digests else return
+  digests = @header.digests else return
   if @digest_of_sealed() != digests.sealed { fail mismatched(files.sealed) }
 }
 
-// Works out the digests of a store in the first format. They mustn't vouch for a damaged page.
-fn Pager.first_digests(self) -> Digests {
+// A store in the first format has its digests worked out. They mustn't vouch for a damaged page.
+pub fn Storage.digests(self) -> Digests {
+  if @header.digests is some(saved) { return saved }
+
   @check_current()
-  for number in 0..@committed.sealed_end { _ = @read_sealed(number) }
+  for number in 0..@header.sealed_end { _ = @read_sealed(number) }
   Digests { current: @digest_of_current(), sealed: @digest_of_sealed() }
 }
 
-fn Pager.basis_of(self, writes: Map<Size, List<u8>>) -> Basis {
+fn Storage.basis_of(self, writes: Map<Size, List<u8>>, newly_sealed: Digest) -> Basis {
   var replaced = Map<Size, Digest>()
   for offset, written in writes {
     found = @current_file.read_exact(offset, written.size) else continue
     replaced[offset] = digest.of(offset, found)
   }
 
-  Basis { replaced, sealed_start: @committed.sealed_end, newly_sealed: @newly_sealed }
+  Basis { replaced, sealed_start: @header.sealed_end, newly_sealed }
 }
 
 // Whether this is a header or a page that some commit wrote in full.
-fn Pager.is_whole(self, offset: Size, image: [u8]) -> Bool {
+fn Storage.is_whole(self, offset: Size, image: [u8]) -> Bool {
   if offset == 0 { return header.decode(image) is not none }
-  page_format.format_of(image, offset / @committed.page_size) is not none
+  page_format.format_of(image, offset / @header.page_size) is not none
 }
 
 // Whether the files are as a pending change found them, apart from any of its own writes. Sealed
 // pages from before it are left to `check_digests`, as there may be very many.
-fn Pager.is_state_for(self, change: Change) -> Bool {
+fn Storage.is_state_for(self, change: Change) -> Bool {
   if @current_file.size() < change.old_size { return false }
-  if @sealed_file.size() < @committed.offset(@committed.sealed_end) { return false }
+  if @sealed_file.size() < @header.offset(@header.sealed_end) { return false }
   if not change.writes.has(change.old_size) and @has_amendments_at(change.old_size) { return false }
 
   // A journal in the first format is taken on trust, unless the store has left that format.
@@ -97,5 +99,5 @@ fn Pager.is_state_for(self, change: Change) -> Bool {
 
   // The header can't settle it alone, since it may be half written or have no digests.
   @digest_of_sealed(basis.sealed_start) == basis.newly_sealed
-    and @digest_of_current() == @committed.digests?.current
+    and @digest_of_current() == @header.digests?.current
 }

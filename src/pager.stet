@@ -1,34 +1,24 @@
 // An open store's pages. Changes to current pages stay in memory until `commit`. Newly sealed pages
 // go straight to the end of their file, where nothing refers to them until then.
-part matching
-
 import io
 import lru { Lru }
 import ./amendment_page { AmendmentPage }
 import ./digest { Digest }
 import ./files { Damaged }
-import ./header { Amended, Digests, Header, header_bytes, root }
-import ./journal { Basis, Change }
+import ./header { Amended, Digests, Header, root }
+import ./journal
 import ./page { Entry, Page, PageNumber }
-import ./page_format { PageSize }
+import ./page_format
 import ./region { Time }
-import ./replacement
 import ./snapshot { Address, Snapshot, Trace }
-import ./split { Share }
+import ./storage { Storage }
 
 // History outgrows memory, so only this many sealed pages are kept there.
 const sealed_cache_pages = 256
 
-pub type Refusal = no_store | occupied
-
 pub program_only type Pager {
-  folder: io.Folder,
-  lock: io.Lock,
-  current_file: io.File,
-  sealed_file: io.File,
-  committed: Header,
+  pub readonly storage: Storage,
   pub readonly header: Header,  // with the changes so far
-  pending: Change?,             // a reader sees its writes on top of the current file
   current_pages: Map<PageNumber, Frozen<Page>> = Map(),
   changed: Set<PageNumber> = Set(),
   amendment_pages: Map<PageNumber, Frozen<AmendmentPage>> = Map(),
@@ -127,175 +117,19 @@ pub spec fn Pager.has(self, address: Address, holder: Page) -> Bool {
   }
 }
 
-// Whether a folder has a store, or the remains of one. An `init` that's cut off leaves neither.
-fn has_store(folder: io.Folder) -> Bool {
-  folder.exists(files.current)
-    or folder.exists(files.journal)
-    or replacement.is_pending(folder)
-    or (folder.stat(files.sealed) is some(found) and found.size > 0)
-}
+// Waits for any writer.
+pub fn open_to_read(path: Path) -> Pager { Pager(storage.open_to_read(path)) }
 
-// Makes an empty store. It comes into being with the file of current pages, which is saved last.
-pub fn create(path: Path, page_size: PageSize, share: Share) {
-  folder = io.Folder.open_or_create(path)
-  _lock = folder.lock()
+// Waits for everyone else.
+pub fn open_to_write(path: Path) -> Pager { Pager(storage.open_to_write(path)) }
 
-  // Even the remains of a store are left alone, as the first update would cut its history off.
-  if has_store(folder) { fail Refusal.occupied }
-
-  image = page_format.encode(page.empty_root(), root, page_size)
-  digests = Digests { current: digest.of(root * page_size, image), sealed: 0 }
-  var contents = Header { ..Header.new(page_size, share), digests }.encode()
-  contents.grow_to(page_size, 0)
-  contents.extend(image)
-  folder.save(files.sealed, [])
-  folder.save_new(files.current, contents)
-}
-
-fn lock_store(path: Path, shared: Bool) -> (io.Folder, io.Lock) {
-  folder = {
-    if shared { io.Folder.open_to_read(path) } else { io.Folder.open_to_edit(path) }
-  } catch io.Error { reason: :missing, .. } {
-    fail Refusal.no_store
-  }
-
-  lock = folder.lock(shared: shared)
-  (folder, lock)
-}
-
-fn check_files_exist(folder: io.Folder) {
-  if not has_store(folder) { fail Refusal.no_store }
-  for name in [files.current, files.sealed] {
-    if not folder.exists(replacement.path_of(folder, name)) {
-      fail Damaged { problem: "the file of {name} pages is missing" }
-    }
-  }
-}
-
-// Reads through any journal or unfinished copy, and changes no file.
-fn open(take folder: io.Folder, take lock: io.Lock, take sealed_file: io.File) -> Pager {
-  claim if succeeds and result.pending is not none { Pager.is_state_for returned true }
-
-  pending = if replacement.is_pending(folder) { none } else { journal.pending(folder) }
-  current_file = folder.open(replacement.path_of(folder, files.current))
-  image = pending?.writes.get(0) else current_file.read_exact(0, header_bytes) else []
-  committed = header.decode(image) else fail Damaged { problem: "the header can't be read" }
-  pager = Pager {
-    folder,
-    lock,
-    current_file,
-    sealed_file,
-    committed,
-    header: committed,
-    pending,
+pub fn Pager.new(take opened: Storage) -> Pager {
+  settings = opened.header
+  Pager {
+    storage: opened,
+    header: settings,
     sealed_pages: Lru.new(sealed_cache_pages, sealed_cache_pages),
   }
-
-  if pager.pending is some(change) and not pager.is_state_for(change) {
-    fail Damaged { problem: "the journal doesn't belong to this state of the store" }
-  }
-
-  pager
-}
-
-// Waits for any writer. A commit that was cut off is read from the journal, and not repaired.
-pub fn open_to_read(path: Path) -> Pager {
-  (folder, lock) = lock_store(path, shared: true)
-  open_locked(folder, lock)
-}
-
-// The same, for a folder whose lock is held already.
-pub fn open_locked(take folder: io.Folder, take lock: io.Lock) -> Pager {
-  check_files_exist(folder)
-  sealed_file = folder.open(replacement.path_of(folder, files.sealed))
-  open(folder, lock, sealed_file)
-}
-
-// Waits for everyone else, and then clears up after any command that was cut off.
-pub fn open_to_write(path: Path) -> Pager {
-  claim before journal.commit(_, _) { Pager.is_state_for returned true }
-
-  (folder, lock) = lock_store(path, shared: false)
-  check_files_exist(folder)
-  replacement.finish(folder)
-  sealed_file = folder.open_to_write(files.sealed, create: false)
-  var pager = open(folder, lock, sealed_file)
-  if pager.pending.take() is some(change) {
-    journal.commit(pager.folder, change) catch journal.NotApplied(failure) { fail failure.cause }
-  }
-
-  pager.drop_uncommitted_pages()
-  pager
-}
-
-fn Pager.drop_uncommitted_pages(self) {
-  claim before io.File.resize(_, size) { size == @committed.offset(@committed.sealed_end) }
-  claim before io.File.resize(_, _) { Pager.check_current returned _ }
-
-  committed_size = @committed.offset(@committed.sealed_end)
-  size = @sealed_file.size()
-  if size < committed_size {
-    fail Damaged { problem: "the file of sealed pages is cut short" }
-  }
-
-  // Extra pages may be in use after all, if the header is an older one. A commit would drop those
-  // of the current file.
-  if size > committed_size or @current_file.size() > @committed.offset(@committed.current_end) {
-    @check_current()
-  }
-
-  if size > committed_size { @sealed_file.resize(committed_size) }
-}
-
-// Fills two empty files with what's committed. They need no journal, as they get its writes.
-pub fn Pager.copy_to(self, current: io.File, sealed: io.File) {
-  @sealed_file.read_with(chunk => sealed.add(chunk))
-  @current_file.read_with(chunk => current.add(chunk))
-  if @pending is some(change) {
-    for offset, image in change.writes { current.write_at(offset, image) }
-  }
-}
-
-fn Pager.current_image(self, number: PageNumber) -> List<u8>? {
-  if number >= @header.current_end { return none }
-  offset = @header.offset(number)
-  @pending?.writes.get(offset) else try @current_file.read_exact(offset, @header.page_size)
-}
-
-fn Pager.sealed_image(self, number: PageNumber) -> List<u8>? {
-  if number >= @header.sealed_end { return none }
-  @sealed_file.read_exact(@header.offset(number), @header.page_size)
-}
-
-fn unreadable(file: Str, number: PageNumber) -> Damaged {
-  Damaged { problem: "{file} page {number} can't be read" }
-}
-
-fn too_new(file: Str, number: PageNumber) -> Damaged {
-  Damaged { problem: "{file} page {number} is newer than the header" }
-}
-
-fn Pager.is_in_later_format(self, image: [u8], number: PageNumber) -> Bool {
-  @committed.digests is none and page_format.format_of(image, number) == :second
-}
-
-fn Pager.read_current(self, number: PageNumber) -> (Page, Digest) {
-  image = @current_image(number) else fail unreadable(files.current, number)
-  found = page_format.decode(image, number) else fail unreadable(files.current, number)
-
-  // An update is only known to come after the header's latest, so it couldn't go in such a page.
-  is_too_late = not found.is_no_later_than(@committed.latest else Int.min_value())
-  if is_too_late or @is_in_later_format(image, number) { fail too_new(files.current, number) }
-  (found, digest.of(@header.offset(number), image))
-}
-
-fn Pager.read_sealed(self, number: PageNumber) -> Page {
-  image = @sealed_image(number) else fail unreadable(files.sealed, number)
-  if number < @committed.sealed_end and @is_in_later_format(image, number) {
-    fail too_new(files.sealed, number)
-  }
-
-  page_format.decode(image, number) else fail unreadable(files.sealed, number)
 }
 
 pub fn Pager.current(edit self, number: PageNumber) -> Frozen<Page> {
@@ -303,7 +137,7 @@ pub fn Pager.current(edit self, number: PageNumber) -> Frozen<Page> {
   claim if succeeds { @has(snapshot.current(number), result.value) }
 
   if @current_pages.get(number) is some(cached) { return cached }
-  (found, found_digest) = @read_current(number)
+  (found, found_digest) = @storage.read_current(number)
   @read_digests[number] = found_digest
   @trace = proof_only(@trace.then(:loaded(snapshot.current(number), found)))
   @current_pages.get_or_insert(number, Frozen.of(found))
@@ -319,7 +153,8 @@ pub fn Pager.sealed(edit self, number: PageNumber) -> Frozen<Page> {
     return cached.value
   }
 
-  found = @read_sealed(number)
+  if number >= @header.sealed_end { fail storage.unreadable(files.sealed, number) }
+  found = @storage.read_sealed(number)
   @trace = proof_only(@trace.then(:loaded(snapshot.sealed(number), found)))
   frozen = Frozen.of(found)
   _ = @sealed_pages.put(number, frozen, 1)
@@ -403,7 +238,7 @@ pub fn Pager.seal(edit self, past: Page) -> PageNumber {
 
   number = @header.sealed_end
   image = page_format.encode(past, number, @header.page_size)
-  @sealed_file.write_at(@header.offset(number), image)
+  @storage.write_sealed(@header.offset(number), image)
   @newly_sealed +%= digest.of(@header.offset(number), image)
   @trace = proof_only(@trace.then(:stored(snapshot.sealed(number), past)))
   @header.sealed_end += 1
@@ -417,13 +252,8 @@ pub fn Pager.amendment_page(edit self, number: PageNumber) -> Frozen<AmendmentPa
   claim @has_only_read_since(old self)
 
   if @amendment_pages.get(number) is some(cached) { return cached }
-  image = @current_image(number) else fail unreadable(files.current, number)
-  found = amendment_page.decode(image, number) else fail unreadable(files.current, number)
-  if not found.is_no_later_than(@committed.revision(), @committed.latest else Int.min_value()) {
-    fail too_new(files.current, number)
-  }
-
-  @read_digests[number] = digest.of(@header.offset(number), image)
+  (found, found_digest) = @storage.read_amendments(number)
+  @read_digests[number] = found_digest
   @amendment_pages.get_or_insert(number, Frozen.of(found))
 }
 
@@ -519,9 +349,10 @@ fn Pager.writes(self, before: Digests) -> Map<Size, List<u8>> {
 // Saves every change since the store was opened, splits and all, or else none of them.
 pub fn Pager.commit(take self) {
   // The journal never refers to a sealed page that a power cut could lose.
-  spec has_sealed = (old @header).sealed_end > (old @committed).sealed_end
+  spec has_sealed = (old @header).sealed_end > (old @storage.header).sealed_end
   claim before journal.commit(_, _) {
-    not has_sealed or any io.File.sync(synced) returned _ { synced.name == (old @sealed_file).name }
+    not has_sealed
+      or any io.File.sync(synced) returned _ { synced.name == (old @storage.sealed_file).name }
   }
 
   // The journal has every current page that differs from the one on the disk.
@@ -537,9 +368,5 @@ pub fn Pager.commit(take self) {
   }
 
   if @changed.is_empty() and @changed_amendment_pages.is_empty() { return }
-  writes = @writes(@committed.digests else @first_digests())
-  if @header.sealed_end > @committed.sealed_end { @sealed_file.sync() }
-
-  old_size = @committed.offset(@committed.current_end)
-  journal.commit(@folder, Change { old_size, writes, basis: @basis_of(writes) })
+  @storage.commit(@writes(@storage.digests()), @header.sealed_end, @newly_sealed)
 }

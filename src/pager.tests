@@ -13,7 +13,7 @@ fn leaf_of(status: Str) -> Page {
 
 // Changes the root, and adds a current page and a sealed one.
 fn changed_store() -> Pager {
-  create("store", smallest_page, 50)
+  storage.create("store", smallest_page, 50)
   var pager = open_to_write("store")
   _ = pager.current(root)
   pager.set_latest(1)
@@ -37,7 +37,7 @@ test "committed pages are there when the store is opened again" {
 test "without a commit nothing changes, and the next writer drops the sealed pages" {
   _ = changed_store()
   var pager = open_to_write("store")
-  create("new", smallest_page, 50)
+  storage.create("new", smallest_page, 50)
   expect pager.header == open_to_read("new").header
   expect pager.current(root).value == page.empty_root()
   expect io.read("store/sealed").is_empty()
@@ -58,9 +58,9 @@ test "a reader sees a commit that's still in the journal, and a writer finishes 
 
 test "a store isn't made over another, or over its history" {
   changed_store().commit()
-  expect create("store", smallest_page, 50) fails Refusal.occupied
+  expect storage.create("store", smallest_page, 50) fails storage.Refusal.occupied
   io.remove("store/current")
-  expect create("store", smallest_page, 50) fails Refusal.occupied
+  expect storage.create("store", smallest_page, 50) fails storage.Refusal.occupied
 }
 
 test "a writer doesn't build on sealed pages that are missing" {
@@ -70,7 +70,7 @@ test "a writer doesn't build on sealed pages that are missing" {
 }
 
 test "more sealed pages than the cache holds each read back" {
-  create("store", smallest_page, 50)
+  storage.create("store", smallest_page, 50)
   var pager = open_to_write("store")
   count = sealed_cache_pages + 20
   for number in 0..count { expect pager.seal(leaf_of("{number}")) == number }
@@ -81,7 +81,7 @@ test "more sealed pages than the cache holds each read back" {
 test "a store isn't made over a journal, which would be applied to it" {
   io.make_folders("store")
   io.save("store/journal", [])
-  expect create("store", smallest_page, 50) fails Refusal.occupied
+  expect storage.create("store", smallest_page, 50) fails storage.Refusal.occupied
 }
 
 test "a writer doesn't start until it has finished a commit that's in the journal" {
@@ -95,7 +95,7 @@ test "a writer doesn't start until it has finished a commit that's in the journa
 }
 
 test "a whole page past the committed end of either file isn't read" {
-  create("store", smallest_page, 50)
+  storage.create("store", smallest_page, 50)
   io.open_to_write("store/current").add(page_format.encode(leaf_of("stray"), 2, smallest_page))
   io.open_to_write("store/sealed").add(page_format.encode(leaf_of("stray"), 0, smallest_page))
   var pager = open_to_read("store")
@@ -114,7 +114,7 @@ test "the journal has the size of the file from before its pages were added" {
 test "a commit goes to the store that was opened, though another has taken its name" {
   pager = changed_store()
   io.rename("store", "moved")
-  create("store", smallest_page, 50)
+  storage.create("store", smallest_page, 50)
   untouched = io.read("store/current")
   pager.commit()
   expect io.read("store/current") == untouched

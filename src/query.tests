@@ -4,6 +4,7 @@ import ./header { root }
 import ./region { all_burrows }
 import ./sizes { smallest_page }
 import ./split
+import ./storage
 
 with Fs, Disk, FileInfo, FileControl = FakeDisk.new()
 
@@ -17,7 +18,7 @@ fn split_store() -> Pager {
   for update in [egg, vacant, chick] { leaf.record(update) }
   (past, current) = split.divide(leaf, :time(5))
 
-  pager.create("store", smallest_page, 50)
+  storage.create("store", smallest_page, 50)
   var store = pager.open_to_write("store")
   entries: List<Entry> = [
     Entry { region: past.region, content: :child(store.seal(past)) },

@@ -3,6 +3,7 @@ import ./amendment { Effect }
 import ./query { present }
 import ./region { all_burrows }
 import ./sizes { smallest_page }
+import ./storage
 import ./tree
 
 with Fs, Disk, FileInfo, FileControl = FakeDisk.new()
@@ -22,7 +23,7 @@ fn amend(edit store: Pager, changes: [(Update, Effect)]) {
 }
 
 fn amended_store() -> Pager {
-  pager.create("store", smallest_page, 50)
+  storage.create("store", smallest_page, 50)
   var store = pager.open_to_write("store")
   for update in [vacant, egg, chick, fledged, adult] {
     _ = tree.record(edit store, update, present)

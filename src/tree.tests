@@ -6,6 +6,7 @@ import ./model { Workload }
 import ./region { Interval, all_burrows }
 import ./sizes { longest_status, longest_status_size, smallest_page }
 import ./split { Share }
+import ./storage
 
 with Fs, Disk, FileInfo, FileControl = FakeDisk.new()
 
@@ -34,7 +35,7 @@ fn expect_answers_of(log: [Update]) {
 }
 
 test "every moment and history matches a plain list" (workload: Workload, share: Share, seed: u32) {
-  pager.create("store", smallest_page, share)
+  storage.create("store", smallest_page, share)
   log = model.random_log(workload, seed, 240)
   for done in 0..log.size by 80 {
     sealed_before = io.read("store/sealed")
@@ -71,7 +72,7 @@ fn survey(round: Round, size: Size) -> List<Update> {
 
 test "the tree gains at most two levels for each doubling of its updates" (round: Round) {
   doublings = 8
-  pager.create("store", smallest_page, each(0, 20, 40, 60, 80, 100))
+  storage.create("store", smallest_page, each(0, 20, 40, 60, 80, 100))
   var store = pager.open_to_write("store")
   for update in survey(round, 1 << doublings) { expect record(edit store, update, present) }
   expect store.root_page().level <= 2 * doublings
@@ -79,7 +80,7 @@ test "the tree gains at most two levels for each doubling of its updates" (round
 
 test "a full leaf splits by time only if its superseded entries exceed the share" {
   share = each(49, 50)
-  pager.create("store", smallest_page, share)
+  storage.create("store", smallest_page, share)
 
   // Four of these fill a page, and the last finds two of them superseded.
   status = "x".repeat(28)
@@ -92,7 +93,7 @@ test "a full leaf splits by time only if its superseded entries exceed the share
 test "a full index page splits by time only if its superseded children exceed the share" {
   superseded = each(1, 2, 3)
   is_exceeded = each(true, false)
-  pager.create("store", smallest_page, 20 * superseded - Int(is_exceeded))
+  storage.create("store", smallest_page, 20 * superseded - Int(is_exceeded))
 
   // Two of these fill a leaf, and five children fill the root. One burrow's updates seal the
   // superseded children, and then new burrows add current ones until there's a sixth.
@@ -108,7 +109,7 @@ test "a full index page splits by time only if its superseded children exceed th
 }
 
 test "an update is new, a repeat, or refused with the reason" {
-  pager.create("store", smallest_page, 50)
+  storage.create("store", smallest_page, 50)
   egg = Update { time: 10, burrow: 1, status: "egg" }
   vacant = Update { time: 20, burrow: 2, status: "vacant" }
   save([egg, vacant])
