@@ -58,9 +58,9 @@ fn write_checked_copy(take source: io.Folder, take source_lock: io.Lock, target:
   subfolder = replacement.start_copy(target)
   current = create_file(subfolder, files.current, source, target)
   sealed = create_file(subfolder, files.sealed, source, target)
-  storage.open_locked(source, source_lock).copy_to(current, sealed)
+  storage.open_locked(source, source_lock, :read).copy_to(current, sealed)
   lock = subfolder.lock(shared: true)
-  check(storage.open_locked(subfolder, lock))
+  check(storage.open_locked(subfolder, lock, :read))
 }
 
 pub fn copy_store(from: Path, to: Path) {
@@ -70,7 +70,7 @@ pub fn copy_store(from: Path, to: Path) {
   claim if succeeds { replacement.commit returned _ }
 
   // Without a sound store to copy, not even a folder is made.
-  check(storage.open_to_read(from))
+  check(storage.open(from, :read))
 
   source = io.Folder.open_to_read(from)
   target = open_target(to, source)

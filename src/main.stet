@@ -42,6 +42,9 @@ claim never uses files except [
   replacement.finish,
 ]
 
+// Sealed pages are dropped only by recovery, which first checks that they're unused.
+claim never uses storage.Storage.drop_uncommitted_pages except [storage.Storage.recover]
+
 // Only `tree.record`, which keeps the tree sound, ever changes a page of updates.
 claim never uses pager.Pager.change except [tree.record]
 claim never uses pager.Pager.add_current except [tree.record]

@@ -44,6 +44,19 @@ fn Storage.check_current(self) {
   if @has_amendments_at(@header.offset(end)) { fail too_new(files.current, end) }
 }
 
+// Fails if the header counts sealed pages that aren't there. Extra pages in either file may be in
+// use after all, if the header is an older one, so this makes sure of it before a writer drops any.
+fn Storage.check_sizes(self, sealed_size: Size) {
+  committed_size = @header.offset(@header.sealed_end)
+  if sealed_size < committed_size {
+    fail Damaged { problem: "the file of sealed pages is cut short" }
+  }
+
+  if sealed_size > committed_size or @current_file.size() > @header.offset(@header.current_end) {
+    @check_current()
+  }
+}
+
 // Reads both files through, and fails unless they're as the header's commit left them.
 pub fn Storage.check_digests(self) {
   @check_current()

@@ -1,4 +1,4 @@
-// Makes a store, or finds one in its folder and opens it.
+// Makes a store, or opens one: locks its folder, finds its files and, for a writer, recovers them.
 part of storage
 
 pub type Refusal = no_store | occupied
@@ -28,87 +28,87 @@ pub fn create(path: Path, page_size: PageSize, share: Share) {
   folder.save_new(files.current, contents)
 }
 
-fn lock_store(path: Path, shared: Bool) -> (io.Folder, io.Lock) {
+// A reader waits for any writer, and changes no file. A writer waits for everyone else, and clears
+// up after any command that was cut off.
+pub type Access = read | write
+
+pub fn open(path: Path, access: Access) -> Storage {
   folder = {
-    if shared { io.Folder.open_to_read(path) } else { io.Folder.open_to_edit(path) }
+    if access == :read { io.Folder.open_to_read(path) } else { io.Folder.open_to_edit(path) }
   } catch io.Error { reason: :missing, .. } {
     fail Refusal.no_store
   }
 
-  lock = folder.lock(shared: shared)
-  (folder, lock)
+  lock = folder.lock(shared: access == :read)
+  open_locked(folder, lock, access)
 }
 
-fn check_files_exist(folder: io.Folder) {
+// Where in its folder a store's files are, and whether a journal there would be its own.
+data Layout { current: Text, sealed: Text, uses_journal: Bool }
+
+// If a backup or a restore was cut off after it took effect, its copy is the store. A writer moves
+// that into place, and a reader reads it where it is.
+fn find_files(folder: io.Folder, access: Access) -> Layout {
   if not has_store(folder) { fail Refusal.no_store }
-  for name in [files.current, files.sealed] {
-    if not folder.exists(replacement.path_of(folder, name)) {
-      fail Damaged { problem: "the file of {name} pages is missing" }
-    }
+  current = path_to_file(folder, files.current)
+  sealed = path_to_file(folder, files.sealed)
+  if access == :read {
+    return Layout { current, sealed, uses_journal: not replacement.is_pending(folder) }
   }
+
+  replacement.finish(folder)
+  Layout { current: files.current, sealed: files.sealed, uses_journal: true }
 }
 
-// Reads through any journal or unfinished copy, and changes no file.
-fn open(take folder: io.Folder, take lock: io.Lock, take sealed_file: io.File) -> Storage {
-  claim if succeeds and result.pending is not none { Storage.is_state_for returned true }
+fn path_to_file(folder: io.Folder, name: Str) -> Text {
+  path = replacement.path_of(folder, name)
+  if not folder.exists(path) {
+    fail Damaged { problem: "the file of {name} pages is missing" }
+  }
 
-  pending = if replacement.is_pending(folder) { none } else { journal.pending(folder) }
-  current_file = folder.open(replacement.path_of(folder, files.current))
+  path
+}
+
+// Opens the store in a folder whose lock is held already.
+pub fn open_locked(take folder: io.Folder, take lock: io.Lock, access: Access) -> Storage {
+  // A journal is neither read through nor finished until it's known to belong.
+  claim if succeeds and result.pending is not none { Storage.is_state_for returned true }
+  claim before journal.commit(_, _) { Storage.is_state_for returned true }
+
+  layout = find_files(folder, access)
+  sealed_file = match access {
+    :read => folder.open(layout.sealed)
+    :write => folder.open_to_write(layout.sealed, create: false)
+  }
+
+  pending = if layout.uses_journal { journal.pending(folder) } else { none }
+  current_file = folder.open(layout.current)
   image = pending?.writes.get(0) else current_file.read_exact(0, header_bytes) else []
   committed = header.decode(image) else fail Damaged { problem: "the header can't be read" }
-  opened = Storage { folder, lock, current_file, sealed_file, header: committed, pending }
+  var opened = Storage { folder, lock, current_file, sealed_file, header: committed, pending }
   if opened.pending is some(change) and not opened.is_state_for(change) {
     fail Damaged { problem: "the journal doesn't belong to this state of the store" }
   }
 
+  if access == :write { opened.recover() }
   opened
 }
 
-// Waits for any writer. A commit that was cut off is read from the journal, and not repaired.
-pub fn open_to_read(path: Path) -> Storage {
-  (folder, lock) = lock_store(path, shared: true)
-  open_locked(folder, lock)
-}
+// Finishes a commit that was cut off, and drops any pages that were sealed and never committed.
+fn Storage.recover(edit self) {
+  claim before Storage.drop_uncommitted_pages(_) { Storage.check_current returned _ }
 
-// The same, for a folder whose lock is held already.
-pub fn open_locked(take folder: io.Folder, take lock: io.Lock) -> Storage {
-  check_files_exist(folder)
-  sealed_file = folder.open(replacement.path_of(folder, files.sealed))
-  open(folder, lock, sealed_file)
-}
-
-// Waits for everyone else, and then clears up after any command that was cut off.
-pub fn open_to_write(path: Path) -> Storage {
-  claim before journal.commit(_, _) { Storage.is_state_for returned true }
-
-  (folder, lock) = lock_store(path, shared: false)
-  check_files_exist(folder)
-  replacement.finish(folder)
-  sealed_file = folder.open_to_write(files.sealed, create: false)
-  var opened = open(folder, lock, sealed_file)
-  if opened.pending.take() is some(change) {
-    journal.commit(opened.folder, change) catch journal.NotApplied(failure) { fail failure.cause }
+  if @pending.take() is some(change) {
+    journal.commit(@folder, change) catch journal.NotApplied(failure) { fail failure.cause }
   }
 
-  opened.drop_uncommitted_pages()
-  opened
+  sealed_size = @sealed_file.size()
+  @check_sizes(sealed_size)
+  if sealed_size > @header.offset(@header.sealed_end) { @drop_uncommitted_pages() }
 }
 
 fn Storage.drop_uncommitted_pages(self) {
   claim before io.File.resize(_, size) { size == @header.offset(@header.sealed_end) }
-  claim before io.File.resize(_, _) { Storage.check_current returned _ }
 
-  committed_size = @header.offset(@header.sealed_end)
-  size = @sealed_file.size()
-  if size < committed_size {
-    fail Damaged { problem: "the file of sealed pages is cut short" }
-  }
-
-  // Extra pages may be in use after all, if the header is an older one. A commit would drop those
-  // of the current file.
-  if size > committed_size or @current_file.size() > @header.offset(@header.current_end) {
-    @check_current()
-  }
-
-  if size > committed_size { @sealed_file.resize(committed_size) }
+  @sealed_file.resize(@header.offset(@header.sealed_end))
 }

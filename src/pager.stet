@@ -117,11 +117,9 @@ pub spec fn Pager.has(self, address: Address, holder: Page) -> Bool {
   }
 }
 
-// Waits for any writer.
-pub fn open_to_read(path: Path) -> Pager { Pager(storage.open_to_read(path)) }
+pub fn open_to_read(path: Path) -> Pager { Pager(storage.open(path, :read)) }
 
-// Waits for everyone else.
-pub fn open_to_write(path: Path) -> Pager { Pager(storage.open_to_write(path)) }
+pub fn open_to_write(path: Path) -> Pager { Pager(storage.open(path, :write)) }
 
 pub fn Pager.new(take opened: Storage) -> Pager {
   settings = opened.header
