@@ -1,5 +1,7 @@
 // An open store's pages. Changes to current pages stay in memory until `commit`. Newly sealed pages
 // go straight to the end of their file, where nothing refers to them until then.
+part committing, proofs/pager
+
 import io
 import lru { Lru }
 import ./amendment_page { AmendmentPage }
@@ -50,72 +52,6 @@ pub program_only type Pager {
         disk.pages.get(snapshot.current(number)),
       )
   }
-
-// The store's pages with the changes so far, if it had those of `disk` when it was opened.
-pub spec fn Pager.pages(self, disk: Snapshot) -> Snapshot { @trace.pages(disk) }
-
-pub spec fn Pager.agrees_with(self, disk: Snapshot) -> Bool { @trace.agrees_with(disk) }
-
-// Whether the reads so far have agreed with `disk`, and the pages now make a sound tree.
-pub spec fn Pager.is_sound(self, disk: Snapshot) -> Bool {
-  @agrees_with(disk) and @pages(disk).is_sound(@header)
-}
-
-// Whether this store came from the earlier one, with at most more pages in its header.
-pub spec fn Pager.follows(self, earlier: Pager) -> Bool {
-  @header.page_size == earlier.header.page_size
-    and @header.share == earlier.header.share
-    and @header.latest == earlier.header.latest
-    and every disk: Snapshot {
-      if @agrees_with(disk) { earlier.agrees_with(disk) }
-    }
-}
-
-// Whether the pages make a sound tree, which gives every answer that the earlier one gave.
-pub spec fn Pager.answers_as(self, earlier: Pager, disk: Snapshot) -> Bool {
-  @pages(disk).is_sound(@header)
-    and @pages(disk).holds_the_same_as(earlier.pages(disk))
-    and @pages(disk).keeps_sealed_pages_of(earlier.pages(disk))
-}
-
-pub spec fn Pager.has_only_read_since(self, earlier: Pager) -> Bool {
-  @header == earlier.header and every disk: Snapshot {
-    identical(@pages(disk), earlier.pages(disk))
-      and (not @agrees_with(disk) or earlier.agrees_with(disk))
-  }
-}
-
-// Whether every page of updates, current or sealed, is as it was.
-pub spec fn Pager.has_only_amended_since(self, earlier: Pager) -> Bool {
-  @follows(earlier)
-    and @header.sealed_end == earlier.header.sealed_end
-    and @header.current_end >= earlier.header.current_end
-    and every disk: Snapshot { identical(@pages(disk), earlier.pages(disk)) }
-}
-
-pub spec fn Pager.has_only_stored_since(
-  self,
-  earlier: Pager,
-  address: Address,
-  holder: Page,
-) -> Bool {
-  every disk: Snapshot {
-    identical(@pages(disk), earlier.pages(disk).with_page(address, holder))
-      and @agrees_with(disk) == earlier.agrees_with(disk)
-  }
-}
-
-// The current page that's in memory under this number, if any.
-pub spec fn Pager.cached(self, number: PageNumber) -> Page? {
-  if @current_pages.get(number) is some(found) { found.value } else { none }
-}
-
-// Whether the store has this page, whichever disk its reads agree with.
-pub spec fn Pager.has(self, address: Address, holder: Page) -> Bool {
-  every disk: Snapshot {
-    if @agrees_with(disk) { @pages(disk).has(address, holder) }
-  }
-}
 
 pub fn open_to_read(path: Path) -> Pager { Pager(storage.open(path, :read)) }
 
@@ -271,100 +207,3 @@ pub fn Pager.put_amendment_page(
 }
 
 pub fn Pager.set_amended(edit self, amended: Amended) { @header.amended = amended }
-
-spec fn has_image(
-  writes: Map<Size, List<u8>>,
-  offset: Int,
-  number: PageNumber,
-  holder: Page,
-) -> Bool {
-  Size.of(offset) is some(at)
-    and writes.get(at) is some(image)
-    and page_format.decode(image, number) == holder
-}
-
-// Whether each current page is either on the disk already, or among these writes at its own place.
-pub spec fn Pager.is_saved_by(self, writes: Map<Size, List<u8>>, disk: Snapshot) -> Bool {
-  every number: PageNumber {
-    if @pages(disk).pages.get(snapshot.current(number)) is some(holder) {
-      disk.has(snapshot.current(number), holder)
-        or has_image(writes, number * @header.page_size, number, holder)
-    }
-  }
-}
-
-// What writing this image adds to the digest of the current pages. A new page replaces nothing.
-fn Pager.digest_change(self, number: PageNumber, image: [u8]) -> Digest {
-  digest.of(@header.offset(number), image) -% (@read_digests.get(number) else 0)
-}
-
-// The header and the changed pages, by their offsets. `before` is of the committed pages.
-fn Pager.writes(self, before: Digests) -> Map<Size, List<u8>> {
-  claim every disk: Snapshot {
-    if @is_sound(disk) { @is_saved_by(result, disk) }
-  }
-
-  // The header comes first, but can't be filled in until the pages' digests are known.
-  var writes = Map.of_pairs([(Size(0), List<u8>())]), current = before.current
-  for number in @changed_amendment_pages.keys().sorted() {
-    cached = @amendment_pages.get(number) else panic("a changed page stays in memory")
-    image = cached.encode(number, @header.page_size)
-    current +%= @digest_change(number, image)
-    writes[@header.offset(number)] = image
-  }
-
-  numbers = @changed.keys().sorted()
-  for at, number in numbers {
-    invariant every disk: Snapshot {
-      every done in numbers[..at] {
-        if @is_sound(disk) and @pages(disk).pages.get(snapshot.current(done)) is some(holder) {
-          has_image(writes, done * @header.page_size, done, holder)
-        }
-      }
-    }
-
-    if number < root { panic("the header is in the place of page 0") }
-    cached = @current_pages.get(number) else panic("a changed page stays in memory")
-    prove every disk: Snapshot {
-      if @is_sound(disk) {
-        @pages(disk).has(snapshot.current(number), cached.value)
-          and cached.value.is_sound(snapshot.latest_of(@header))
-          and page_format.fits(cached.value, @header.page_size)
-      }
-    }
-
-    offset = @header.offset(number)
-    image = page_format.encode(cached.value, number, @header.page_size)
-    current +%= @digest_change(number, image)
-    writes[offset] = image
-  }
-
-  digests = Digests { current, sealed: before.sealed +% @newly_sealed }
-  writes[0] = Header { ..@header, digests }.encode()
-  writes
-}
-
-// Saves every change since the store was opened, splits and all, or else none of them.
-pub fn Pager.commit(take self) {
-  // The journal never refers to a sealed page that a power cut could lose.
-  spec has_sealed = (old @header).sealed_end > (old @storage.header).sealed_end
-  claim before journal.commit(_, _) {
-    not has_sealed
-      or any io.File.sync(synced) returned _ { synced.name == (old @storage.sealed_file).name }
-  }
-
-  // The journal has every current page that differs from the one on the disk.
-  claim before journal.commit(_, change) {
-    every disk: Snapshot {
-      if (old self).is_sound(disk) { (old self).is_saved_by(change.writes, disk) }
-    }
-  }
-
-  claim if succeeds {
-    ((old @changed).is_empty() and (old @changed_amendment_pages).is_empty())
-      or journal.commit returned _
-  }
-
-  if @changed.is_empty() and @changed_amendment_pages.is_empty() { return }
-  @storage.commit(@writes(@storage.digests()), @header.sealed_end, @newly_sealed)
-}
