@@ -1,5 +1,6 @@
-// Which updates a store accepts.
-import ./amendment { Known, Request }
+// Whether a store takes an update or a withdrawal. Every verdict and every `Refusal` is from here,
+// and the callers only look up the facts and act on the answer.
+import ./amendment { Action, Known, Request }
 import ./notation
 import ./page { Update }
 import ./region { Time }
@@ -29,39 +30,59 @@ pub fn Refusal.message(self) -> Text {
   }
 }
 
-// A repeat is already in the store. It's no error, so a command that was cut off can be run again.
-pub type Verdict = accept | repeat | refuse(Refusal)
+// What becomes of a line that isn't refused. Only one that's accepted changes the store. The others
+// are no error, so a command that was cut off can be run again.
+pub type Verdict =
+  | accepted
+  | already_there    // it would add an update that stands
+  | still_withdrawn  // its update was withdrawn, and stays so
 
 pub data Limits { latest: Time?, now: Time, max_status_size: Int }
 
-// `recorded` is the status that the burrow already has for this exact time.
+// Judges a new update. `recorded` is the status that the burrow already has for this exact time.
 pub fn judge(update: Update, recorded: Str?, limits: Limits) -> Verdict {
   spec is_taken = recorded is not none
   spec is_backdated = limits.latest is some(newest) and update.time < newest
 
   // The past is never rewritten, and a mistyped year can't lock out the updates until then.
-  claim if result == :accept {
+  claim if succeeds and result == :accepted {
     not is_taken and not is_backdated and update.time <= limits.now
   }
 
   // Nothing else is refused unless it's too long, and only an exact repeat is passed over.
   claim if not is_taken and not is_backdated and update.time <= limits.now {
-    (result == :accept) == (update.status.size <= limits.max_status_size)
+    (succeeds and result == :accepted) == (update.status.size <= limits.max_status_size)
   }
 
-  claim (result == :repeat) == (recorded == update.status)
+  claim (succeeds and result == :already_there) == (recorded == update.status)
+  claim if succeeds { result != :still_withdrawn }
 
-  if recorded is some(status) {
-    return if status == update.status { :repeat } else { :refuse(:conflict(status)) }
-  }
+  if recorded == update.status { return :already_there }
+  if recorded is some(status) { fail Refusal.conflict(status) }
+  if limits.latest is some(latest) and update.time < latest { fail Refusal.backdated(latest) }
+  if update.time > limits.now { fail Refusal.in_future }
+  if update.status.size > limits.max_status_size { fail Refusal.too_long(limits.max_status_size) }
+  :accepted
+}
 
-  if limits.latest is some(latest) and update.time < latest { return :refuse(:backdated(latest)) }
-  if update.time > limits.now { return :refuse(:in_future) }
-  if update.status.size > limits.max_status_size {
-    return :refuse(:too_long(limits.max_status_size))
-  }
+// Judges an update from `set` or `load` whose burrow and moment have been amended.
+pub fn judge_amended(update: Update, known: Known) -> Verdict {
+  // It's never recorded, so it can't undo a correction.
+  claim if succeeds { result != :accepted }
 
-  :accept
+  if known.standing == update.status { return :already_there }
+  if known.has_had { return :still_withdrawn }
+  fail if known.standing is some(status) { Refusal.conflict(status) } else { Refusal.emptied }
+}
+
+// `set` has no counts to tell of a withdrawn update as `load` does, so it refuses one.
+pub fn refuse_if_withdrawn(verdict: Verdict) {
+  if verdict == :still_withdrawn { fail Refusal.withdrawn }
+}
+
+// `first` is what the first line of this `amend` that has the same update asked for.
+pub fn refuse_if_contradicted(request: Request, first: Action) {
+  if request.action != first { fail Refusal.contradicted }
 }
 
 // Judges a line of `amend`, for which no time is too early.
@@ -70,8 +91,8 @@ pub fn judge_request(request: Request, known: Known, now: Time, max_status_size:
 
   // No moment gets a second status, and a mistyped year can't lock out the updates until then.
   claim if request.action == :add {
-    (result == :repeat) == is_standing
-      and (result == :accept)
+    (succeeds and result != :accepted) == is_standing
+      and (succeeds and result == :accepted)
         == (known.standing is none
           and request.update.time <= now
           and request.update.status.size <= max_status_size)
@@ -79,14 +100,15 @@ pub fn judge_request(request: Request, known: Known, now: Time, max_status_size:
 
   // A withdrawal never takes away another status than its own, and a mistyped one is never ignored.
   claim if request.action == :withdraw {
-    (result == :accept) == is_standing
-      and (result == :repeat) == (known.has_had and not is_standing)
+    (succeeds and result == :accepted) == is_standing
+      and (succeeds and result != :accepted) == (known.has_had and not is_standing)
   }
 
   if request.action == :add {
     return judge(request.update, known.standing, Limits { latest: none, now, max_status_size })
   }
 
-  if known.standing == request.update.status { return :accept }
-  if known.has_had { :repeat } else { :refuse(:never_had) }
+  if known.standing == request.update.status { return :accepted }
+  if not known.has_had { fail Refusal.never_had }
+  :still_withdrawn
 }

@@ -1,5 +1,5 @@
 // Makes a revision for `amend` or `rollback`, and keeps `set` and `load` from undoing one.
-import ./admission { Refusal }
+import ./admission { Verdict }
 import ./amendment { Action, Amendment, Effect, Place, Request, Revision }
 import ./amendment_tree
 import ./page { Update }
@@ -53,7 +53,7 @@ pub fn Draft.take_line(edit self, edit store: Pager, request: Request, now: Time
   claim store.has_only_read_since(old store)
 
   Request { action, update } = request
-  if @asked.get_or_insert(update, action) != action { fail Refusal.contradicted }
+  admission.refuse_if_contradicted(request, @asked.get_or_insert(update, action))
 
   place: Place = (update.burrow, update.time)
   var earlier = amendment_tree.at(edit store, place)
@@ -62,9 +62,8 @@ pub fn Draft.take_line(edit self, edit store: Pager, request: Request, now: Time
   known = amendment.known(tree.recorded_status(edit store, update), earlier, update.status)
   max_status_size = page_format.max_status_size(store.header.page_size)
   match admission.judge_request(request, known, now, max_status_size) {
-    :accept => @push(edit store, request)
-    :repeat => @passed_over += 1
-    :refuse(reason) => fail reason
+    :accepted => @push(edit store, request)
+    :already_there | :still_withdrawn => @passed_over += 1
   }
 }
 
@@ -132,10 +131,8 @@ pub spec fn was_found_standing(burrow: Int, time: Int, status: Str) -> Bool {
   }
 }
 
-pub type Outcome = recorded | already_there | still_withdrawn
-
 // Records an update from `set` or `load`, unless its burrow's moment has been amended.
-pub fn record(edit store: Pager, update: Update, now: Time) -> Outcome {
+pub fn record(edit store: Pager, update: Update, now: Time) -> Verdict {
   claim before tree.record(_, _, _) {
     update.time > snapshot.latest_of((old store).header)
       or (old store).header.latest is none
@@ -148,8 +145,8 @@ pub fn record(edit store: Pager, update: Update, now: Time) -> Outcome {
   // judged it, and stored it or had it already.
   claim if succeeds and result != :still_withdrawn {
     (result == :already_there and was_found_standing(update.burrow, update.time, update.status))
-      or any tree.record(_, judged, clock) returned is_new {
-        judged == update and clock == now and is_new == (result == :recorded)
+      or any tree.record(_, judged, clock) returned verdict {
+        judged == update and clock == now and verdict == result
       }
   }
 
@@ -171,12 +168,9 @@ pub fn record(edit store: Pager, update: Update, now: Time) -> Outcome {
 
     // The tree needn't be asked, since the first of these withdrew any update that it has here.
     if not amendments.is_empty() {
-      known = amendment.known(none, amendments, update.status)
-      if known.standing == update.status { return :already_there }
-      if known.has_had { return :still_withdrawn }
-      fail if known.standing is some(status) { Refusal.conflict(status) } else { Refusal.emptied }
+      return admission.judge_amended(update, amendment.known(none, amendments, update.status))
     }
   }
 
-  if tree.record(edit store, update, now) { :recorded } else { :already_there }
+  tree.record(edit store, update, now)
 }

@@ -85,8 +85,8 @@ fn set(folder: Path, burrow: Burrow, status_text: Str, at: Time?) {
   status = notation.parse_status(status_text)
   var store = pager.open_to_write(folder)
   now = Clock.now().micros()
-  outcome = amending.record(edit store, Update { time: at else now, burrow, status }, now)
-  if outcome == :still_withdrawn { fail admission.Refusal.withdrawn }
+  verdict = amending.record(edit store, Update { time: at else now, burrow, status }, now)
+  admission.refuse_if_withdrawn(verdict)
   store.commit()
 }
 
@@ -126,7 +126,7 @@ fn load(folder: Path, file: Path?) {
   for_each_line(input, (line, has_line_end) => {
     if notation.parse_line(line, has_line_end) is some(update) {
       match amending.record(edit store, update, now) {
-        :recorded => recorded += 1
+        :accepted => recorded += 1
         :already_there => there += 1
         :still_withdrawn => withdrawn += 1
       }

@@ -4,7 +4,7 @@
 // from one sound tree to another, and no page is ever overfull.
 part proofs/progress, proofs/tree
 
-import ./admission { Limits }
+import ./admission { Limits, Verdict }
 import ./files { Damaged }
 import ./header { Header, root }
 import ./page { Entry, Page, PageNumber, Update }
@@ -332,12 +332,16 @@ pub fn recorded_status(edit store: Pager, update: Update) -> Text? {
   if in_force.time == update.time { in_force.status } else { none }
 }
 
-// Adds an update, or fails with the reason for refusing it. Returns false if it was already there.
-// `now` is the time on the clock.
-pub fn record(edit store: Pager, update: Update, now: Time) -> Bool {
-  claim before insert(update: inserted) { last admission.judge(update: inserted) returned :accept }
-  claim if succeeds and result { store.header.latest == update.time }
-  claim if fails admission.Refusal or (succeeds and not result) {
+// Adds an update unless it's already there, or fails with the reason for refusing it. `now` is the
+// time on the clock.
+pub fn record(edit store: Pager, update: Update, now: Time) -> Verdict {
+  claim before insert(update: inserted) {
+    last admission.judge(update: inserted) returned :accepted
+  }
+
+  claim if succeeds { result != :still_withdrawn }
+  claim if succeeds and result == :accepted { store.header.latest == update.time }
+  claim if fails admission.Refusal or (succeeds and result != :accepted) {
     store.has_only_read_since(old store)
   }
 
@@ -353,7 +357,7 @@ pub fn record(edit store: Pager, update: Update, now: Time) -> Bool {
       store.is_sound(disk)
         and after.keeps_sealed_pages_of(before)
         // A new update is its burrow's answer from its time on, and changes no other answer.
-        and (not result or after.adds_to(before, update))
+        and (result != :accepted or after.adds_to(before, update))
     }
   }
 
@@ -366,7 +370,8 @@ pub fn record(edit store: Pager, update: Update, now: Time) -> Bool {
     if store.agrees_with(disk)
         and (old store).is_sound(disk)
         and (succeeds or fails admission.Refusal) {
-      (succeeds and result) == (is_in_limits and is_free((old store).pages(disk), update))
+      (succeeds and result == :accepted)
+        == (is_in_limits and is_free((old store).pages(disk), update))
     }
   }
 
@@ -394,11 +399,7 @@ pub fn record(edit store: Pager, update: Update, now: Time) -> Bool {
     max_status_size: page_format.max_status_size(store.header.page_size),
   }
 
-  match admission.judge(update, recorded_status(edit store, update), limits) {
-    :accept => insert(edit store, update)
-    :repeat => return false
-    :refuse(reason) => fail reason
-  }
-
-  true
+  verdict = admission.judge(update, recorded_status(edit store, update), limits)
+  if verdict == :accepted { insert(edit store, update) }
+  verdict
 }

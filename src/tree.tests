@@ -12,7 +12,7 @@ with Fs, Disk, FileInfo, FileControl = FakeDisk.new()
 
 fn save(updates: [Update]) {
   var store = pager.open_to_write("store")
-  for update in updates { expect record(edit store, update, present) }
+  for update in updates { expect record(edit store, update, present) == :accepted }
   store.commit()
 }
 
@@ -74,7 +74,10 @@ test "the tree gains at most two levels for each doubling of its updates" (round
   doublings = 8
   storage.create("store", smallest_page, each(0, 20, 40, 60, 80, 100))
   var store = pager.open_to_write("store")
-  for update in survey(round, 1 << doublings) { expect record(edit store, update, present) }
+  for update in survey(round, 1 << doublings) {
+    expect record(edit store, update, present) == :accepted
+  }
+
   expect store.root_page().level <= 2 * doublings
 }
 
@@ -115,7 +118,7 @@ test "an update is new, a repeat, or refused with the reason" {
   save([egg, vacant])
 
   var store = pager.open_to_write("store")
-  expect not record(edit store, each(egg, vacant), 30)
+  expect record(edit store, each(egg, vacant), 30) == :already_there
   expect record(edit store, Update { ..egg, status: "chick" }, 30) fails Refusal.conflict("egg")
   expect record(edit store, Update { ..vacant, status: "egg" }, 30) fails Refusal.conflict("vacant")
   expect record(edit store, Update { ..egg, time: 19 }, 30) fails Refusal.backdated(20)
@@ -128,6 +131,6 @@ test "an update is new, a repeat, or refused with the reason" {
   expect query.history(edit store, 1) == [egg]
 
   // Another burrow may share the latest time, and an update may be made this very moment.
-  expect record(edit store, Update { ..egg, time: 20 }, 30)
-  expect record(edit store, Update { time: 30, burrow: 1, status: longest_status }, 30)
+  expect record(edit store, Update { ..egg, time: 20 }, 30) == :accepted
+  expect record(edit store, Update { time: 30, burrow: 1, status: longest_status }, 30) == :accepted
 }
