@@ -1,4 +1,4 @@
-// Makes a revision for `amend` or `rollback`, and keeps `set` and `load` from undoing one.
+// Makes a revision for `amend` or `rollback`.
 import ./admission { Verdict }
 import ./amendment { Action, Amendment, Effect, Place, Request, Revision }
 import ./amendment_tree
@@ -10,7 +10,7 @@ import ./region { Time, all_burrows, only }
 import ./snapshot { Snapshot }
 import ./tree
 
-// The lines so far. The store isn't changed until they have all been taken.
+// The amendments so far. The store isn't changed until they have all been made.
 pub type Draft {
   asked: Map<Update, Action> = Map(),
   made: Map<Place, List<Amendment>> = Map(),
@@ -59,7 +59,8 @@ pub fn Draft.take_line(edit self, edit store: Pager, request: Request, now: Time
   var earlier = amendment_tree.at(edit store, place)
   if @made.get(place) is some(drafted) { earlier.extend(drafted) }
 
-  known = amendment.known(tree.recorded_status(edit store, update), earlier, update.status)
+  recorded = tree.recorded_at(edit store, update.burrow, update.time)
+  known = amendment.known(recorded?.status, earlier, update.status)
   max_status_size = page_format.max_status_size(store.header.page_size)
   match admission.judge_request(request, known, now, max_status_size) {
     :accepted => @push(edit store, request)
@@ -67,21 +68,16 @@ pub fn Draft.take_line(edit self, edit store: Pager, request: Request, now: Time
   }
 }
 
-// Returns the update that `set` or `load` recorded for this burrow and moment, if there's one.
-fn recorded_at(edit store: Pager, place: Place) -> List<Update> {
-  (burrow, time) = place
-  query.colony_at(edit store, only(burrow), time).filter(update => update.time == time)
-}
-
-// Drafts what takes back every amendment after a revision. Its lines aren't judged, since the store
-// has had each of their updates, even if the clock has been set back before them.
+// Drafts what takes back every amendment after a revision. Its requests aren't judged, since the
+// store has had each of their updates, even if the clock has been set back before them.
 pub fn rollback(edit store: Pager, revision: Revision) -> Draft {
   claim store.has_only_read_since(old store)
 
   var draft = Draft()
   for own in amendment_tree.of_burrows(edit store, all_burrows).chunks_by(each => each.place()) {
     if own.all(each => each.revision <= revision) { continue }
-    recorded = recorded_at(edit store, own[0].place())
+    found = tree.recorded_at(edit store, own[0].burrow, own[0].time)
+    recorded: List<Update> = if found is some(update) { [update] } else { [] }
     for request in amendment.reversal(recorded, own, store.header.revision(), revision) {
       draft.push(edit store, request)
     }
@@ -111,66 +107,4 @@ pub fn Draft.finish(self, edit store: Pager) -> List<Amendment> {
   store.set_latest(max(newest, store.header.latest else newest))
   amendment_tree.add_revision(edit store, amendments)
   amendments
-}
-
-// Whether a search has found that this burrow and moment have been amended.
-spec fn was_found_amended(burrow: Int, time: Int) -> Bool {
-  any amendment_tree.at(_, _) returned found {
-    any each in found { each.burrow == burrow and each.time == time }
-  }
-}
-
-// Whether a search has found that the last amendment to this update's burrow and moment added it.
-pub spec fn was_found_standing(burrow: Int, time: Int, status: Str) -> Bool {
-  any amendment_tree.at(_, _) returned found {
-    found.last() is some(settled)
-      and settled.burrow == burrow
-      and settled.time == time
-      and settled.status == status
-      and settled.effect == :added
-  }
-}
-
-// Records an update from `set` or `load`, unless its burrow's moment has been amended.
-pub fn record(edit store: Pager, update: Update, now: Time) -> Verdict {
-  claim before tree.record(_, _, _) {
-    update.time > snapshot.latest_of((old store).header)
-      or (old store).header.latest is none
-      or any amendment_tree.at(_, place) returned found {
-        place == (update.burrow, update.time) and found.is_empty()
-      }
-  }
-
-  // Unless it's called withdrawn, an amendment has left the update standing, or else the tree has
-  // judged it, and stored it or had it already.
-  claim if succeeds and result != :still_withdrawn {
-    (result == :already_there and was_found_standing(update.burrow, update.time, update.status))
-      or any tree.record(_, judged, clock) returned verdict {
-        judged == update and clock == now and verdict == result
-      }
-  }
-
-  claim if succeeds and result == :still_withdrawn {
-    was_found_amended(update.burrow, update.time)
-      and not was_found_standing(update.burrow, update.time, update.status)
-      and tree.record never called
-  }
-
-  claim every disk: Snapshot {
-    if succeeds and store.agrees_with(disk) and (old store).is_sound(disk) {
-      was_found_amended(update.burrow, update.time)
-        or (store.is_sound(disk) and store.pages(disk).holds(update, update.time))
-    }
-  }
-
-  if store.header.latest is some(latest) and update.time <= latest {
-    amendments = amendment_tree.at(edit store, (update.burrow, update.time))
-
-    // The tree needn't be asked, since the first of these withdrew any update that it has here.
-    if not amendments.is_empty() {
-      return admission.judge_amended(update, amendment.known(none, amendments, update.status))
-    }
-  }
-
-  tree.record(edit store, update, now)
 }

@@ -1,4 +1,5 @@
-// What one line of `amend` changed, and what such changes do to a burrow's answers.
+// An amendment adds or withdraws one update, for `amend` or `rollback`. This says what amendments
+// do to a burrow's answers, and which ones take others back.
 //
 // The tree of updates only ever has those that `set` and `load` *recorded*. Amendments are kept
 // beside it, and laid over its answers. Nothing is recorded for a moment once that has been
@@ -12,7 +13,7 @@ pub type Revision = Size
 
 pub type Action = add | withdraw
 
-// What one line of `amend` asks for.
+// An amendment that's asked for, by a line of `amend` or by a rollback.
 pub data Request { action: Action, update: Update }
 
 // `previous` is the time of the burrow's last recorded update before the withdrawn one, which can't
@@ -86,8 +87,8 @@ pub fn history(recorded: [Update], amendments: [Amendment], revision: Revision) 
   standing
 }
 
-// Returns the lines of an `amend` that would take the store's `latest` revision back to an earlier
-// one, with any withdrawal first. The lists have all that there is for one burrow and moment.
+// Returns the requests that would take the store's `latest` revision back to an earlier one, with
+// any withdrawal first. The lists have all that there is for one burrow and moment.
 pub fn reversal(
   recorded: [Update],
   amendments: [Amendment],
@@ -105,7 +106,7 @@ pub fn reversal(
     }
   }
 
-  // Once its lines are the next revision, the same updates stand as did at the earlier one.
+  // Once its requests are the next revision, the same updates stand as did at the earlier one.
   claim every amended: List<Amendment>, update: Update {
     if is_in_time_order and has_carried_out(amended, amendments, result, latest) {
       stands(update, recorded, amended, latest + 1) == stands(update, recorded, amendments, earlier)

@@ -20,6 +20,7 @@ import ./reports
 import ./revisions { NoSuchRevision }
 import ./storage
 import ./tree
+import ./recording
 
 // The exit codes. A wrong command line is 2.
 const refused: u8 = 1
@@ -54,26 +55,28 @@ claim never uses pager.Pager.seal except [tree.record]
 claim never uses pager.Pager.put_amendment_page except [Draft.finish]
 
 // No update goes into the tree until its moment is known not to have been amended.
-claim never uses tree.record except [amending.record]
+claim never uses tree.record except [recording.record]
 
 // A command commits at most once, and never after one of its updates has failed.
 claim before pager.Pager.commit(_) {
   pager.Pager.commit never called
     and tree.record never failed
-    and amending.record never failed
+    and recording.record never failed
     and Draft.take_line never failed
     and amending.rollback never failed
     and Draft.finish never failed
 }
 
 fn set(folder: Path, burrow: Burrow, status_text: Str, at: Time?) {
-  claim if succeeds { amending.record returned _ and pager.Pager.commit returned _ }
+  claim if succeeds {
+    recording.record returned _ and pager.Pager.commit returned _
+  }
 
   // This very update stands: an amendment has the last word for it, or the tree has judged it.
   claim if succeeds {
     last Clock.now returned clock
       and last notation.parse_status(status_text) returned parsed
-      and (amending.was_found_standing(burrow, at else clock.micros(), parsed)
+      and (recording.was_found_standing(burrow, at else clock.micros(), parsed)
         or any tree.record(_, update, _) returned _ {
           update == Update { time: at else clock.micros(), burrow, status: parsed }
         })
@@ -85,7 +88,7 @@ fn set(folder: Path, burrow: Burrow, status_text: Str, at: Time?) {
   status = notation.parse_status(status_text)
   var store = pager.open_to_write(folder)
   now = Clock.now().micros()
-  verdict = amending.record(edit store, Update { time: at else now, burrow, status }, now)
+  verdict = recording.record(edit store, Update { time: at else now, burrow, status }, now)
   admission.refuse_if_withdrawn(verdict)
   store.commit()
 }
@@ -125,7 +128,7 @@ fn load(folder: Path, file: Path?) {
   now = Clock.now().micros()
   for_each_line(input, (line, has_line_end) => {
     if notation.parse_line(line, has_line_end) is some(update) {
-      match amending.record(edit store, update, now) {
+      match recording.record(edit store, update, now) {
         :accepted => recorded += 1
         :already_there => there += 1
         :still_withdrawn => withdrawn += 1

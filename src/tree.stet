@@ -308,28 +308,29 @@ fn insert(edit store: Pager, update: Update) {
   record_in_leaf(edit store, leaf, update)
 }
 
-// Returns the status that the store already has for this update's burrow and exact time.
-pub fn recorded_status(edit store: Pager, update: Update) -> Text? {
+// Returns the update that was recorded for this burrow and exact time, even if it's since
+// withdrawn.
+pub fn recorded_at(edit store: Pager, burrow: Burrow, time: Time) -> Update? {
   claim store.has_only_read_since(old store)
   claim every disk: Snapshot {
     if succeeds and store.is_sound(disk) {
-      if result is some(status) {
-        any other: Update {
-          shares_moment(other, update)
-            and other.status == status
-            and store.pages(disk).holds(other, update.time)
-        }
+      if result is some(found) {
+        found.burrow == burrow and found.time == time and store.pages(disk).holds(found, time)
       } else {
-        is_free(store.pages(disk), update)
+        every other: Update {
+          if other.burrow == burrow and other.time == time {
+            not store.pages(disk).holds(other, time)
+          }
+        }
       }
     }
   }
 
   // Most updates are later than all the others, and need no search.
-  if update.time > try store.header.latest { return none }
+  if time > try store.header.latest { return none }
 
-  in_force = try query.colony_at(edit store, only(update.burrow), update.time).pop()
-  if in_force.time == update.time { in_force.status } else { none }
+  in_force = try query.colony_at(edit store, only(burrow), time).pop()
+  if in_force.time == time { in_force } else { none }
 }
 
 // Adds an update unless it's already there, or fails with the reason for refusing it. `now` is the
@@ -399,7 +400,8 @@ pub fn record(edit store: Pager, update: Update, now: Time) -> Verdict {
     max_status_size: page_format.max_status_size(store.header.page_size),
   }
 
-  verdict = admission.judge(update, recorded_status(edit store, update), limits)
+  recorded = recorded_at(edit store, update.burrow, update.time)
+  verdict = admission.judge(update, recorded?.status, limits)
   if verdict == :accepted { insert(edit store, update) }
   verdict
 }
