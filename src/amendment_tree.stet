@@ -172,11 +172,20 @@ pub fn add_revision(edit store: Pager, amendments: [Amendment]) {
   }
 }
 
-pub data PageSummary { number: PageNumber, level: u8, first: Place, entries: Size }
+pub data AmendmentPageSummary { number: PageNumber, level: u8, first: Place, entries: Size }
 
-fn visit(edit store: Pager, holder: AmendmentPage, number: PageNumber) -> List<PageSummary> {
-  var summaries: List<PageSummary> = [
-    PageSummary { number, level: holder.level(), first: holder.first(), entries: holder.size() },
+fn visit(
+  edit store: Pager,
+  holder: AmendmentPage,
+  number: PageNumber,
+) -> List<AmendmentPageSummary> {
+  var summaries: List<AmendmentPageSummary> = [
+    AmendmentPageSummary {
+      number,
+      level: holder.level(),
+      first: holder.first(),
+      entries: holder.size(),
+    },
   ]
 
   if holder is :index(level, children) {
@@ -190,7 +199,7 @@ fn visit(edit store: Pager, holder: AmendmentPage, number: PageNumber) -> List<P
 }
 
 // Lists each page after its parent.
-pub fn pages(edit store: Pager) -> List<PageSummary> {
+pub fn pages(edit store: Pager) -> List<AmendmentPageSummary> {
   amended = store.header.amended else return []
   top = store.amendment_page(amended.root)
   visit(edit store, top.value, amended.root)

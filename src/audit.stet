@@ -1,6 +1,6 @@
-// Reads every page of a store, and checks that together they make a sound tree.
+// Reads every page of a store, and checks that together they make its two trees.
 import ./amendment { Amendment }
-import ./amendment_tree
+import ./amendment_tree { AmendmentPageSummary }
 import ./files { Damaged }
 import ./header { root }
 import ./page { Entry, Page, PageNumber }
@@ -8,7 +8,7 @@ import ./pager { Pager }
 import ./region { Interval, Region }
 import ./revisions
 
-pub data PageSummary {
+pub data UpdatePageSummary {
   number: PageNumber,
   region: Region,
   level: u8,
@@ -44,7 +44,7 @@ fn flaw(holder: Page) -> Str? {
   none
 }
 
-type Walk { summaries: List<PageSummary> = [], seen: Set<(Bool, PageNumber)> = Set() }
+type Walk { summaries: List<UpdatePageSummary> = [], seen: Set<(Bool, PageNumber)> = Set() }
 
 fn Walk.visit(edit self, edit store: Pager, holder: Page, number: PageNumber) {
   // A split of an index page gives the sealed children that straddle its cut a second parent.
@@ -53,7 +53,7 @@ fn Walk.visit(edit self, edit store: Pager, holder: Page, number: PageNumber) {
     fail Damaged { problem: "{page.name(holder.region, number)} {found}" }
   }
 
-  @summaries.push(PageSummary {
+  @summaries.push(UpdatePageSummary {
     number,
     region: holder.region,
     level: holder.level,
@@ -69,29 +69,34 @@ fn Walk.visit(edit self, edit store: Pager, holder: Page, number: PageNumber) {
   }
 }
 
-// Lists each page of updates once, after its first parent. Fails if the store is damaged.
-pub fn survey(edit store: Pager) -> List<PageSummary> {
+// Each list has every page of its tree once, after its first parent.
+pub data Survey {
+  update_pages: List<UpdatePageSummary>,
+  amendment_pages: List<AmendmentPageSummary>,
+}
+
+// Fails if the store is damaged.
+pub fn survey(edit store: Pager) -> Survey {
   var walk = Walk {}
   top = store.root_page()
   walk.visit(edit store, top.value, root)
-  reached = walk.summaries.size + amendment_tree.pages(edit store).size
+  amendment_pages = amendment_tree.pages(edit store)
+  reached = walk.summaries.size + amendment_pages.size
   if reached != store.header.current_end - root + store.header.sealed_end {
     fail Damaged { problem: "some pages aren't in the tree" }
   }
 
-  walk.summaries
+  Survey { update_pages: walk.summaries, amendment_pages }
 }
 
 pub data Findings {
-  summaries: List<PageSummary>,
+  survey: Survey,
   changes: List<List<Amendment>>,  // of each revision
-  amendment_pages: Size,
 }
 
 // Verifies all that there is in a store. Fails if it's damaged.
 pub fn check(edit store: Pager) -> Findings {
-  summaries = survey(edit store)
+  found = survey(edit store)
   store.storage.check_digests()
-  changes = revisions.changes(edit store)
-  Findings { summaries, changes, amendment_pages: amendment_tree.pages(edit store).size }
+  Findings { survey: found, changes: revisions.changes(edit store) }
 }

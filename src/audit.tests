@@ -27,7 +27,7 @@ test "a page that nothing refers to is reported"
     with Fs, Disk, FileInfo, FileControl = FakeDisk.new() {
   storage.create("store", smallest_page, 50)
   var store = pager.open_to_write("store")
-  expect survey(edit store).size == 1
+  expect survey(edit store).update_pages.size == 1
   _ = store.add_current(page.empty_root())
   expect survey(edit store) fails Damaged { problem: "some pages aren't in the tree" }
 }

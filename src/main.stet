@@ -4,7 +4,6 @@ import io
 import system
 import ./admission
 import ./amending { Draft }
-import ./amendment_tree
 import ./audit
 import ./command_line { Command, HistoryOptions, ShowOptions }
 import ./copying { SameFolder }
@@ -137,8 +136,7 @@ fn load(folder: Path, file: Path?) {
   })
 
   store.commit()
-  apart = if withdrawn > 0 { ", {withdrawn} still withdrawn" } else { "" }
-  print("{recorded} recorded, {there} already there{apart}\n")
+  print(reports.describe_load(recorded, there, withdrawn))
 }
 
 fn amend(folder: Path, file: Path?) {
@@ -157,9 +155,9 @@ fn amend(folder: Path, file: Path?) {
   })
 
   changes = draft.finish(edit store)
-  summary = reports.describe_revision(store.header.revision(), changes)
+  summary = reports.describe_amend(store.header.revision(), changes, draft.passed_over)
   store.commit()
-  print("{summary}, {draft.passed_over} passed over\n")
+  print(summary)
 }
 
 // A rollback is one more revision, so that the figures from those that it takes back still last.
@@ -176,7 +174,7 @@ fn rollback(folder: Path, asked: Int) {
   draft = amending.rollback(edit store, revisions.choose(store.header, asked))
   changes = draft.finish(edit store)
   store.commit()
-  print("{reports.describe_rollback(changes)}\n")
+  print(reports.describe_rollback(changes))
 }
 
 // Queries return their answers, so that the store is unlocked before a slow reader gets them.
@@ -195,20 +193,18 @@ fn history(folder: Path, burrow: Burrow, options: HistoryOptions) -> List<Update
 
 fn list_revisions(folder: Path) -> Text {
   var store = pager.open_to_read(folder)
-  reports.revision_list(revisions.changes(edit store))
+  reports.describe_revisions(revisions.changes(edit store))
 }
 
 fn pages(folder: Path) -> Text {
   var store = pager.open_to_read(folder)
-  reports.tree_outline(audit.survey(edit store))
-    + reports.amendments_outline(amendment_tree.pages(edit store))
+  reports.describe_pages(audit.survey(edit store))
 }
 
 fn check(folder: Path) -> Text {
   var store = pager.open_to_read(folder)
   found = audit.check(edit store)
-  reports.totals(store.header, found.summaries)
-    + reports.amendment_totals(found.changes, found.amendment_pages)
+  reports.describe_check(store.header, found)
 }
 
 fn print(text: Str) { io.with_stdout(add => add(text)) }

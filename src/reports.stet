@@ -1,7 +1,8 @@
-// What the commands `pages` and `check` print.
+// The words for all that commands print when they succeed, apart from the updates that `show` and
+// `history` list.
 import ./amendment { Amendment, Revision }
-import ./amendment_tree
-import ./audit { PageSummary }
+import ./amendment_tree { AmendmentPageSummary }
+import ./audit { Findings, Survey, UpdatePageSummary }
 import ./header { Header }
 import ./notation { format_time }
 import ./page
@@ -21,13 +22,13 @@ fn describe_times(times: Interval) -> Text {
   "{start} to {end}"
 }
 
-fn describe_contents(summary: PageSummary) -> Text {
+fn describe_contents(summary: UpdatePageSummary) -> Text {
   if summary.level > 0 { return summary.entries.with_noun("child", "children") }
   "{summary.entries.with_noun("entry", "entries")}, {summary.copies} copied"
 }
 
 // Has a line for each page, indented below its parent. The root comes first.
-pub fn tree_outline(pages: [PageSummary]) -> Text {
+fn updates_outline(pages: [UpdatePageSummary]) -> Text {
   var outline = ""
   for summary in pages {
     outline.add("  ".repeat(pages[0].level - summary.level))
@@ -40,7 +41,7 @@ pub fn tree_outline(pages: [PageSummary]) -> Text {
 }
 
 // The same for the tree of amendments, whose pages each go on until the next on their level.
-pub fn amendments_outline(pages: [amendment_tree.PageSummary]) -> Text {
+fn amendments_outline(pages: [AmendmentPageSummary]) -> Text {
   var outline = ""
   for summary in pages {
     (burrow, time) = summary.first
@@ -54,7 +55,11 @@ pub fn amendments_outline(pages: [amendment_tree.PageSummary]) -> Text {
   outline
 }
 
-pub fn totals(settings: Header, pages: [PageSummary]) -> Text {
+pub fn describe_pages(survey: Survey) -> Text {
+  updates_outline(survey.update_pages) + amendments_outline(survey.amendment_pages)
+}
+
+fn update_totals(settings: Header, pages: [UpdatePageSummary]) -> Text {
   leaves = pages.filter(summary => summary.level == 0)
   copies = leaves.sum(leaf => Int(leaf.copies))
   levels = Int(pages[0].level) + 1
@@ -77,7 +82,7 @@ pub fn totals(settings: Header, pages: [PageSummary]) -> Text {
 
 fn count_added(amendments: [Amendment]) -> Int { amendments.count(each => each.effect == :added) }
 
-pub fn amendment_totals(revisions: [List<Amendment>], page_count: Size) -> Text {
+fn amendment_totals(revisions: [List<Amendment>], page_count: Size) -> Text {
   if revisions.is_empty() { return "" }
 
   added = revisions.sum(amendments => count_added(amendments))
@@ -90,18 +95,32 @@ pub fn amendment_totals(revisions: [List<Amendment>], page_count: Size) -> Text 
     """
 }
 
-pub fn describe_revision(revision: Revision, amendments: [Amendment]) -> Text {
+pub fn describe_check(settings: Header, found: Findings) -> Text {
+  update_totals(settings, found.survey.update_pages)
+    + amendment_totals(found.changes, found.survey.amendment_pages.size)
+}
+
+pub fn describe_load(recorded: Int, already_there: Int, still_withdrawn: Int) -> Text {
+  apart = if still_withdrawn > 0 { ", {still_withdrawn} still withdrawn" } else { "" }
+  "{recorded} recorded, {already_there} already there{apart}\n"
+}
+
+fn revision_counts(revision: Revision, amendments: [Amendment]) -> Text {
   added = count_added(amendments)
   "revision {revision}: {added} added, {amendments.size - added} withdrawn"
 }
 
-pub fn describe_rollback(amendments: [Amendment]) -> Text {
-  put_back = count_added(amendments)
-  "{put_back} put back, {amendments.size - put_back} taken out"
+pub fn describe_amend(revision: Revision, amendments: [Amendment], passed_over: Size) -> Text {
+  "{revision_counts(revision, amendments)}, {passed_over} passed over\n"
 }
 
-pub fn revision_list(revisions: [List<Amendment>]) -> Text {
+pub fn describe_rollback(amendments: [Amendment]) -> Text {
+  put_back = count_added(amendments)
+  "{put_back} put back, {amendments.size - put_back} taken out\n"
+}
+
+pub fn describe_revisions(revisions: [List<Amendment>]) -> Text {
   var list = ""
-  for before, amendments in revisions { list.add("{describe_revision(before + 1, amendments)}\n") }
+  for before, amendments in revisions { list.add("{revision_counts(before + 1, amendments)}\n") }
   list
 }

@@ -18,7 +18,7 @@ fn save(updates: [Update]) {
 
 fn expect_answers_of(log: [Update]) {
   var store = pager.open_to_read("store")
-  leaves = audit.survey(edit store).filter(summary => summary.level == 0)
+  leaves = audit.survey(edit store).update_pages.filter(summary => summary.level == 0)
   expect leaves.sum(leaf => leaf.entries - leaf.copies) == log.size
 
   middle = Interval { start: 10, end: 21 }
