@@ -61,7 +61,7 @@ pub fn AmendmentPage.encode(self, number: PageNumber, page_size: PageSize) -> Li
 
 // Returns none if the bytes are damaged, or were written as another page.
 pub fn decode(image: [u8], number: PageNumber) -> AmendmentPage? {
-  if page_format.format_of(image, number) != :amendments { return none }
+  if page_format.kind_of(image, number) != :amendments { return none }
 
   var at = checksum_bytes
   found = try bytes.try_decode_at<AmendmentPage>(image, edit at)

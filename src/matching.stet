@@ -5,7 +5,7 @@ fn Storage.digest_of_current(self) -> Digest {
   var sum: Digest = 0
   for number in root..@header.current_end {
     image = @current_image(number) else fail unreadable(files.current, number)
-    if page_format.format_of(image, number) is none { fail unreadable(files.current, number) }
+    if page_format.kind_of(image, number) is none { fail unreadable(files.current, number) }
     sum +%= digest.of(@header.offset(number), image)
   }
 
@@ -30,7 +30,7 @@ fn mismatched(file: Str) -> Damaged {
 // it. Only the page that comes after the header's own can.
 fn Storage.has_amendments_at(self, offset: Size) -> Bool {
   image = @current_file.read_exact(offset, @header.page_size) else return false
-  page_format.format_of(image, offset / @header.page_size) == :amendments
+  page_format.kind_of(image, offset / @header.page_size) == :amendments
 }
 
 // A header in the first format has no digests, so it's trusted unless a page is newer than it.
@@ -86,7 +86,7 @@ fn Storage.basis_of(self, writes: Map<Size, List<u8>>, newly_sealed: Digest) -> 
 // Whether this is a header or a page that some commit wrote in full.
 fn Storage.is_whole(self, offset: Size, image: [u8]) -> Bool {
   if offset == 0 { return header.decode(image) is not none }
-  page_format.format_of(image, offset / @header.page_size) is not none
+  page_format.kind_of(image, offset / @header.page_size) is not none
 }
 
 // Whether the files are as a pending change found them, apart from any of its own writes. Sealed

@@ -80,16 +80,19 @@ pub fn amendments_checksum(number: PageNumber, body: [u8]) -> u32 {
   checksum(number, body) ^ amendments_mark
 }
 
-// Pages are written in the second format, which differs only in that its checksum is inverted. So a
-// header in the first, which has no digests, can't pass for the header of any page written since.
-pub type Format = first | second | amendments
+// Pages of updates are written in the second format, which differs only in that its checksum is
+// inverted. So a header in the first, which has no digests, can't pass for that of a later page.
+pub type Format = first | second
+
+// Which tree a page is from. Amendments came after the second format, and have had only one.
+pub type Kind = updates(Format) | amendments
 
 // Returns none if the bytes are damaged, or were written as another page.
-pub fn format_of(image: [u8], number: PageNumber) -> Format? {
+pub fn kind_of(image: [u8], number: PageNumber) -> Kind? {
   stored = try image.le32(0)
   expected = checksum(number, image[checksum_bytes..])
-  if stored == expected { return :second }
-  if stored == ~expected { return :first }
+  if stored == expected { return :updates(:second) }
+  if stored == ~expected { return :updates(:first) }
   if stored == (expected ^ amendments_mark) { :amendments } else { none }
 }
 
@@ -259,6 +262,6 @@ pub fn decode(image: [u8], number: PageNumber) -> Page? {
     }
   }
 
-  :first | :second = format_of(image, number) else return none
+  :updates(_) = kind_of(image, number) else return none
   read_page(image[checksum_bytes..]) catch _ { none }
 }

@@ -1,5 +1,6 @@
-// The questions that a store answers. Each is a search of the tree for a window of burrows and
+// Searches the tree of the updates that `set` and `load` recorded, for a window of burrows and
 // time.
+// What it finds isn't yet a store's answer: revisions.stet lays the amendments over it.
 part proofs/query
 
 import ./header { Header }

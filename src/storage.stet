@@ -41,7 +41,7 @@ fn Storage.sealed_image(self, number: PageNumber) -> List<u8>? {
 }
 
 fn Storage.is_in_later_format(self, image: [u8], number: PageNumber) -> Bool {
-  @header.digests is none and page_format.format_of(image, number) == :second
+  @header.digests is none and page_format.kind_of(image, number) == :updates(:second)
 }
 
 pub fn Storage.read_current(self, number: PageNumber) -> (Page, Digest) {

@@ -41,7 +41,7 @@ fn mix_in(source: StoreFiles, file: StoreFile, copied: Copied, seed: u32) {
 fn hides_amendments(store: StoreFiles, state: StoreFiles) -> Bool {
   (found, known) = (contents_of(store, :current), contents_of(state, :current))
   next = found[known.size..].first_items(smallest_page)
-  page_format.format_of(next, known.size / smallest_page) == :amendments
+  page_format.kind_of(next, known.size / smallest_page) == :amendments
 }
 
 fn is_state(store: StoreFiles, state: StoreFiles) -> Bool {
