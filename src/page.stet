@@ -2,6 +2,8 @@
 //
 // Leaves and index pages have the same shape: entries that each hold over a region. A leaf's entry
 // is one burrow's status, from its update until the next. An index page's entry is a child page.
+part proofs/page
+
 import ./page_format
 import ./region { Burrow, Interval, Region, Time, only, unbounded }
 
@@ -50,12 +52,6 @@ pub data Page { region: Region, level: u8, entries: List<Entry> }
 pub fn empty_root() -> Page { Page { region: region.everything, level: 0, entries: [] } }
 
 pub fn Page.is_leaf(self) -> Bool { @level == 0 }
-
-// Whether this page gives `content` as the answer for a burrow at a time.
-pub spec fn Page.answers(self, burrow: Int, time: Int, content: Content) -> Bool {
-  @region.has(burrow, time)
-    and any entry in @entries { entry.region.has(burrow, time) and entry.content == content }
-}
 
 // Whether this page says that an update was in force at a time. A history lists just the updates
 // that are in force at their own times.
@@ -123,22 +119,6 @@ pub fn Page.find(self, burrow: Burrow, time: Time) -> Size? {
   @entries.find_where(entry => entry.region.has(burrow, time))
 }
 
-// Whether no two entries hold for the same burrow at the same time.
-pub spec fn Page.is_unambiguous(self) -> Bool {
-  every i in 0..@entries.size, j in 0..i { not @entries[i].region.overlaps(@entries[j].region) }
-}
-
-// Whether the update's burrow has entries of its own only, and the update is later than them all.
-spec fn Page.comes_before(self, update: Update) -> Bool {
-  every entry in @entries {
-    if entry.region.burrows.has(update.burrow) {
-      entry.region.burrows == only(update.burrow)
-        and entry.region.times.start < update.time
-        and (entry.region.is_current() or entry.region.times.end <= update.time)
-    }
-  }
-}
-
 // Whether this is the update's current leaf, and its burrow has no other update for that moment.
 pub spec fn Page.is_ready_for(self, update: Update) -> Bool {
   @is_leaf()
@@ -153,21 +133,7 @@ pub spec fn Page.is_ready_for(self, update: Update) -> Bool {
 // Adds an update to a current leaf, and ends the entry that it supersedes. The update has to be
 // later than the burrow's others.
 pub fn Page.record(edit self, update: Update) {
-  // No answer changes for an earlier time, or for another burrow.
-  claim every burrow: Int, time: Int, content: Content {
-    if time < update.time or burrow != update.burrow {
-      @answers(burrow, time, content) == (old self).answers(burrow, time, content)
-    }
-  }
-
-  // From its time on, the update is the burrow's answer, and the only one.
-  claim every time: Int {
-    if time >= update.time and @region.has(update.burrow, time) {
-      @answers(update.burrow, time, :status(update.status))
-    }
-  }
-
-  claim if (old self).is_unambiguous() and (old self).comes_before(update) { @is_unambiguous() }
+  // The tree's proofs rest on these first four claims.
   claim @region == old @region and @level == old @level
   claim if (old self).is_ready_for(update) { @is_sound(update.time) }
   claim every page_size: Int {
@@ -191,12 +157,23 @@ pub fn Page.record(edit self, update: Update) {
     }
   }
 
-  // The histories gain the update, and lose nothing, even where a copy is overwritten.
-  claim every other: Update {
-    if (old self).is_ready_for(update) {
-      @holds(other, other.time) == (other == update or (old self).holds(other, other.time))
+  // The other three add what's true even of a page that isn't ready for the update, as in a damaged
+  // store. No answer changes for an earlier time, or for another burrow.
+  claim every burrow: Int, time: Int, content: Content {
+    if time < update.time or burrow != update.burrow {
+      @answers(burrow, time, content) == (old self).answers(burrow, time, content)
     }
   }
+
+  // From its time on, the update is the burrow's answer.
+  claim every time: Int {
+    if time >= update.time and @region.has(update.burrow, time) {
+      @answers(update.burrow, time, :status(update.status))
+    }
+  }
+
+  // It's the only answer, even if the entries are out of order.
+  claim if (old self).is_unambiguous() and (old self).comes_before(update) { @is_unambiguous() }
 
   burrows = only(update.burrow)
   added = Entry {

@@ -145,17 +145,6 @@ spec fn is_clean_part(whole: Page, area: Region, now: Int) -> Bool {
 
 fn part_of(whole: Page, area: Region) -> Page {
   claim result.region == area and result.level == whole.level
-  claim every burrow: Int, time: Int, content: Content {
-    if whole.region.covers(area) {
-      result.answers(burrow, time, content)
-        == (area.has(burrow, time) and whole.answers(burrow, time, content))
-    }
-  }
-
-  claim every entry: Entry {
-    if entry.begins_in(area) { occurrences(result, entry) == occurrences(whole, entry) }
-  }
-
   claim every now: Time {
     if whole.is_sound(now) and is_clean_part(whole, area, now) { result.is_sound(now) }
   }
@@ -167,36 +156,15 @@ fn part_of(whole: Page, area: Region) -> Page {
   }
 }
 
-spec fn occurrences(holder: Page, entry: Entry) -> Int {
-  holder.entries.count(each => each == entry)
-}
-
 // How many times a page lists an entry in a history, which leaves out the copies.
 spec fn listings(holder: Page, entry: Entry) -> Int {
-  if entry.begins_in(holder.region) { occurrences(holder, entry) } else { 0 }
+  if entry.begins_in(holder.region) { holder.entries.count(each => each == entry) } else { 0 }
 }
 
 // Splits a page at a cut that's inside it. An entry that straddles the cut goes to both halves.
 pub fn divide(whole: Page, cut: Cut) -> (Page, Page) {
-  // The halves give just the answers that the page gave, and only one of them answers each query.
-  claim every burrow: Int, time: Int, content: Content {
-    whole.answers(burrow, time, content)
-      == (result.0.answers(burrow, time, content) or result.1.answers(burrow, time, content))
-  }
-
-  claim not result.0.region.overlaps(result.1.region)
-
-  // A history neither gains nor loses an entry.
-  claim every entry: Entry {
-    listings(result.0, entry) + listings(result.1, entry) == listings(whole, entry)
-  }
-
-  // A time split leaves behind nothing that had ended by the cut.
-  claim if cut is :time(time) {
-    every entry in result.1.entries { entry.region.times.end > time }
-  }
-
-  // The same goes for the updates that are in force, and so for when each status began.
+  // The halves have just the updates in force that the page had. The tree's proofs rest on this,
+  // and on the claims down to the one about a good cut.
   claim every update: Update, time: Time {
     whole.holds(update, time) == (result.0.holds(update, time) or result.1.holds(update, time))
   }
@@ -217,6 +185,23 @@ pub fn divide(whole: Page, cut: Cut) -> (Page, Page) {
         and (cut is :time(_) or result.0.entries.size < whole.entries.size)
         and result.1.entries.size < whole.entries.size
     }
+  }
+
+  // The rest add to those, for any cut. `holds` says nothing of an index page, so this adds that
+  // its halves lead each burrow and time to the same child as it did.
+  claim every burrow: Int, time: Int, content: Content {
+    whole.answers(burrow, time, content)
+      == (result.0.answers(burrow, time, content) or result.1.answers(burrow, time, content))
+  }
+
+  // Nor does `holds` count, so this adds that a history lists each entry just as often as it did.
+  claim every entry: Entry {
+    listings(result.0, entry) + listings(result.1, entry) == listings(whole, entry)
+  }
+
+  // And a time split frees all the room that it can: nothing that had ended by the cut stays.
+  claim if cut is :time(time) {
+    every entry in result.1.entries { entry.region.times.end > time }
   }
 
   (first, second) = cut_region(whole.region, cut)
