@@ -22,109 +22,113 @@ answers() {
   "$PROGRAM" revisions "$1"
 }
 
-# Runs the command $1 with the operand $2, starting from the store in `before`.
-kill_at_each_call() {
-  rm -rf after
-  cp -R before after
-  "$PROGRAM" "$1" after "$2" > /dev/null
-  answers before > answers_before
-  answers after > answers_after
+# Runs a command again and again, each time on a fresh copy of the store `old` in `target`. Each run
+# has the fault $2 at the next of its system calls of the kinds $1, and then the function $3 judges
+# what it left, from $code and the files. The other arguments are the command, which $3 gets too.
+fault_at_each_call() {
+  calls=$1
+  fault=$2
+  judge=$3
+  shift 3
+  answers old > old_answers
+  answers new > new_answers
 
-  unsaved=0
-  half_written=0
-  for call in pwrite64 fsync ftruncate /^rename /^unlink; do
+  for call in $calls; do
     for count in $(seq 200); do
-      rm -rf colony
-      cp -R before colony
+      rm -rf target
+      cp -R old target
       code=0
-      strace -o /dev/null -f -e "inject=$call:signal=KILL:when=$count" \
-        "$PROGRAM" "$1" colony "$2" > /dev/null 2>&1 || code=$?
-      if [ "$code" -eq 0 ]; then break; fi
-      test "$code" -eq 137
-
-      # The command takes effect just when its journal appears.
-      if [ -e colony/journal ]; then
-        answers colony | cmp - answers_after
-        if ! cmp -s colony/current before/current && ! cmp -s colony/current after/current; then
-          half_written=$((half_written + 1))
-        fi
-      else
-        answers colony | cmp - answers_before
-        unsaved=$((unsaved + 1))
-      fi
-
-      "$PROGRAM" "$1" colony "$2" > /dev/null
-      cmp colony/current after/current
-      cmp colony/sealed after/sealed
-      test "$(ls -A colony | wc -l)" -eq 2
+      strace -o trace -f -e "inject=$call:$fault:when=$count" \
+        "$PROGRAM" "$@" > /dev/null 2>&1 || code=$?
+      if [ "$code" -eq 0 ] && ! grep -q INJECTED trace; then break; fi
+      "$judge" "$@"
     done
 
-    # The command made this call, and the kills ran past the last one.
+    # The command made this call, and the faults ran past the last one.
     test "$count" -gt 1
     test "$code" -eq 0
   done
+}
 
+# A writer takes effect just when its journal appears, and running it again gives the new store.
+judge_killed_writer() {
+  test "$code" -eq 137
+  if [ -e target/journal ]; then
+    answers target | cmp - new_answers
+    if ! cmp -s target/current old/current && ! cmp -s target/current new/current; then
+      half_written=$((half_written + 1))
+    fi
+  else
+    answers target | cmp - old_answers
+    unsaved=$((unsaved + 1))
+  fi
+
+  "$PROGRAM" "$@" > /dev/null
+  cmp target/current new/current
+  cmp target/sealed new/sealed
+  test "$(ls -A target | wc -l)" -eq 2
+}
+
+# Kills the command $1, whose operand is $2. Left alone, it turns the store `old` into `new`.
+kill_writer() {
+  rm -rf new
+  cp -R old new
+  "$PROGRAM" "$1" new "$2" > /dev/null
+
+  unsaved=0
+  half_written=0
+  fault_at_each_call 'pwrite64 fsync ftruncate /^rename /^unlink' signal=KILL judge_killed_writer \
+    "$1" target "$2"
   echo "$1: $unsaved kills came before the journal, and $half_written as pages were overwritten"
   test "$unsaved" -gt 0
   test "$half_written" -gt 0
 }
 
-"$PROGRAM" init before --page-size 256
-head -n 30 updates | "$PROGRAM" load before > /dev/null
-kill_at_each_call load updates
+# A copy has to take effect just if it succeeds. Only one that's killed may have done so or not.
+judge_copy() {
+  if [ -e target/copy.checked ]; then unmoved=$((unmoved + 1)); fi
+  answers target > found
+  if cmp -s found old_answers; then
+    test "$code" -eq 4 || test "$code" -eq 137
+    kept=$((kept + 1))
+  else
+    cmp found new_answers
+    test "$code" -eq 0 || test "$code" -eq 137
+  fi
 
-sed -n '10,20s/^/- /p' updates | "$PROGRAM" amend before > /dev/null
-kill_at_each_call amend updates
+  "$PROGRAM" "$@"
+  diff -r new target
+}
 
-"$PROGRAM" amend before updates > /dev/null
-kill_at_each_call rollback 1
-
-# Makes each system call of the command $1 end in the fault $2, as it copies `before` over `after`.
-# It has to take effect just if it succeeds. Only one that's killed may have done so or not.
+# Gives the fault $1 to the command in the other arguments, which copies `new` over `target`.
 disturb_copy() {
-  target=$1
-  command="backup before --to backup"
-  if [ "$1" = restore ]; then target=colony; command="restore colony --from before"; fi
-
+  fault=$1
+  shift
   kept=0
   unmoved=0
-  for call in /^mkdir pwrite64 fsync /^rename /^unlink; do
-    for count in $(seq 200); do
-      rm -rf "$target"
-      cp -R after "$target"
-      code=0
-      strace -o trace -f -e "inject=$call:$2:when=$count" "$PROGRAM" $command 2> /dev/null || code=$?
-      if [ "$code" -eq 0 ] && ! grep -q INJECTED trace; then break; fi
-
-      if [ -e "$target/copy.checked" ]; then unmoved=$((unmoved + 1)); fi
-      answers "$target" > found
-      if cmp -s found answers_after; then
-        test "$code" -eq 4 || test "$code" -eq 137
-        kept=$((kept + 1))
-      else
-        cmp found answers_before
-        test "$code" -eq 0 || test "$code" -eq 137
-      fi
-
-      "$PROGRAM" $command
-      diff -r before "$target"
-    done
-
-    test "$count" -gt 1
-    test "$code" -eq 0
-  done
-
-  echo "$1, $2: $kept left the old state, and $unmoved a copy that wasn't tidied up"
+  fault_at_each_call '/^mkdir pwrite64 fsync /^rename /^unlink' "$fault" judge_copy "$@"
+  echo "$1, $fault: $kept left the old state, and $unmoved a copy that wasn't tidied up"
   test "$kept" -gt 0
   test "$unmoved" -gt 0
 }
 
-# The sealed pages differ too, so a mixture of the two stores wouldn't pass.
-rm -rf after
-"$PROGRAM" init after --page-size 256 --share 10
-head -n 40 updates | "$PROGRAM" load after > /dev/null
-answers after > answers_after
-for fault in signal=KILL error=EIO; do
-  disturb_copy backup "$fault"
-  disturb_copy restore "$fault"
+"$PROGRAM" init old --page-size 256
+head -n 30 updates | "$PROGRAM" load old > /dev/null
+kill_writer load updates
+
+sed -n '10,20s/^/- /p' updates | "$PROGRAM" amend old > /dev/null
+kill_writer amend updates
+
+"$PROGRAM" amend old updates > /dev/null
+kill_writer rollback 1
+
+# That amended store is now copied over another. Their sealed pages differ too, so a mixture of the
+# two wouldn't pass.
+rm -rf new
+mv old new
+"$PROGRAM" init old --page-size 256 --share 10
+head -n 40 updates | "$PROGRAM" load old > /dev/null
+for ending in signal=KILL error=EIO; do
+  disturb_copy "$ending" backup new --to target
+  disturb_copy "$ending" restore target --from new
 done
