@@ -4,6 +4,7 @@
 # answers are compared with awk's, and have to come in the time that's allowed. Then it rolls back.
 set -e
 export LC_ALL=C
+. "$(dirname "$0")/answers.sh"
 seasons=${1:-10}
 amendments=$((10 * seasons))
 
@@ -26,13 +27,6 @@ log_at() {
   { head -n $((40000 * seasons - 800 * $1)) updates; head -n $((200 * $1)) late; } | sort > log
 }
 
-expect_colony_at() {
-  awk -v at="$1" '$1 <= at { last[$2] = $0 } END { for (burrow in last) print last[burrow] }' log |
-    sort -k2,2n > expected
-  "$PROGRAM" show colony --at "$1" --revision "$2" > actual
-  cmp expected actual
-}
-
 "$PROGRAM" init colony
 "$PROGRAM" load colony updates > /dev/null
 cp colony/sealed sealed_before
@@ -51,11 +45,9 @@ cmp sealed_before colony/sealed
 
 for revision in 0 $((amendments / 2)) "$amendments"; do
   log_at "$revision"
-  expect_colony_at 1980-05-01T03:00:00Z "$revision"
-  expect_colony_at 2025-01-01T00:00:00Z "$revision"
-  awk '$2 == 777' log > expected
-  "$PROGRAM" history colony 777 --revision "$revision" > actual
-  cmp expected actual
+  expect_colony_at log 1980-05-01T03:00:00Z --revision "$revision"
+  expect_colony_at log 2025-01-01T00:00:00Z --revision "$revision"
+  expect_history log 777 --revision "$revision"
 done
 
 # These are all the updates that were withdrawn, and the 20,000 before them.
@@ -92,11 +84,9 @@ expect_rollback() {
   echo "rollback to $1: $((($(date +%s%N) - start) / 1000000)) ms"
   log_at "$1"
   latest=$("$PROGRAM" revisions colony | wc -l)
-  expect_colony_at 1980-05-01T03:00:00Z "$latest"
-  expect_colony_at 2025-01-01T00:00:00Z "$latest"
-  awk '$2 == 777' log > expected
-  "$PROGRAM" history colony 777 > actual
-  cmp expected actual
+  expect_colony_at log 1980-05-01T03:00:00Z --revision "$latest"
+  expect_colony_at log 2025-01-01T00:00:00Z --revision "$latest"
+  expect_history log 777
 }
 
 # Each try of one_line added an update. The last of these takes back the rollback before it.

@@ -3,6 +3,7 @@
 # seals pages and another as it commits, and the answers are compared with awk's.
 set -e
 export LC_ALL=C
+. "$(dirname "$0")/answers.sh"
 
 awk 'BEGIN {
   split("vacant,adult on nest,one egg,chick,fledged,collapsed", statuses, ",")
@@ -12,13 +13,6 @@ awk 'BEGIN {
       printf "%d-05-01T%02d:%02d:%02dZ %d %s\n", year, second / 3600, second / 60 % 60, second % 60,
         rand() * rand() * 10000, statuses[1 + int(rand() * 6)]
 }' > updates
-
-expect_colony_at() {
-  awk -v at="$1" '$1 <= at { last[$2] = $0 } END { for (burrow in last) print last[burrow] }' updates |
-    sort -k2,2n > expected
-  "$PROGRAM" show colony --at "$1" > actual
-  cmp expected actual
-}
 
 expect_updates() {
   "$PROGRAM" check colony > totals
@@ -58,15 +52,15 @@ tail -n +500001 updates > later
 # Before its journal is saved, a killed load leaves nothing, and can be run again.
 kill_load_when is_sealing is_only_sealing
 expect_updates 500000
-expect_colony_at 1990-05-01T03:00:00Z
+expect_colony_at updates 1990-05-01T03:00:00Z
 test "$("$PROGRAM" load colony later)" = '500000 recorded, 0 already there'
 mv colony reloaded
 
 # After that it leaves everything. Queries read through the journal, and the next writer finishes it.
 kill_load_when is_committing is_committing
 expect_updates 1000000
-expect_colony_at 1990-05-01T03:00:00Z
-expect_colony_at 2025-01-01T00:00:00Z
+expect_colony_at updates 1990-05-01T03:00:00Z
+expect_colony_at updates 2025-01-01T00:00:00Z
 test "$("$PROGRAM" load colony later)" = '0 recorded, 500000 already there'
 test ! -e colony/journal
 expect_updates 1000000
@@ -76,11 +70,7 @@ cmp reloaded/sealed colony/sealed
 head -c "$(wc -c < half/sealed)" colony/sealed | cmp - half/sealed
 
 for moment in 1975-05-01T00:00:00Z 1990-05-01T03:00:00Z 2012-01-01T00:00:00Z 2025-01-01T00:00:00Z; do
-  expect_colony_at "$moment"
+  expect_colony_at updates "$moment"
 done
 
-for burrow in 0 777 9000; do
-  awk -v burrow="$burrow" '$2 == burrow' updates > expected
-  "$PROGRAM" history colony "$burrow" > actual
-  cmp expected actual
-done
+for burrow in 0 777 9000; do expect_history updates "$burrow"; done
