@@ -66,12 +66,18 @@ None.
   tab will do for the space after a withdrawal's `-`.
 - `--revision N` has every update from `set` or `load` that it doesn't withdraw, whenever that was
   recorded.
+- After a rollback to N, updates from `set` and `load` stay unless revision N has them withdrawn. One
+  that `amend` added first, after revision N, goes even if a `set` or `load` has since repeated it. A
+  corrected status counts once as put back and once as taken out.
 - `revisions` and `check` count what a rollback put back as added, and what it took out as withdrawn.
   The updates that `check` counts are those from `set` and `load`, withdrawn or not. It and `pages` tell
   of amendments only if the store has some, after all their other lines.
 
 ### Pages and files
-- The share counts entries, not bytes. It and the page size are fixed by `init`.
+- The share counts entries, not bytes. It and the page size are fixed by `init`. In an index page, a
+  child counts as superseded only if it ended by the start of the oldest current one. A split by key is
+  at the middle burrow.
+- Queries read through a journal or a `copy.checked`, and leave it for the next writer.
 - A writer waits for all other commands on its store, and a query waits only for a writer. A waiting
   writer doesn't go before new queries, so it waits for as long as they keep overlapping. If files are
   copied in by hand during a `load`, which ignores the lock, the load succeeds and the store is damaged.
@@ -87,12 +93,15 @@ None.
 - A store is damaged if `current` is there without `sealed`, or is missing beside a journal or a
   `sealed` that isn't empty. `init` won't use such a folder. One with only an empty `sealed` has no
   store.
-- A command exits with 3 if it reads a current page that's newer than the header. `check` and every
-  writer also do so if a page of amendments comes just after the last that the header counts, as when an
-  older `current` is copied in without cutting the file short.
+- A command exits with 3 if it reads a current page that's newer than the header, a page that isn't the
+  one that its parent expects, or amendments that are out of order. `check` and every writer also do so
+  if a page of amendments comes just after the last that the header counts, as when an older `current`
+  is copied in without cutting the file short. Only `check` and `pages` look at the order of a page of
+  updates, and for gaps between its children. The digests that tell two states apart have 64 bits.
 - While there's a journal, each command first reads all of `current` and the pages that were sealed for
   that journal. So damage there stops every command, and a journal doesn't belong to a store whose
-  `current` was already a mixture. Older sealed pages are left to `check`.
+  `current` was already a mixture. Older sealed pages are left to `check`. A journal that doesn't belong
+  stops commands until it's removed or the store is restored.
 - A journal in the first format is taken on trust, unless its store's header or a page is newer than it.
   The first update to a store in that format reads all of its pages, and exits with 3 if one is damaged.
   No program from before `amend` can open a store that this one has made or changed, amended or not.
@@ -100,7 +109,8 @@ None.
 ### Backup and restore
 - They lock the folder that they copy as a query does, and the other as a writer does. They make that
   other folder if it's missing, but not those above it, and leave alone any files there that aren't the
-  store's. They exit with 1 if both are one folder, as through a link.
+  store's. They exit with 1 if both are one folder, as through a link. The copy includes any updates
+  that were still in a journal.
 - A file that they replace keeps its permissions. A new file or folder gets those of its original, less
   the umask, and its owner can always write to it.
 - They need room for the copy beside what it replaces. One that's killed may leave `copy.unchecked`
