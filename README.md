@@ -104,33 +104,35 @@ is only tested too.
   revision.** It's proved that no split changes an answer, that no new update or later revision
   changes such a figure, and that no update or amendment changes a sealed page in memory. That
   earlier amendments are kept, and that saving one overwrites no updates, is only tested.
-- **An update is taken just when it's in time order, isn't in the future, isn't too long, and is its
-  burrow's only one for that moment.** This is proved for a moment that hasn't been amended, and so
-  is `amend`'s rule for a single line, which has no time order. Working out the facts for that rule,
-  acting on it, and refusing input that both adds and withdraws an update are only tested.
+- **`set` and `load` take a new update just when it's in time order, isn't in the future, isn't too
+  long, and is its burrow's only one for that moment.** This is proved for a moment that hasn't been
+  amended, and so is `amend`'s rule for a single line, which has no time order. Working out the
+  facts for that rule, acting on it, and refusing input that both adds and withdraws an update are
+  only tested.
 - **Loading an old notebook undoes no correction.** It's proved that `set` and `load` record nothing
-  for a moment whose amendments they have found, and that they never report success for an update
-  that they found withdrawn. Finding those amendments, and adding up `load`'s counts, is only
-  tested.
+  at or before the store's latest update until they have looked for amendments to that burrow and
+  moment, and found none. Nor do they call an update recorded or already there if they found it
+  withdrawn. Finding amendments and adding up `load`'s counts are only tested.
 - **A rollback gives back the answers of its revision.** This is proved for any one burrow and
   moment. Finding what was recorded for each, going through them all and counting the changes are
   only tested.
 - **A full page splits by time just when its superseded entries exceed the share, or it has no
-  burrows to divide.** This is proved, as is that no page is overfilled and the splitting ends. That
-  the tree stays shallow is only tested. A command that needed a 257th level would panic, and save
-  nothing.
+  burrows to divide.** This is proved, as is that no page is overfilled and the splitting ends,
+  though that says nothing about speed. That the tree stays shallow is only tested. A command that
+  needed a 257th level would panic, and save nothing.
 - **A command saves all of its changes or none, and what it reported as saved is never lost.** It's
-  proved that a command saves once, before it reports success and never after a refusal, and that it
-  writes and syncs its files in a safe order. It's also proved that every changed page of updates
-  goes into the journal, and decodes to what was written. The rest is only tested, by simulated
-  kills, power cuts and failing disks, and by killing real commands. So is the rule that commands
-  which run at once take turns.
-- **A backup or a restore happens whole or not at all.** It's proved that the copy takes effect only
-  after it has been written and synced, with a `check` passed both before and after the writing.
-  That those checks are of the right folders, what the copy holds, and what a kill or a power cut
-  leaves are only tested.
+  proved that `set`, `load`, `amend` and `rollback` save once, before they report success, and never
+  after storing an update has failed. They're proved to overwrite no page until their journal is on
+  disk, and to keep the journal until the pages are. It's also proved that every changed page of
+  updates goes into the journal, and decodes to what was written. The rest is only tested, by
+  simulated kills, power cuts and failing disks, and by killing real commands. So is the rule that
+  commands which run at once take turns.
+- **A backup or a restore happens whole or not at all.** It's proved that neither makes a folder
+  until a `check` has passed, and that the copy takes effect only after it has been written, another
+  `check` has passed and it has been synced. That those checks are of the right folders, what the
+  copy holds, and what a kill or a power cut leaves are only tested.
 - **Damage is reported, and a healthy store never is.** Each page's checksum is checked whenever
-  it's read from disk. It's proved that no bytes can crash the reading of a page of updates, and
+  it's read from disk. It's proved that no bytes can crash the decoding of a page of updates, and
   that a journal isn't used until it has passed the test of whether it belongs. That these checks
   give the right verdict is only tested, as is that stores and journals in the program's first
   format still open.
